@@ -1,0 +1,106 @@
+// The values that a thumb may rest on. They're numbered from 0, starting with the lowest.
+
+import ./direction { Direction }
+import ./problem { Problem }
+
+// Positions are floats, which can't tell whole numbers apart beyond this.
+const max_magnitude = 1 << 53
+
+type Value = Int where -max_magnitude <= it <= max_magnitude
+type Step = Int where it >= 1
+
+// Even steps aren't written out, so a billion of them cost no more than ten.
+type Spread = stepped(Step) | listed(List<Value>)
+
+pub type Stops { pub readonly first: Value, pub readonly last: Value, spread: Spread }
+  claim @first <= @last
+  claim match @spread {
+    :stepped(step) => (@last - @first) % step == 0
+    :listed(values) => values.first() == @first and values.last() == @last and is_rising(values)
+  }
+
+spec fn is_rising(values: [Value]) -> Bool {
+  every j in 0..values.size {
+    every i in 0..j { values[i] < values[j] }
+  }
+}
+
+// Makes a stop at every step from `first` to `last`. The steps have to land on `last`, or it would
+// be a guess whether that's a stop.
+pub fn Stops.stepped(first: Int, last: Int, step: Int = 1) -> Stops fails Problem {
+  claim if succeeds {
+    every value: Int {
+      result.has(value) == (first <= value <= last and (value - first) % step == 0)
+    }
+  }
+
+  (low, high) = (checked_value(first), checked_value(last))
+  if low > high { fail :no_stops }
+  if step < 1 or (high - low) % step != 0 { fail :bad_step(step) }
+  Stops { first: low, last: high, spread: :stepped(step) }
+}
+
+// Makes a stop at each of the values, which may be in any order and may repeat.
+pub fn Stops.listed(values: [Int]) -> Stops fails Problem {
+  claim if succeeds {
+    every value: Int { result.has(value) == values.has(value) }
+  }
+
+  var rising = values.map(value => checked_value(value))
+  rising.sort()
+  rising.dedup()
+  if rising.is_empty() { fail :no_stops }
+  Stops { first: rising[0], last: rising[rising.size - 1], spread: :listed(rising) }
+}
+
+fn checked_value(value: Int) -> Value fails Problem {
+  Value.of(value) else fail :stop_out_of_range(value)
+}
+
+pub fn Stops.has(self, value: Int) -> Bool {
+  @first <= value <= @last and match @spread {
+    :stepped(step) => (value - @first) % step == 0
+    :listed(values) => values.any(stop => stop == value)
+  }
+}
+
+pub fn Stops.count(self) -> Size {
+  match @spread {
+    :stepped(step) => (@last - @first) / step + 1
+    :listed(values) => values.size
+  }
+}
+
+pub fn Stops.value_at(self, index: Int) -> Int {
+  require 0 <= index < @count()
+  claim @has(result)
+
+  match @spread {
+    :stepped(step) => @first + index * step
+    :listed(values) => values[index]
+  }
+}
+
+// Returns the index of the lowest stop that's at or above the value.
+internal fn Stops.index_of(self, value: Int) -> Size {
+  require @first <= value <= @last
+  claim result < @count() and @value_at(result) >= value
+  claim if result > 0 { @value_at(result - 1) < value }
+  claim if @has(value) { @value_at(result) == value }
+
+  match @spread {
+    :stepped(step) => (value - @first).ceil_div(step)
+    :listed(values) => values.partition_point(stop => stop < value)
+  }
+}
+
+// Returns the nearest stop that's at the value or beyond it, or none if the value is off the track.
+internal fn Stops.at_or_beyond(self, value: Int, direction: Direction) -> Int? {
+  claim (result is none) == (value < @first or value > @last)
+  claim if result is some(stop) { @has(stop) and direction.signed(stop - value) >= 0 }
+
+  if value < @first or value > @last { return none }
+  index = @index_of(value)
+  stop = @value_at(index)
+  if stop == value or direction is :up { stop } else { @value_at(index - 1) }
+}
