@@ -1,5 +1,14 @@
 // Why a slider's declaration was refused.
-pub type Problem = no_stops | stop_out_of_range(Int) | bad_step(Int)
+pub type Problem =
+  | no_stops
+  | stop_out_of_range(Int)
+  | bad_step(Int)
+  | min_gap_above_max
+  | no_thumbs
+  | not_a_stop(Int)
+  | out_of_order(Int, Int)
+  | too_close(Int, Int)
+  | too_far(Int, Int)
 
 pub Problem is Shown {
   fn text(self) -> Text {
@@ -7,6 +16,12 @@ pub Problem is Shown {
       :no_stops => "there are no stops"
       :stop_out_of_range(value) => "the stop {value} is farther than 2^53 from zero"
       :bad_step(step) => "steps of {step} don't lead from the first stop to the last"
+      :min_gap_above_max => "min_gap is greater than max_gap"
+      :no_thumbs => "there are no thumbs"
+      :not_a_stop(value) => "{value} isn't one of the stops"
+      :out_of_order(a, b) => "{a} is listed before {b}, but these thumbs can't pass each other"
+      :too_close(a, b) => "the thumbs at {a} and {b} are closer than min_gap"
+      :too_far(a, b) => "the thumbs at {a} and {b} are farther apart than max_gap"
     }
   }
 }
