@@ -98,6 +98,11 @@ internal fn Stops.index_of(self, value: Int) -> Size {
 internal fn Stops.at_or_beyond(self, value: Int, direction: Direction) -> Int? {
   claim (result is none) == (value < @first or value > @last)
   claim if result is some(stop) { @has(stop) and direction.signed(stop - value) >= 0 }
+  claim if result is some(stop) {
+    every other: Int {
+      if value <= other < stop or stop < other <= value { not @has(other) }
+    }
+  }
 
   if value < @first or value > @last { return none }
   index = @index_of(value)
