@@ -109,3 +109,8 @@ internal fn Stops.at_or_beyond(self, value: Int, direction: Direction) -> Int? {
   stop = @value_at(index)
   if stop == value or direction is :up { stop } else { @value_at(index - 1) }
 }
+
+// How many steps lead from one stop to another, in either order.
+internal fn Stops.steps_between(self, a: Int, b: Int) -> Size {
+  (@index_of(a) - @index_of(b)).abs()
+}

@@ -1,0 +1,57 @@
+import random
+
+import ../tests/model { World }
+import ./rules { Meeting }
+import ./stops { Stops }
+
+fn hundred(meeting: Meeting) -> Rules {
+  Rules { stops: Stops.stepped(0, 100), min_gap: 10, max_gap: 40, meeting }
+}
+
+fn moved(rules: Rules, start: [Int], held: [Size], shift: Int) -> List<Int> {
+  Motion { rules, start, held }.at_most(shift.abs(), if shift < 0 { :down } else { :up })
+}
+
+test "a blocked thumb stops at the least gap ahead, or the greatest behind" {
+  expect moved(hundred(:block), [20, 30, 60], [1], 70) == [20, 50, 60]
+  expect moved(hundred(:block), [0, 30, 60], [1], 70) == [0, 40, 60]
+}
+
+test "a pushing thumb pushes and pulls the others until the track ends" {
+  expect moved(hundred(:push), [20, 30, 60], [1], 25) == [20, 55, 65]
+  expect moved(hundred(:push), [20, 30, 60], [1], 70) == [50, 90, 100]
+}
+
+test "a span keeps its width when it's stopped" {
+  expect moved(hundred(:block), [10, 50, 75], [1, 2], -99) == [10, 20, 45]
+  expect moved(hundred(:push), [10, 50, 75], [1, 2], -99) == [0, 10, 35]
+}
+
+test "every move in a small world is the one that listing all layouts finds" {
+  meeting: Meeting = each(:block, :push)
+  var rng = random.new(1)
+  for _ in 0..400 {
+    world = World.random(edit rng, meeting)
+    layouts = world.layouts()
+    for _ in 0..6 {
+      start = rng.choice(layouts) else break
+      held: List<Size> = List.filled_by(start.size, i => Size(i)).filter(_ => rng.below(2) == 0)
+      if not held.is_empty() { expect_same_moves(world, layouts, start, held) }
+    }
+  }
+}
+
+fn expect_same_moves(world: World, layouts: [List<Int>], start: [Int], held: [Size]) {
+  rules = world.rules()
+  motion = Motion { rules, start, held }
+  moves = world.moves(layouts, start, held)
+  for (direction, sign) in [(Direction.up, 1), (Direction.down, -1)] {
+    lengths = moves.keys().map(shift => shift * sign)
+    for steps in 0..=world.stops.size {
+      shorter = lengths.filter(length => length <= steps).max()
+      longer = lengths.filter(length => length >= steps).min()
+      expect motion.at_most(steps, direction) == shorter.map(length => moves[length * sign])
+      expect motion.at_least(steps, direction) == longer.map(length => moves[length * sign])
+    }
+  }
+}
