@@ -1,10 +1,11 @@
 // Finds where the thumbs that someone holds can go, and what that does to the others.
 //
-// The places where they fit needn't be next to each other, since uneven stops can leave holes. So
-// this is a search, in which each trial that fails says how many stops can be skipped.
+// The places where they fit needn't be next to each other, since uneven stops can leave holes, and
+// so does a thumb that they pass. So this is a search, in which each trial that fails says how many
+// stops can be skipped.
 
 import ./direction { Direction }
-import ./rules { Rules }
+import ./rules { Fault, Rules, gap_fault }
 import ./settle { settle }
 
 // A move of one thumb or of a span, from a layout that the rules allow. All the held thumbs move by
@@ -59,8 +60,9 @@ fn Motion.search(self, from: Int, direction: Direction) -> List<Int>? {
   loop {
     placed = try @shifted(shift)
     trial = match @rules.meeting {
-      :block | :pass => @try_blocking(placed, direction)
+      :block => @try_blocking(placed, direction)
       :push => @try_pushing(placed, direction, if shift < 0 { :down } else { :up })
+      :pass => @try_passing(placed, direction)
     }
 
     match trial {
@@ -121,4 +123,46 @@ fn Motion.try_pushing(self, placed: [Int], search: Direction, push: Direction) -
 fn Motion.farthest_held_move(self, before: [Int], after: [Int]) -> Size {
   @held.map(thumb => @rules.stops.steps_between(before[thumb], after[thumb])).max()
     else panic("some thumb is held")
+}
+
+fn Motion.try_passing(self, placed: [Int], search: Direction) -> Trial {
+  claim if result is :fits(layout) { layout == placed and @rules.keeps_gaps(layout.sorted()) }
+
+  row = placed.sorted()
+  for i in 1..row.size {
+    fault = gap_fault(@rules, row[i] - row[i - 1]) else continue
+    (behind, ahead) = if search is :up { (row[i - 1], row[i]) } else { (row[i], row[i - 1]) }
+    return @skip_bad_gap(placed, BadGap { behind, ahead, fault }, search)
+  }
+
+  :fits(placed)
+}
+
+// A gap that isn't allowed, with the values at its ends in the order that the search meets them.
+type BadGap { behind: Int, ahead: Int, fault: Fault }
+
+// Says how much farther the held thumbs have to pass, at least, before this gap can be gone.
+fn Motion.skip_bad_gap(self, placed: [Int], gap: BadGap, search: Direction) -> Trial {
+  BadGap { behind, ahead, fault } = gap
+  moving = @held.map(thumb => placed[thumb])
+  behind_stays = placed.count(value => value == behind) > moving.count(value => value == behind)
+  ahead_stays = placed.count(value => value == ahead) > moving.count(value => value == ahead)
+
+  // The held thumb that's at `from` has to reach `to`.
+  (from, to) = match fault {
+    :narrow(least) if ahead_stays => (behind, ahead + search.signed(least))
+    :narrow(least) if behind_stays => (ahead, behind + search.signed(least))
+    :wide(_) if behind_stays => {
+      // Only a held thumb that hasn't yet entered this gap can fill it.
+      coming = moving.filter(value => search.signed(behind - value) >= 0)
+      nearest = coming.max_by(value => search.signed(value)) else return :dead_end
+      (nearest, behind + search.signed(1))
+    }
+    :wide(most) if ahead_stays => (behind, ahead - search.signed(most))
+    // Both ends are held, so an uneven step spoiled the gap, and the next one may mend it.
+    else => (behind, behind + search.signed(1))
+  }
+
+  stop = @rules.stops.at_or_beyond(to, search) else return :dead_end
+  :skip(@rules.stops.steps_between(from, stop))
 }

@@ -27,8 +27,33 @@ test "a span keeps its width when it's stopped" {
   expect moved(hundred(:push), [10, 50, 75], [1, 2], -99) == [0, 10, 35]
 }
 
+test "a passing thumb keeps its gaps with whichever thumbs are now its neighbors" {
+  expect moved(hundred(:pass), [20, 30, 60], [0], 19) == [20, 30, 60]
+  expect moved(hundred(:pass), [20, 30, 60], [0], 20) == [40, 30, 60]
+  expect moved(hundred(:pass), [0, 10, 20], [0], 99) == [60, 10, 20]
+}
+
+test "a thumb can't pass if that would leave too wide a gap behind it" {
+  expect moved(hundred(:pass), [10, 40, 70], [1], 50) == [10, 50, 70]
+}
+
+test "the search doesn't visit each of a quadrillion stops" {
+  unit = 10_000_000_000_000
+  (meeting, held) = (each(Meeting.all), each(List<Size>() + [0], [1], [0, 1], [1, 2]))
+  shift = each(-99, -19, 19, 35, 99)
+  huge = Rules {
+    stops: Stops.stepped(0, 100 * unit),
+    min_gap: 10 * unit,
+    max_gap: 40 * unit,
+    meeting,
+  }
+
+  expect moved(huge, [20, 30, 60].map(value => value * unit), held, shift * unit)
+    == moved(hundred(meeting), [20, 30, 60], held, shift).map(value => value * unit)
+}
+
 test "every move in a small world is the one that listing all layouts finds" {
-  meeting: Meeting = each(:block, :push)
+  meeting = each(Meeting.all)
   var rng = random.new(1)
   for _ in 0..400 {
     world = World.random(edit rng, meeting)
