@@ -1,0 +1,24 @@
+import multislider { Orientation, Rules, Slider, Stops, Track }
+
+fn positions(orientation: Orientation) -> List<F64> {
+  track = Track { start: 50.0, length: 200.0, orientation }
+  Slider(Rules { stops: Stops.stepped(-20, 20) }, [-20, -10, 20], track).positions()
+}
+
+expect positions(:left_to_right) == [50.0, 100.0, 250.0]
+expect positions(:right_to_left) == [250.0, 200.0, 50.0]
+expect positions(:bottom_to_top) == [250.0, 200.0, 50.0]
+expect positions(:top_to_bottom) == [50.0, 100.0, 250.0]
+
+test "listed stops are placed by value, or evenly" {
+  var slider = Slider(Rules { stops: Stops.listed([0, 25, 100]) }, [25], Track { length: 400.0 })
+  expect slider.positions() == [100.0]
+  slider.track.spacing = :even
+  expect slider.positions() == [200.0]
+  expect slider.position_of(100) == 400.0 and slider.position_of(50) is none
+}
+
+test "a lone stop is at the low end" {
+  slider = Slider(Rules { stops: Stops.listed([5]) }, [5, 5], Track { start: 3.0, length: 90.0 })
+  expect slider.positions() == [3.0, 3.0]
+}
