@@ -1,16 +1,19 @@
-// The logic of a slider with several thumbs on one stepped track.
+// The logic of a slider with several thumbs on one stepped track. It draws nothing: pass it your
+// pointer and key events, and draw the thumbs where it says.
 
 pub module
 
+import ./src/keyboard { after_key }
+import ./src/motion { Motion }
+import ./src/picking { span_between }
 import ./src/problem
 import ./src/rules { check_layout }
 import ./src/stops
 import ./src/track { Scale }
 
-pub type Length = track.Length
-
 pub type Coordinate = track.Coordinate
-
+pub type Keystroke = keyboard.Keystroke
+pub type Length = track.Length
 pub type Meeting = rules.Meeting
 pub type Orientation = track.Orientation
 pub type Problem = problem.Problem
@@ -19,24 +22,51 @@ pub type Spacing = track.Spacing
 pub type Stops = stops.Stops
 pub type Track = track.Track
 
+// How the slider responds to the pointer and the keys.
+pub data Controls {
+  // How many stops Page Up and Page Down move.
+  page_steps: Size = 10,
+}
+
+pub type Event = key(Keystroke)
+
+// What an event changed. Each notice has all of the thumbs' values.
+pub data Notices {
+  // The thumbs have moved, so show these values. They may not be final.
+  preview: List<Int>? = none,
+  // A change is finished, so save these values or act on them.
+  commit: List<Int>? = none,
+}
+
 pub type Slider {
   pub readonly rules: Rules,
   // Set this whenever the slider is moved or resized, even during a drag.
   pub track: Track,
+  pub controls: Controls,
   // Each thumb's value. A thumb keeps its index here even after it has passed another.
   pub readonly values: List<Int>,
+  // The values as of the last commit.
+  pub readonly committed: List<Int>,
+  // The indexes of the thumbs that keys move, from the lowest value to the highest.
+  pub readonly focus: List<Size> = [0],
 }
   // Every thumb rests on an allowed stop, with all gaps respected.
-  claim @values.size > 0 and @rules.allows(@values)
+  claim @rules.allows(@values) and @rules.allows(@committed)
+  claim @values.size == @committed.size
 
 // Makes a slider with a thumb at each value. Values that break the rules are refused, not adjusted.
-pub fn Slider.new(take rules: Rules, values: [Int], track: Track) -> Slider fails Problem {
+pub fn Slider.new(
+  take rules: Rules,
+  values: [Int],
+  track: Track,
+  controls: Controls = Controls {},
+) -> Slider fails Problem {
   claim if succeeds {
-    result.values == values and identical(result.rules, old rules)
+    result.values == values and result.committed == values and identical(result.rules, old rules)
   }
 
   check_layout(rules, values)
-  Slider { rules, track, values }
+  Slider { rules, track, controls, values, committed: values }
 }
 
 // Returns where to draw the center of each thumb: its x, or its y on a vertical track.
@@ -45,6 +75,44 @@ pub fn Slider.positions(self) -> List<F64> { @values.map(value => @scale().posit
 // Returns where to draw a stop's tick or label, or none if the value isn't a stop.
 pub fn Slider.position_of(self, value: Int) -> F64? {
   if @rules.stops.has(value) { @scale().position(value) } else { none }
+}
+
+// Has keys move this thumb.
+pub fn Slider.focus_thumb(edit self, thumb: Size) {
+  require thumb < @values.size
+
+  @focus = [thumb]
+}
+
+// Has keys move these two thumbs, and all that are now between them, as one.
+pub fn Slider.focus_span(edit self, one: Size, other: Size) {
+  require one < @values.size and other < @values.size
+
+  @focus = span_between(@values, one, other)
+}
+
+// Applies an event, and says what it changed.
+pub fn Slider.handle(edit self, event: Event) -> Notices {
+  claim identical(@rules, old @rules)
+
+  before = copy @values
+  match event {
+    :key(key) => @press_key(key)
+  }
+
+  var notices = Notices {}
+  if @values != before { notices.preview = @values }
+  if @values != @committed {
+    @committed = @values
+    notices.commit = @values
+  }
+
+  notices
+}
+
+fn Slider.press_key(edit self, key: Keystroke) {
+  motion = Motion { rules: @rules, start: @committed, held: @focus }
+  @values = after_key(motion, key, @track.orientation, @controls.page_steps)
 }
 
 fn Slider.scale(self) -> Scale { Scale { track: @track, stops: @rules.stops } }
