@@ -3,19 +3,21 @@
 
 pub module
 
+import ./src/drag { Drag, follow }
 import ./src/keyboard { after_key }
 import ./src/motion { Motion }
-import ./src/picking { span_between }
+import ./src/picking { press_on_thumb, press_on_track, span_between }
 import ./src/problem
 import ./src/rules { check_layout }
 import ./src/stops
-import ./src/track { Scale }
+import ./src/track { Scale, fraction_at }
 
 pub type Coordinate = track.Coordinate
 pub type Keystroke = keyboard.Keystroke
 pub type Length = track.Length
 pub type Meeting = rules.Meeting
 pub type Orientation = track.Orientation
+pub type Point = track.Point
 pub type Problem = problem.Problem
 pub type Rules = rules.Rules
 pub type Spacing = track.Spacing
@@ -24,11 +26,20 @@ pub type Track = track.Track
 
 // How the slider responds to the pointer and the keys.
 pub data Controls {
+  // A press this close to a thumb's center, along the track, is on that thumb.
+  thumb_radius: Length = 8.0,
   // How many stops Page Up and Page Down move.
   page_steps: Size = 10,
 }
 
-pub type Event = key(Keystroke)
+pub type Event =
+  // The pointer went down on the slider.
+  | press(Point)
+  | move(Point)
+  | release(Point)
+  // The drag is abandoned, by Escape or because the pointer was lost.
+  | cancel
+  | key(Keystroke)
 
 // What an event changed. Each notice has all of the thumbs' values.
 pub data Notices {
@@ -49,6 +60,7 @@ pub type Slider {
   pub readonly committed: List<Int>,
   // The indexes of the thumbs that keys move, from the lowest value to the highest.
   pub readonly focus: List<Size> = [0],
+  drag: Drag? = none,
 }
   // Every thumb rests on an allowed stop, with all gaps respected.
   claim @rules.allows(@values) and @rules.allows(@committed)
@@ -77,6 +89,8 @@ pub fn Slider.position_of(self, value: Int) -> F64? {
   if @rules.stops.has(value) { @scale().position(value) } else { none }
 }
 
+pub fn Slider.is_dragging(self) -> Bool { @drag is not none }
+
 // Has keys move this thumb.
 pub fn Slider.focus_thumb(edit self, thumb: Size) {
   require thumb < @values.size
@@ -91,18 +105,40 @@ pub fn Slider.focus_span(edit self, one: Size, other: Size) {
   @focus = span_between(@values, one, other)
 }
 
-// Applies an event, and says what it changed.
+// Applies an event, and says what it changed. During a drag, keys and further presses are ignored.
 pub fn Slider.handle(edit self, event: Event) -> Notices {
   claim identical(@rules, old @rules)
 
+  // Every change has a preview, and every change of the committed values has a commit.
+  claim notice_tells(result.preview, old @values, @values)
+  claim notice_tells(result.commit, old @committed, @committed)
+
+  // Nothing is committed during a drag, and nothing is left uncommitted after one.
+  claim @committed == if @is_dragging() { old @committed } else { @values }
+  claim if event is :move(_) { @is_dragging() == (old self).is_dragging() }
+  claim if event is :release(_) | :cancel { not @is_dragging() }
+
+  // A canceled drag changes nothing.
+  claim if event is :cancel { @values == old @committed and result.commit is none }
+
   before = copy @values
   match event {
+    :press(point) => @press(point)
+    :move(point) => @drag_to(point)
+    :release(point) => {
+      @drag_to(point)
+      @drag = none
+    }
+    :cancel => {
+      @values = @committed
+      @drag = none
+    }
     :key(key) => @press_key(key)
   }
 
   var notices = Notices {}
   if @values != before { notices.preview = @values }
-  if @values != @committed {
+  if not @is_dragging() and @values != @committed {
     @committed = @values
     notices.commit = @values
   }
@@ -110,7 +146,27 @@ pub fn Slider.handle(edit self, event: Event) -> Notices {
   notices
 }
 
+spec fn notice_tells(notice: List<Int>?, before: [Int], after: [Int]) -> Bool {
+  if notice is some(values) { values == after and after != before } else { after == before }
+}
+
+fn Slider.press(edit self, point: Point) {
+  if @is_dragging() { return }
+  pointer = fraction_at(@track, point) else return
+  @drag = press_on_thumb(@values, @scale(), pointer, @controls.thumb_radius / @track.length)
+    else press_on_track(@values, @scale(), pointer)
+  @drag_to(point)
+}
+
+fn Slider.drag_to(edit self, point: Point) {
+  Drag { origin, held } = @drag else return
+  pointer = fraction_at(@track, point) else return
+  @focus = held
+  @values = follow(Motion { rules: @rules, start: @committed, held }, @scale(), origin, pointer)
+}
+
 fn Slider.press_key(edit self, key: Keystroke) {
+  if @is_dragging() { return }
   motion = Motion { rules: @rules, start: @committed, held: @focus }
   @values = after_key(motion, key, @track.orientation, @controls.page_steps)
 }

@@ -1,4 +1,4 @@
-import multislider { Meeting, Rules, Slider, Stops, Track }
+import multislider { Meeting, Point, Rules, Slider, Stops, Track }
 
 // A slider from 0 to 100, with 10 pixels from each stop to the next.
 pub fn percent(
@@ -9,5 +9,16 @@ pub fn percent(
 ) -> Slider {
   Slider(Rules { stops: Stops.stepped(0, 100), min_gap, max_gap, meeting }, values, Track {
     length: 1000.0,
+  })
+}
+
+pub fn at(x: Int) -> Point { Point { x: F64(x) } }
+
+// Presses at the first x and moves to the others, and returns the values after each move.
+pub fn drag_along(edit slider: Slider, path: [Int]) -> List<List<Int>> {
+  _ = slider.handle(:press(at(path[0])))
+  path[1..].map(x => {
+    _ = slider.handle(:move(at(x)))
+    copy slider.values
   })
 }

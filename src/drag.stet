@@ -1,0 +1,34 @@
+// What the pointer does between a press and its release.
+//
+// Each layout of a drag is worked out afresh from the one that it started with, and never from the
+// previous one. That's why pushed thumbs come back when the pointer retreats.
+
+import ./direction { Direction }
+import ./motion { Motion }
+import ./track { Scale }
+
+// The held thumbs are where they started when the pointer is at the fraction `origin`.
+pub data Drag { origin: F64, held: List<Size> }
+
+// Returns the way that the pointer has gone, or none if it's at the origin.
+pub fn heading(origin: F64, pointer: F64) -> Direction? {
+  if pointer > origin { :up } else if pointer < origin { :down } else { none }
+}
+
+// Returns the layout in which the first held thumb has gone most nearly as far as the pointer. A
+// tie goes to the shorter move.
+pub fn follow(motion: Motion, scale: Scale, origin: F64, pointer: F64) -> List<Int> {
+  proved require motion.rules.allows(motion.start)
+  claim motion.can_give(result)
+  claim if pointer == origin { result == motion.start }
+
+  direction = heading(origin, pointer) else return motion.start
+  travel = (pointer - origin).abs()
+  thumb = motion.held[0]
+  from = motion.start[thumb]
+  steps = scale.steps_within(travel, from, direction)
+  near = motion.at_most(steps, direction)
+  far = motion.at_least(steps + 1, direction) else return near
+  midway = (scale.distance(from, near[thumb]) + scale.distance(from, far[thumb])) / 2.0
+  if travel > midway { far } else { near }
+}
