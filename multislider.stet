@@ -3,10 +3,10 @@
 
 pub module
 
-import ./src/drag { Drag, follow }
+import ./src/drag { Drag, follow, heading }
 import ./src/keyboard { after_key }
 import ./src/motion { Motion }
-import ./src/picking { press_on_thumb, press_on_track, span_between }
+import ./src/picking { leaver, press_on_thumb, press_on_track, span_between }
 import ./src/problem
 import ./src/rules { check_layout }
 import ./src/stops
@@ -28,6 +28,9 @@ pub type Track = track.Track
 pub data Controls {
   // A press this close to a thumb's center, along the track, is on that thumb.
   thumb_radius: Length = 8.0,
+  // A drag has to go farther than this before its direction picks a thumb from a stack. A few
+  // pixels keep an unsteady finger from picking the wrong one.
+  stack_threshold: Length = 0.0,
   // How many stops Page Up and Page Down move.
   page_steps: Size = 10,
 }
@@ -159,8 +162,17 @@ fn Slider.press(edit self, point: Point) {
 }
 
 fn Slider.drag_to(edit self, point: Point) {
-  Drag { origin, held } = @drag else return
+  edit drag = @drag else return
   pointer = fraction_at(@track, point) else return
+  origin = drag.origin
+  if drag.hold is :stack(stack) {
+    if (pointer - origin).abs() <= @controls.stack_threshold / @track.length { return }
+    direction = heading(origin, pointer) else return
+    thumb = leaver(@rules, @committed, stack, direction) else return
+    drag.hold = :thumbs([thumb])
+  }
+
+  :thumbs(held) = drag.hold else return
   @focus = held
   @values = follow(Motion { rules: @rules, start: @committed, held }, @scale(), origin, pointer)
 }

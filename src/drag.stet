@@ -8,7 +8,14 @@ import ./motion { Motion }
 import ./track { Scale }
 
 // The held thumbs are where they started when the pointer is at the fraction `origin`.
-pub data Drag { origin: F64, held: List<Size> }
+pub data Drag { origin: F64, hold: Hold }
+
+// Both lists are in the thumbs' order on the track.
+pub type Hold =
+  // These thumbs move together.
+  | thumbs(List<Size>)
+  // These were all under the press, and the drag hasn't yet shown which one is meant.
+  | stack(List<Size>)
 
 // Returns the way that the pointer has gone, or none if it's at the origin.
 pub fn heading(origin: F64, pointer: F64) -> Direction? {

@@ -1,14 +1,29 @@
 // Decides which thumbs someone means to move.
 
+import ./direction { Direction }
 import ./drag { Drag }
+import ./motion { Motion }
+import ./rules { Rules }
 import ./track { Scale }
 
-// Starts a drag of the thumb that's within `radius` of a press, if there is one. Both numbers are
-// fractions of the track.
+// Starts a drag of what's within `radius` of a press, if anything is. Both numbers are fractions of
+// the track. Thumbs on different stops can be a stack, since on a fine scale they look like one.
 pub fn press_on_thumb(values: [Int], scale: Scale, pointer: F64, radius: F64) -> Drag? {
-  thumb = try in_track_order(values)
-    .first_where(thumb => (scale.fraction(values[thumb]) - pointer).abs() <= radius)
-  Drag { origin: pointer, held: [thumb] }
+  under = in_track_order(values)
+    .filter(thumb => (scale.fraction(values[thumb]) - pointer).abs() <= radius)
+  if under.is_empty() { return none }
+  Drag { origin: pointer, hold: if under.size == 1 { :thumbs(under) } else { :stack(under) } }
+}
+
+// Returns the thumb that leaves a stack in this direction, which is the foremost one that can. If
+// none can, the choice stays open, or a twitch toward the track's end would jam the whole drag.
+pub fn leaver(rules: Rules, start: [Int], stack: [Size], direction: Direction) -> Size? {
+  proved require rules.allows(start)
+
+  front_first = if direction is :up { stack.reversed() } else { copy stack }
+  front_first.first_where(
+    thumb => Motion { rules, start, held: [thumb] }.at_least(1, direction) is not none
+  )
 }
 
 // Starts a drag as if the nearest thumb had been pressed and then brought to the pointer.
@@ -19,7 +34,7 @@ pub fn press_on_track(values: [Int], scale: Scale, pointer: F64) -> Drag {
   neighbors = order[..below].last_items(1) + order[below..].first_items(1)
   nearest =
     neighbors.min_by(thumb => (fractions[thumb] - pointer).abs()) else panic("a slider has a thumb")
-  Drag { origin: fractions[nearest], held: [nearest] }
+  Drag { origin: fractions[nearest], hold: :thumbs([nearest]) }
 }
 
 // Returns two thumbs and those between them, in their order on the track.

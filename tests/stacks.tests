@@ -1,0 +1,60 @@
+import multislider { Meeting, Notices, Point, Rules, Slider, Stops, Track }
+
+import ./helpers { at, drag_along, percent }
+
+test "the first direction takes a thumb from that side of the stack" {
+  var slider = percent(each(Meeting.all), [50, 50, 50])
+  press = each(493, 500, 507)
+  (travel, expected, thumb) = each((100, [50, 50, 60], 2), (-100, [40, 50, 50], 0))
+  expect drag_along(edit slider, [press, press + travel])[0] == expected
+  expect slider.focus == [Size(thumb)]
+}
+
+fn up_and_then_down(meeting: Meeting) -> List<Int> {
+  var slider = percent(meeting, [50, 50])
+  drag_along(edit slider, [500, 501, 300])[1]
+}
+
+test "the choice lasts for the whole drag, even if the first move was less than a step" {
+  expect up_and_then_down(:block) == [50, 50]
+  expect up_and_then_down(:push) == [30, 30]
+  expect up_and_then_down(:pass) == [50, 30]
+}
+
+test "a move across the track chooses nothing" {
+  var slider = percent(:block, [50, 50])
+  _ = slider.handle(:press(at(500)))
+  expect slider.handle(:move(Point { x: 500.0, y: 40.0 })) == Notices {}
+  expect slider.handle(:move(at(each(400, 600)))).preview is not none
+}
+
+test "a move within the threshold chooses nothing" {
+  var slider = percent(:block, [50, 50])
+  slider.controls.stack_threshold = 3.0
+  expect drag_along(edit slider, [500, 502, 300]) == [[50, 50], [30, 50]]
+}
+
+test "a stack at either end comes apart after a move off the track" {
+  var top = percent(each(Meeting.all), [100, 100]), bottom = percent(top.rules.meeting, [0, 0])
+  expect drag_along(edit top, [1000, 1020, 900]) == [[100, 100], [90, 100]]
+  expect drag_along(edit bottom, [0, -20, 100]) == [[0, 0], [0, 10]]
+}
+
+test "on a reversed track, dragging left takes the higher thumb" {
+  var slider = percent(:block, [50, 50])
+  slider.track.orientation = :right_to_left
+  expect drag_along(edit slider, [500, 400]) == [[50, 60]]
+}
+
+test "thumbs that are less than a pixel apart are a stack" {
+  rules = Rules { stops: Stops.stepped(0, 100_000), min_gap: 1 }
+  var slider = Slider(rules, [50_000, 50_001], Track { length: 100.0 })
+  expect drag_along(edit slider, [48, 58]) == [[50_000, 60_001]]
+}
+
+test "a press beside a stack brings the thumb from that side" {
+  var slider = percent(each(Meeting.all), [50, 50])
+  (x, expected) = each((200, [20, 50]), (800, [50, 80]))
+  _ = slider.handle(:press(at(x)))
+  expect slider.values == expected
+}
