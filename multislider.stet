@@ -6,7 +6,7 @@ pub module
 import ./src/drag { Drag, follow, heading }
 import ./src/keyboard { after_key }
 import ./src/motion { Motion }
-import ./src/picking { leaver, press_on_thumb, press_on_track, span_between }
+import ./src/picking { leaver, press_on_span, press_on_thumb, press_on_track, span_between }
 import ./src/problem
 import ./src/rules { check_layout }
 import ./src/stops
@@ -31,6 +31,8 @@ pub data Controls {
   // A drag has to go farther than this before its direction picks a thumb from a stack. A few
   // pixels keep an unsteady finger from picking the wrong one.
   stack_threshold: Length = 0.0,
+  // Whether a press between two thumbs drags their span, instead of bringing the nearer one to it.
+  drags_spans: Bool = false,
   // How many stops Page Up and Page Down move.
   page_steps: Size = 10,
 }
@@ -38,6 +40,8 @@ pub data Controls {
 pub type Event =
   // The pointer went down on the slider.
   | press(Point)
+  // The pointer went down on a handle of your own, and drags whatever has the focus.
+  | grab(Point)
   | move(Point)
   | release(Point)
   // The drag is abandoned, by Escape or because the pointer was lost.
@@ -127,6 +131,7 @@ pub fn Slider.handle(edit self, event: Event) -> Notices {
   before = copy @values
   match event {
     :press(point) => @press(point)
+    :grab(point) => @grab(point)
     :move(point) => @drag_to(point)
     :release(point) => {
       @drag_to(point)
@@ -156,9 +161,24 @@ spec fn notice_tells(notice: List<Int>?, before: [Int], after: [Int]) -> Bool {
 fn Slider.press(edit self, point: Point) {
   if @is_dragging() { return }
   pointer = fraction_at(@track, point) else return
-  @drag = press_on_thumb(@values, @scale(), pointer, @controls.thumb_radius / @track.length)
-    else press_on_track(@values, @scale(), pointer)
+  @drag = @drag_for_press(pointer)
   @drag_to(point)
+}
+
+fn Slider.drag_for_press(self, pointer: F64) -> Drag {
+  radius = @controls.thumb_radius / @track.length
+  if press_on_thumb(@values, @scale(), pointer, radius) is some(drag) { return drag }
+  if @controls.drags_spans and press_on_span(@values, @scale(), pointer) is some(drag) {
+    return drag
+  }
+
+  press_on_track(@values, @scale(), pointer)
+}
+
+fn Slider.grab(edit self, point: Point) {
+  if @is_dragging() { return }
+  origin = fraction_at(@track, point) else return
+  @drag = Drag { origin, hold: :thumbs(@focus) }
 }
 
 fn Slider.drag_to(edit self, point: Point) {

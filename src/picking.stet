@@ -26,6 +26,17 @@ pub fn leaver(rules: Rules, start: [Int], stack: [Size], direction: Direction) -
   )
 }
 
+// Starts a drag of the span that a press is in, if it has a thumb on each side. A stack at either
+// end goes along whole, or the part that was left would block it.
+pub fn press_on_span(values: [Int], scale: Scale, pointer: F64) -> Drag? {
+  low = try values.filter(value => scale.fraction(value) < pointer).max()
+  high = try values.filter(value => value > low).min()
+  Drag {
+    origin: pointer,
+    hold: :thumbs(in_track_order(values).filter(thumb => low <= values[thumb] <= high)),
+  }
+}
+
 // Starts a drag as if the nearest thumb had been pressed and then brought to the pointer.
 pub fn press_on_track(values: [Int], scale: Scale, pointer: F64) -> Drag {
   fractions = values.map(value => scale.fraction(value))

@@ -1,0 +1,42 @@
+import multislider { Meeting, Notices, Rules, Slider, Stops, Track }
+
+import ./helpers { at, drag_along, percent }
+
+// Drags the span from 10 to 30 toward a thumb at 60, past it, and back.
+fn there_and_back(meeting: Meeting) -> List<List<Int>> {
+  var slider = percent(meeting, [10, 30, 60], min_gap: 5)
+  slider.controls.drags_spans = true
+  drag_along(edit slider, [200, 600, 2000, 200])
+}
+
+expect there_and_back(:block) == [[35, 55, 60], [35, 55, 60], [10, 30, 60]]
+expect there_and_back(:push) == [[50, 70, 75], [75, 95, 100], [10, 30, 60]]
+expect there_and_back(:pass) == [[50, 70, 60], [80, 100, 60], [10, 30, 60]]
+
+test "a press on a thumb or outside every span still moves one thumb" {
+  var slider = percent(:block, [20, 40])
+  slider.controls.drags_spans = true
+  expect drag_along(edit slider, [each(398, 700), 798]) == [[20, 80]]
+}
+
+test "stacks at a span's ends go with it, and keys then move the same span" {
+  var slider = percent(:block, [20, 20, 40, 40])
+  slider.controls.drags_spans = true
+  _ = slider.handle(:press(at(300)))
+  expect slider.handle(:release(at(400))).commit == [30, 30, 50, 50]
+  expect slider.handle(:key(:left)).commit == [29, 29, 49, 49]
+}
+
+test "a handle of the author's own drags the span between any two thumbs" {
+  var slider = percent(:block, [10, 20, 30, 90])
+  slider.focus_span(0, 2)
+  expect slider.handle(:grab(at(200))) == Notices {}
+  expect slider.handle(:release(at(450))).commit == [35, 45, 55, 90]
+}
+
+test "on uneven stops a span keeps its count of steps, and stops before it grows too wide" {
+  rules = Rules { stops: Stops.listed([0, 10, 20, 50, 100]), max_gap: 30 }
+  var slider = Slider(rules, [0, 10], Track { length: 400.0, spacing: :even })
+  slider.controls.drags_spans = true
+  expect drag_along(edit slider, [50, 150, 250, 350]) == [[10, 20], [20, 50], [20, 50]]
+}
