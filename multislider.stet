@@ -65,7 +65,7 @@ pub type Slider {
   pub readonly values: List<Int>,
   // The values as of the last commit.
   pub readonly committed: List<Int>,
-  // The indexes of the thumbs that keys move, from the lowest value to the highest.
+  // The indexes of the thumbs that keys move: those that were last dragged or given the focus.
   pub readonly focus: List<Size> = [0],
   drag: Drag? = none,
 }
@@ -86,6 +86,22 @@ pub fn Slider.new(
 
   check_layout(rules, values)
   Slider { rules, track, controls, values, committed: values }
+}
+
+// Replaces the thumbs, as when someone types a price or adds a color to a gradient. This ends any
+// drag, and gives no notices. If the number of thumbs changes, the first one gets the focus.
+pub fn Slider.set_values(edit self, values: [Int]) fails Problem {
+  claim if succeeds {
+    @values == values and @committed == values and not @is_dragging()
+  }
+
+  claim if fails { identical(self, old self) }
+
+  check_layout(@rules, values)
+  if values.size != @values.size { @focus = [0] }
+  @values = values
+  @committed = values
+  @drag = none
 }
 
 // Returns where to draw the center of each thumb: its x, or its y on a vertical track.
