@@ -67,11 +67,13 @@ pub type Slider {
   pub readonly committed: List<Int>,
   // The indexes of the thumbs that keys move: those that were last dragged or given the focus.
   pub readonly focus: List<Size> = [0],
-  drag: Drag? = none,
+  internal readonly drag: Drag? = none,
 }
   // Every thumb rests on an allowed stop, with all gaps respected.
   claim @rules.allows(@values) and @rules.allows(@committed)
   claim @values.size == @committed.size
+  // Only a drag has values that aren't committed.
+  claim @drag is not none or @values == @committed
 
 // Makes a slider with a thumb at each value. Values that break the rules are refused, not adjusted.
 pub fn Slider.new(
@@ -141,6 +143,13 @@ pub fn Slider.handle(edit self, event: Event) -> Notices {
   claim if event is :move(_) { @is_dragging() == (old self).is_dragging() }
   claim if event is :release(_) | :cancel { not @is_dragging() }
 
+  // Unless thumbs push, only those that are held leave their committed values.
+  claim if @rules.meeting is not :push and @values != old @values {
+    every thumb in 0..@values.size {
+      @values[thumb] == (old @committed)[thumb] or @focus.has(thumb)
+    }
+  }
+
   // A canceled drag changes nothing.
   claim if event is :cancel { @values == old @committed and result.commit is none }
 
@@ -157,12 +166,15 @@ pub fn Slider.handle(edit self, event: Event) -> Notices {
       @values = @committed
       @drag = none
     }
-    :key(key) => @press_key(key)
+    :key(key) => if not @is_dragging() {
+      motion = Motion { rules: @rules, start: @committed, held: @focus }
+      @values = after_key(motion, key, @track.orientation, @controls.page_steps)
+    }
   }
 
   var notices = Notices {}
   if @values != before { notices.preview = @values }
-  if not @is_dragging() and @values != @committed {
+  if @drag is none and @values != @committed {
     @committed = @values
     notices.commit = @values
   }
@@ -211,12 +223,6 @@ fn Slider.drag_to(edit self, point: Point) {
   :thumbs(held) = drag.hold else return
   @focus = held
   @values = follow(Motion { rules: @rules, start: @committed, held }, @scale(), origin, pointer)
-}
-
-fn Slider.press_key(edit self, key: Keystroke) {
-  if @is_dragging() { return }
-  motion = Motion { rules: @rules, start: @committed, held: @focus }
-  @values = after_key(motion, key, @track.orientation, @controls.page_steps)
 }
 
 fn Slider.scale(self) -> Scale { Scale { track: @track, stops: @rules.stops } }
