@@ -100,7 +100,13 @@ pub fn Slider.set_values(edit self, values: [Int]) fails Problem {
   claim if fails { identical(self, old self) }
 
   check_layout(@rules, values)
-  if values.size != @values.size { @focus = [0] }
+  if values.size != @values.size {
+    @focus = [0]
+  } else if values != @values {
+    // Other thumbs may now be between the ends of a span.
+    @focus = span_between(values, @focus[0], @focus[@focus.size - 1])
+  }
+
   @values = values
   @committed = values
   @drag = none

@@ -40,3 +40,13 @@ test "on uneven stops a span keeps its count of steps, and stops before it grows
   slider.controls.drags_spans = true
   expect drag_along(edit slider, [50, 150, 250, 350]) == [[10, 20], [20, 50], [20, 50]]
 }
+
+// Without the middle thumb, the span would be too wide at each of a quadrillion stops in turn.
+test "a focused span takes in a thumb that new values put between its ends" {
+  last = 1_000_000_000_000_000
+  rules = Rules { stops: Stops.stepped(0, last), max_gap: 10, meeting: :pass }
+  var slider = Slider(rules, [0, 10, 20], Track { length: 400.0 })
+  slider.focus_span(0, 1)
+  slider.set_values([0, 20, 10])
+  expect slider.handle(:key(:end)).commit == [last - 20, last, last - 10]
+}
