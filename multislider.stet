@@ -195,7 +195,14 @@ spec fn notice_tells(notice: List<Int>?, before: [Int], after: [Int]) -> Bool {
 fn Slider.press(edit self, point: Point) {
   if @is_dragging() { return }
   pointer = fraction_at(@track, point) else return
-  @drag = @drag_for_press(pointer)
+  drag = @drag_for_press(pointer)
+
+  // A click may never pick a thumb from a stack, but the keys should still move one of them.
+  if drag.hold is :stack(stack) and not stack.any(thumb => @focus == [thumb]) {
+    @focus = stack.last_items(1)
+  }
+
+  @drag = drag
   @drag_to(point)
 }
 

@@ -58,3 +58,12 @@ test "a press beside a stack brings the thumb from that side" {
   _ = slider.handle(:press(at(x)))
   expect slider.values == expected
 }
+
+test "a click on a stack gives the focus to its highest thumb, unless one of them has it" {
+  var slider = percent(:pass, [10, 50, 50])
+  (focused, expected) = each((0, [10, 50, 49]), (1, [10, 49, 50]))
+  slider.focus_thumb(focused)
+  _ = slider.handle(:press(at(500)))
+  _ = slider.handle(:release(at(500)))
+  expect slider.handle(:key(:left)).commit == expected
+}
