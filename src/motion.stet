@@ -56,12 +56,15 @@ fn Motion.search(self, from: Int, direction: Direction) -> List<Int>? {
   proved require @rules.allows(@start)
   claim if result is some(layout) { @can_give(layout) }
 
-  var shift = from
+  back = if direction is :up { @rules.stops.first } else { @rules.stops.last }
+  var shift = from, rearmost = List.filled(@start.size, Int(back))
   loop {
+    invariant @rules.are_stops(rearmost)
+
     placed = try @shifted(shift)
     trial = match @rules.meeting {
       :block => @try_blocking(placed, direction)
-      :push => @try_pushing(placed, direction, if shift < 0 { :down } else { :up })
+      :push => @try_pushing(placed, edit rearmost, direction, if shift < 0 { :down } else { :up })
       :pass => @try_passing(placed, direction)
     }
 
@@ -102,19 +105,27 @@ fn Motion.try_blocking(self, placed: [Int], search: Direction) -> Trial {
   if steps > 0 { :skip(steps) } else { :dead_end }
 }
 
-fn Motion.try_pushing(self, placed: [Int], search: Direction, push: Direction) -> Trial {
-  proved require @rules.are_stops(placed)
+// In any layout that the search can still find, no thumb is behind its place in `rearmost`. That's
+// kept from one trial to the next, or each of them might walk a long list of stops again.
+fn Motion.try_pushing(
+  self,
+  placed: [Int],
+  edit rearmost: List<Int>,
+  search: Direction,
+  push: Direction,
+) -> Trial {
+  proved require @rules.are_stops(placed) and @rules.are_stops(rearmost)
+  claim @rules.are_stops(rearmost)
   claim if result is :fits(layout) {
     layout.size == placed.size and @rules.are_stops(layout) and @rules.keeps_gaps(layout)
   }
 
   // With the other thumbs as far back as they can be, settling is free to put them anywhere. So it
   // moves the held thumbs only if no layout at all has them here.
-  back = if search is :up { @rules.stops.first } else { @rules.stops.last }
-  var loose = List.filled(placed.size, Int(back))
-  for thumb in @held { loose[thumb] = placed[thumb] }
-  settled = settle(@rules, loose, search) else return :dead_end
-  steps = @farthest_held_move(placed, settled)
+  for thumb in @held { rearmost[thumb] = placed[thumb] }
+  settled = settle(@rules, rearmost, search) else return :dead_end
+  rearmost = settled
+  steps = @farthest_held_move(placed, rearmost)
   if steps > 0 { return :skip(steps) }
   :fits(settle(@rules, placed, push) else panic("the other thumbs were just found to have room"))
 }

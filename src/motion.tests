@@ -52,6 +52,14 @@ test "the search doesn't visit each of a quadrillion stops" {
     == moved(hundred(meeting), [20, 30, 60], held, shift).map(value => value * unit)
 }
 
+// Only the steps from stop 30,000 to stop 35,000 are gaps that these rules allow.
+test "pushing a span along a long list of stops doesn't take quadratic time" {
+  stops = Stops.listed(List.filled_by(100_000, i => i * i))
+  rules = Rules { stops, min_gap: 60_000, max_gap: 70_000, meeting: :push }
+  start = [33_000, 33_001, 33_002].map(i => i * i)
+  expect Motion { rules, start, held: [0, 1] }.at_least(3001, :down) is none
+}
+
 test "every move in a small world is the one that listing all layouts finds" {
   meeting = each(Meeting.all)
   var rng = random.new(1)
