@@ -1,5 +1,11 @@
 # Notes
 
+## Open questions
+- Does a first direction count if no thumb of the stack can move that way, as at the track's end? Here it doesn't, and the choice stays open. Otherwise a twitch would jam the whole drag.
+- Should a pushing thumb pull its neighbor at the greatest gap, or stop? Here it pulls.
+- On uneven stops, should a span keep its width in value or in stops? Here it keeps its count of stops, since its width in value may fit nowhere else.
+- Can each pair of thumbs have its own gaps? Here one least and one greatest gap apply to all neighbors.
+
 ## Rules that must always hold
 1. Every thumb rests on an allowed stop, even in the middle of a drag.
 2. Neighboring thumbs are never closer than the least gap, or farther apart than the greatest.
@@ -7,3 +13,17 @@
 4. When thumbs are stacked, the first direction of my drag decides which one moves, so I can pull them apart.
 5. Thumbs that I pushed return to their old values if I drag back before I let go.
 6. I get a preview of every change, and a commit only when a change is finished. A canceled drag changes nothing.
+
+## Other rules
+- A dragged thumb goes to the allowed place that's nearest on the screen, and a tie goes to the shorter move. A span follows by its lowest thumb.
+- A thumb that's pressed off its center doesn't jump.
+- A press midway between two thumbs brings the lower one.
+- All the thumbs under a press are a stack, even if their values differ. The foremost one that can move leaves it. On one stop, a higher index counts as higher.
+- A click on a stack gives the focus to its highest thumb, unless one of them already has it. Keys move only what has the focus, even in a stack.
+- A span that's pressed takes along any thumbs that are stacked on its ends.
+- Passing thumbs keep their gaps too, so a thumb jumps over its neighbor's least gap, and can't leave too wide a gap behind it.
+- An arrow along the track moves the way that it points. Across the track, up and right increase. Home goes toward the lowest stop and End toward the highest.
+- A key that can't move within its own step jumps to the next place that's allowed, if there is one.
+- During a drag, keys and further presses are ignored.
+- While the track has no length, the pointer moves nothing.
+- The first thumb has the focus at the start, and whenever the number of thumbs changes.

@@ -1,3 +1,73 @@
 # multislider
 
-The logic of a slider with many thumbs, as a Stet package. SPEC.md says what it's for.
+The logic of a slider with several thumbs on one stepped track, for price filters, threshold editors and gradient bars. It's a Stet package that draws nothing: you pass it pointer and key events, and it gives you each thumb's value and position.
+
+Add it with `stet add PATH/TO/THIS/FOLDER ui/multislider`.
+
+```stet
+import ui/multislider { Point, Rules, Slider, Stops, Track }
+
+fn main() {
+  rules = Rules { stops: Stops.stepped(0, 100, 5), min_gap: 10, meeting: :push }
+  var slider = Slider(rules, [20, 50], Track { start: 0.0, length: 400.0 })
+
+  _ = slider.handle(:press(Point { x: 80.0 }))
+  if slider.handle(:move(Point { x: 280.0 })).preview is some(values) {
+    Console.print("pushed to {values}")  // [70, 80]
+  }
+
+  if slider.handle(:release(Point { x: 100.0 })).commit is some(values) {
+    Console.print("save {values}, draw at {slider.positions()}")  // [25, 50] and [100, 200]
+  }
+}
+```
+
+demo/main.stet is a longer program, which draws a price filter as text.
+
+## Declaring a slider
+`Slider(rules, values, track, controls)` makes a thumb for each value, or fails with a `Problem` that says which rule they break. `controls` may be left out. Values are whole numbers within 2^53 of zero, so count in cents or thousandths if you need fractions.
+
+| Field | Default | Meaning |
+|-|-|-|
+| `Rules.stops` | | `Stops.stepped(first, last, step)`, whose steps must land on `last`, or `Stops.listed([0, 10, 25, 100])` |
+| `Rules.min_gap`, `max_gap` | 0, none | The least and greatest difference in value between neighbors |
+| `Rules.meeting` | `:block` | `:block` stops at a neighbor. `:push` pushes it at the least gap and pulls it at the greatest. `:pass` goes by it |
+| `Track.start`, `length` | start 0 | Where the thumbs' centers run, from the left or top, in the pointer's units |
+| `Track.orientation` | `:left_to_right` | Or `:right_to_left`, `:bottom_to_top`, `:top_to_bottom`. y grows downward |
+| `Track.spacing` | `:by_value` | `:even` puts listed stops the same distance apart |
+| `Controls.thumb_radius` | 8 | How near a thumb's center a press has to be |
+| `Controls.stack_threshold` | 0 | How far a drag goes before it picks a thumb from a stack. Try 3 for touch |
+| `Controls.drags_spans` | false | Whether a press between two thumbs drags both |
+| `Controls.page_steps` | 10 | How many stops Page Up and Page Down move |
+
+## Events
+`slider.handle(event)` returns two optional notices, each with all the values. `preview` comes whenever thumbs move, and `commit` when a change is finished. A key gives both at once.
+
+| Event | What it does |
+|-|-|
+| `:press(point)` | Takes the thumb, stack or span there, or else brings the nearest thumb. Only the coordinate along the track counts, so send just the presses that hit your slider |
+| `:grab(point)` | Starts dragging whatever has the focus, for a handle of your own |
+| `:move(point)`, `:release(point)` | Continues or finishes the drag. Send only the pointer that started it |
+| `:cancel` | Abandons the drag. Send it for Escape, or if the pointer is lost |
+| `:key(key)` | Moves what has the focus, by `:left`, `:right`, `:up`, `:down`, `:page_up`, `:page_down`, `:home` or `:end` |
+
+| On a slider | What it is |
+|-|-|
+| `values`, `committed` | The values now, and at the last commit. A thumb keeps its index when it passes another |
+| `positions()`, `position_of(stop)` | Where to draw the thumbs, or a tick |
+| `focus`, `focus_thumb(i)`, `focus_span(i, j)` | The thumbs that keys move. A drag gives the focus to what it holds |
+| `is_dragging()` | Whether a drag is under way |
+| `set_values(values)` | Replaces, adds or removes thumbs, or fails and changes nothing. It ends any drag, and gives no notices |
+| `track`, `controls` | Assign to these at any time, as after a resize |
+
+With ten thumbs an event takes microseconds, however many even steps there are. On listed stops, it can take time in proportion to the stops where the gaps don't fit.
+
+## What's proved
+- After any events, every thumb is on a declared stop and every gap is respected. Thumbs change order only if they pass.
+- Unless thumbs push, an event takes only the thumbs that it leaves in focus away from their committed values.
+- A drag that comes back to where it was pressed puts every thumb back where the press left it.
+- An event gives a preview exactly when the values change, and a commit exactly when the committed values do. Nothing is committed during a drag, and canceling restores the committed values.
+
+**Only tested:** which thumb a press or a stack gives, how far the pointer or a key moves it, that pushed thumbs come back bit by bit during a retreat, positions, and that every event finishes without a panic. Moves and whole drags are compared with a model that lists every layout of small sliders.
+
+**Checked at run time,** with a panic: that coordinates are finite, that lengths and gaps aren't negative, and that a thumb given the focus exists.
