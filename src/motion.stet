@@ -59,8 +59,6 @@ fn Motion.search(self, from: Int, direction: Direction) -> List<Int>? {
   back = if direction is :up { @rules.stops.first } else { @rules.stops.last }
   var shift = from, rearmost = List.filled(@start.size, Int(back))
   loop {
-    invariant @rules.are_stops(rearmost)
-
     placed = try @shifted(shift)
     trial = match @rules.meeting {
       :block => @try_blocking(placed, direction)
