@@ -65,7 +65,7 @@ With ten thumbs an event takes microseconds, however many even steps there are. 
 ## What's proved
 - After any events, every thumb is on a declared stop and every gap is respected. Thumbs change order only if they pass.
 - Unless thumbs push, an event takes only the thumbs that it leaves in focus away from their committed values.
-- A drag that comes back to where it was pressed puts every thumb back where the press left it.
+- After a press and any moves, moving back to the pressed point puts every thumb back where the press left it.
 - An event gives a preview exactly when the values change, and a commit exactly when the committed values do. Nothing is committed during a drag, and canceling restores the committed values.
 
 **Only tested:** which thumb a press or a stack gives, how far the pointer or a key moves it, that pushed thumbs come back bit by bit during a retreat, positions, and that every event finishes without a panic. Moves and whole drags are compared with a model that lists every layout of small sliders.

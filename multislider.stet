@@ -74,6 +74,8 @@ pub type Slider {
   claim @values.size == @committed.size
   // Only a drag has values that aren't committed.
   claim @drag is not none or @values == @committed
+  // The rules are always those that the author declared.
+  claim every method { identical(@rules, old @rules) }
 
 // Makes a slider with a thumb at each value. Values that break the rules are refused, not adjusted.
 pub fn Slider.new(
@@ -138,8 +140,6 @@ pub fn Slider.focus_span(edit self, one: Size, other: Size) {
 
 // Applies an event, and says what it changed. During a drag, keys and further presses are ignored.
 pub fn Slider.handle(edit self, event: Event) -> Notices {
-  claim identical(@rules, old @rules)
-
   // Every change has a preview, and every change of the committed values has a commit.
   claim notice_tells(result.preview, old @values, @values)
   claim notice_tells(result.commit, old @committed, @committed)
