@@ -1,11 +1,5 @@
 # Notes
 
-## Open questions
-- Does a first direction count if no thumb of the stack can move that way, as at the track's end? Here it doesn't, and the choice stays open. Otherwise a twitch would jam the whole drag.
-- Should a pushing thumb pull its neighbor at the greatest gap, or stop? Here it pulls.
-- On uneven stops, should a span keep its width in value or in stops? Here it keeps its count of stops, since its width in value may fit nowhere else.
-- Can each pair of thumbs have its own gaps? Here one least and one greatest gap apply to all neighbors.
-
 ## Rules that must always hold
 1. Every thumb rests on an allowed stop, even in the middle of a drag.
 2. Neighboring thumbs are never closer than the least gap, or farther apart than the greatest.
@@ -19,8 +13,12 @@
 - A thumb that's pressed off its center doesn't jump.
 - A press midway between two thumbs brings the lower one.
 - All the thumbs under a press are a stack, even if their values differ. The foremost one that can move leaves it. On one stop, a higher index counts as higher.
+- A direction in which no stacked thumb can move, as at the track's end, picks nothing, and the choice stays open.
 - A click on a stack gives the focus to its highest thumb, unless one of them already has it. Keys move only what has the focus, even in a stack.
 - A span that's pressed takes along any thumbs that are stacked on its ends.
+- On uneven stops, a span keeps its count of stops, and not its width in value.
+- One least and one greatest gap apply to all neighbors.
+- A pushing thumb pulls its neighbor at the greatest gap.
 - Passing thumbs keep their gaps too, so a thumb jumps over its neighbor's least gap, and can't leave too wide a gap behind it.
 - An arrow along the track moves the way that it points. Across the track, up and right increase. Home goes toward the lowest stop and End toward the highest.
 - A key that can't move within its own step jumps to the next place that's allowed, if there is one.
