@@ -3,40 +3,76 @@
 import multislider { Controls, Event, Meeting, Orientation, Point, Slider, Spacing, Track }
 import random
 
+import ./helpers { pixels }
 import ./model { World }
 
-// A world on the screen. A place is a number of pixels from the track's low end. Stops are at
-// multiples of 10, so a pointer that avoids multiples of 5 is never midway between two.
-data Screen { world: World, orientation: Orientation, spacing: Spacing, drags_spans: Bool }
-
-fn Screen.place(self, value: Int) -> Int {
-  10 * if @spacing is :even { @world.stops_below(value) } else { value - @world.stops[0] }
+// A world on the screen. All its lengths are in half pixels, and a spot is a number of those from
+// the track's low end. A place is a spot times the extent, so that every stop is at a whole one.
+data Screen {
+  world: World,
+  start: Int,
+  length: Int,
+  orientation: Orientation,
+  spacing: Spacing,
+  radius: Int,
+  threshold: Int,
+  drags_spans: Bool,
 }
 
-fn Screen.length(self) -> Int { @place(@world.stops[@world.stops.size - 1]) }
+// Tracks are short, and most have every stop on a half pixel, so the pointer is often on a
+// boundary.
+fn Screen.random(edit rng: random.Rng, meeting: Meeting) -> Screen {
+  var screen = Screen {
+    world: World.random(edit rng, meeting),
+    start: rng.below(200) - 100,
+    length: 1 + rng.below(200),
+    orientation: Orientation.all[rng.below(4)],
+    spacing: Spacing.all[rng.below(2)],
+    radius: rng.below(6),
+    threshold: max(0, rng.below(9) - 3),
+    drags_spans: rng.below(2) == 0,
+  }
 
-fn Screen.point(self, place: Int) -> Point {
+  if rng.below(4) > 0 { screen.length = screen.extent() * (1 + rng.below(20)) }
+  screen
+}
+
+fn Screen.offset(self, value: Int) -> Int {
+  if @spacing is :even { @world.stops_below(value) } else { value - @world.stops[0] }
+}
+
+fn Screen.extent(self) -> Int { max(1, @offset(@world.stops[@world.stops.size - 1])) }
+
+fn Screen.place(self, value: Int) -> Int { @offset(value) * @length }
+
+fn Screen.point(self, spot: Int) -> Point {
   match @orientation {
-    :left_to_right => Point { x: F64(37 + place) }
-    :right_to_left => Point { x: F64(37 + @length() - place) }
-    :top_to_bottom => Point { y: F64(37 + place) }
-    :bottom_to_top => Point { y: F64(37 + @length() - place) }
+    :left_to_right => Point { x: pixels(@start + spot) }
+    :right_to_left => Point { x: pixels(@start + @length - spot) }
+    :top_to_bottom => Point { y: pixels(@start + spot) }
+    :bottom_to_top => Point { y: pixels(@start + @length - spot) }
   }
 }
 
 fn Screen.slider(self, values: [Int]) -> Slider {
   track = Track {
-    start: 37.0,
-    length: F64(@length()),
+    start: pixels(@start),
+    length: pixels(@length),
     orientation: @orientation,
     spacing: @spacing,
   }
 
-  Slider(@world.rules(), values, track, Controls { thumb_radius: 2.0, drags_spans: @drags_spans })
+  Slider(@world.rules(), values, track, Controls {
+    thumb_radius: pixels(@radius),
+    stack_threshold: pixels(@threshold),
+    drags_spans: @drags_spans,
+  })
 }
 
-// A place on the track or a little beyond it, which is a multiple of 5.
-fn Screen.random_place(self, edit rng: random.Rng) -> Int { 5 * (rng.below(@length() / 5 + 7) - 3) }
+// Half the time this is beside `near`. Otherwise it's anywhere on the track or a little beyond it.
+fn Screen.random_spot(self, edit rng: random.Rng, near: Int) -> Int {
+  if rng.below(2) == 0 { near + rng.below(13) - 6 } else { rng.below(@length + 61) - 30 }
+}
 
 // What a press holds, and the place that the drag is measured from. On a stack it holds nothing
 // yet.
@@ -53,12 +89,15 @@ fn Screen.grip(self, start: [Int], press: Int) -> (List<Size>, Int) {
     return (thumbs.filter(i => start[below[0]] <= start[i] <= start[above[0]]), press)
   }
 
+  // The sort is stable, so a press midway brings the lower thumb.
   nearest = (below + above).sorted_by(i => (@place(start[i]) - press).abs())[0]
   ([nearest], @place(start[nearest]))
 }
 
 fn Screen.thumbs_under(self, start: [Int], press: Int) -> List<Size> {
-  List.filled_by(start.size, i => Size(i)).filter(i => (@place(start[i]) - press).abs() <= 2)
+  List
+    .filled_by(start.size, i => Size(i))
+    .filter(i => (@place(start[i]) - press).abs() <= @radius * @extent())
 }
 
 fn expect_drag_matches(
@@ -68,28 +107,35 @@ fn expect_drag_matches(
   edit rng: random.Rng,
 ) {
   start = copy slider.values
-  on_thumb = screen.place(start[rng.below(start.size)])
-  press = 1 + if rng.below(2) == 0 { on_thumb } else { screen.random_place(edit rng) }
-  (gripped, origin) = screen.grip(start, press)
+  on_thumb = screen.place(start[rng.below(start.size)]) / screen.extent()
+  press = screen.random_spot(edit rng, on_thumb)
+  (gripped, origin) = screen.grip(start, press * screen.extent())
   var held = gripped, shown = copy start
   for turn in 0..6 {
-    place = if turn == 0 { press } else { screen.random_place(edit rng) + 2 }
-    if held.is_empty() and place != press {
-      sign = (place - press).sign()
-      free = screen.thumbs_under(start, press)
+    spot = if turn == 0 { press } else { screen.random_spot(edit rng, press) }
+    if held.is_empty() and (spot - press).abs() > screen.threshold {
+      sign = (spot - press).sign()
+      free = screen.thumbs_under(start, origin)
         .filter(i => screen.world.moves(layouts, start, [i]).any((shift, _) => shift * sign > 0))
-      if free.max_by(i => i * sign) is some(thumb) { held = [thumb] }
+      if free.max_by(i => (start[i] * sign, i * sign)) is some(thumb) { held = [thumb] }
     }
 
     expected = if held.is_empty() {
       copy start
     } else {
-      goal = screen.place(start[held[0]]) + place - origin
-      moves = screen.world.moves(layouts, start, held).values()
-      copy moves.sorted_by(layout => (screen.place(layout[held[0]]) - goal).abs())[0]
+      from = screen.place(start[held[0]])
+      goal = from + spot * screen.extent() - origin
+
+      // The nearest place wins, and a tie goes to the shorter move.
+      copy screen.world.moves(layouts, start, held)
+        .values()
+        .sorted_by(layout => {
+          to = screen.place(layout[held[0]])
+          ((to - goal).abs(), (to - from).abs())
+        })[0]
     }
 
-    point = screen.point(place)
+    point = screen.point(spot)
     notices = slider.handle(match turn {
       0 => :press(point)
       5 => :release(point)
@@ -97,6 +143,7 @@ fn expect_drag_matches(
     })
 
     expect slider.values == expected
+    expect held.is_empty() or slider.focus == held
     expect notices.preview == if expected != shown { some(expected) } else { none }
     expect notices.commit == if turn == 5 and expected != start { some(expected) } else { none }
     shown = expected
@@ -106,14 +153,8 @@ fn expect_drag_matches(
 test "every drag in a small world gives the model's values and notices" {
   meeting = each(Meeting.all)
   var rng = random.new(2)
-  for _ in 0..300 {
-    screen = Screen {
-      world: World.random(edit rng, meeting),
-      orientation: Orientation.all[rng.below(4)],
-      spacing: Spacing.all[rng.below(2)],
-      drags_spans: rng.below(2) == 0,
-    }
-
+  for _ in 0..600 {
+    screen = Screen.random(edit rng, meeting)
     layouts = screen.world.layouts()
     start = rng.choice(layouts) else continue
     var slider = screen.slider(start)

@@ -14,6 +14,8 @@ pub fn percent(
 
 pub fn at(x: Int) -> Point { Point { x: F64(x) } }
 
+pub fn pixels(half_pixels: Int) -> F64 { F64(half_pixels) / 2.0 }
+
 // Presses at the first x and moves to the others, and returns the values after each move.
 pub fn drag_along(edit slider: Slider, path: [Int]) -> List<List<Int>> {
   _ = slider.handle(:press(at(path[0])))
