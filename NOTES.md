@@ -7,11 +7,12 @@
 4. When thumbs are stacked, the first direction of my drag decides which one moves, so I can pull them apart.
 5. Thumbs that I pushed return to their old values if I drag back before I let go.
 6. I get a preview of every change, and a commit only when a change is finished. A canceled drag changes nothing.
+7. A click on a thumb, even on its very edge, changes no value.
+8. A pointer exactly on a boundary gets the answer that the rules give, wherever it is on the track and whichever way the track runs.
 
 ## Other rules
-- A dragged thumb goes to the allowed place that's nearest on the screen, and a tie goes to the shorter move. A span follows by its lowest thumb.
+- A dragged thumb goes to the allowed place that's nearest on the screen. A span follows by its lowest thumb.
 - A thumb that's pressed off its center doesn't jump.
-- A press midway between two thumbs brings the lower one.
 - All the thumbs under a press are a stack, even if their values differ. The foremost one that can move leaves it. On one stop, a higher index counts as higher.
 - A direction in which no stacked thumb can move, as at the track's end, picks nothing, and the choice stays open.
 - A click on a stack gives the focus to its highest thumb, unless one of them already has it. Keys move only what has the focus, even in a stack.

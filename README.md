@@ -60,6 +60,8 @@ demo/main.stet is a longer program, which draws a price filter as text.
 | `set_values(values)` | Replaces, adds or removes thumbs, or fails and changes nothing. It ends any drag, and gives no notices |
 | `track`, `controls` | Assign to these at any time, as after a resize |
 
+A pointer that's exactly on a boundary gets the same answer all along the track, whichever way that runs. A press no farther than the radius from a thumb's center is on that thumb, a drag picks from a stack only once it's farther than the threshold, a press midway brings the lower thumb, and a tie goes to the shorter move. These are decided without rounding, for any size of track or of values. The only limit is in the F64s that you pass, which hold every half pixel within 2^52 of zero and every whole one within 2^53, but not a number such as 0.1. The positions that you get back for drawing are rounded.
+
 With ten thumbs an event takes microseconds, however many even steps there are. On listed stops, it can take time in proportion to the stops where the gaps don't fit.
 
 ## What's proved
@@ -68,6 +70,6 @@ With ten thumbs an event takes microseconds, however many even steps there are. 
 - After a press and any moves, moving back to the pressed point puts every thumb back where the press left it.
 - An event gives a preview exactly when the values change, and a commit exactly when the committed values do. Nothing is committed during a drag, and canceling restores the committed values.
 
-**Only tested:** which thumb a press or a stack gives, how far the pointer or a key moves it, that pushed thumbs come back bit by bit during a retreat, positions, and that every event finishes without a panic. Moves and whole drags are compared with a model that lists every layout of small sliders.
+**Only tested:** which thumb a press or a stack gives, how far the pointer or a key moves it, the answers on a boundary, that pushed thumbs come back bit by bit during a retreat, positions, and that every event finishes without a panic. Moves and whole drags are compared with a model that lists every layout of small sliders. Boundaries are also tried on tracks of up to 2^50 pixels, with values of any size.
 
 **Checked at run time,** with a panic: that coordinates are finite, that lengths and gaps aren't negative, and that a thumb given the focus exists.

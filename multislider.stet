@@ -4,13 +4,14 @@
 pub module
 
 import ./src/drag { Drag, follow, heading }
+import ./src/fraction { Fraction }
 import ./src/keyboard { after_key }
 import ./src/motion { Motion }
 import ./src/picking { leaver, press_on_span, press_on_thumb, press_on_track, span_between }
 import ./src/problem
 import ./src/rules { check_layout }
 import ./src/stops
-import ./src/track { Scale, fraction_at }
+import ./src/track { Scale, fraction_at, fraction_of }
 
 pub type Coordinate = track.Coordinate
 pub type Keystroke = keyboard.Keystroke
@@ -206,8 +207,8 @@ fn Slider.press(edit self, point: Point) {
   @drag_to(point)
 }
 
-fn Slider.drag_for_press(self, pointer: F64) -> Drag {
-  radius = @controls.thumb_radius / @track.length
+fn Slider.drag_for_press(self, pointer: Fraction) -> Drag {
+  radius = fraction_of(@track, @controls.thumb_radius)
   if press_on_thumb(@values, @scale(), pointer, radius) is some(drag) { return drag }
   if @controls.drags_spans and press_on_span(@values, @scale(), pointer) is some(drag) {
     return drag
@@ -227,7 +228,8 @@ fn Slider.drag_to(edit self, point: Point) {
   pointer = fraction_at(@track, point) else return
   origin = drag.origin
   if drag.hold is :stack(stack) {
-    if (pointer - origin).abs() <= @controls.stack_threshold / @track.length { return }
+    threshold = fraction_of(@track, @controls.stack_threshold)
+    if pointer.minus(origin).abs().compare(threshold) <= 0 { return }
     direction = heading(origin, pointer) else return
     thumb = leaver(@rules, @committed, stack, direction) else return
     drag.hold = :thumbs([thumb])

@@ -44,7 +44,7 @@ fn press_at(edit slider: Slider, point: Point) {
   claim if slider.drag is some(drag) {
     fraction_at(slider.track, point) is some(pointer)
       and (drag.hold is :thumbs(_)
-        or (pointer == drag.origin and slider.values == slider.committed))
+        or (identical(pointer, drag.origin) and slider.values == slider.committed))
   }
 
   _ = slider.handle(:press(point))

@@ -4,11 +4,12 @@
 // previous one. That's why pushed thumbs come back when the pointer retreats.
 
 import ./direction { Direction }
+import ./fraction { Fraction }
 import ./motion { Motion }
 import ./track { Scale }
 
 // The held thumbs are where they started when the pointer is at the fraction `origin`.
-pub data Drag { origin: F64, hold: Hold }
+pub data Drag { origin: Fraction, hold: Hold }
 
 // Both lists are in the thumbs' order on the track.
 pub type Hold =
@@ -18,24 +19,25 @@ pub type Hold =
   | stack(List<Size>)
 
 // Returns the way that the pointer has gone, or none if it's at the origin.
-pub fn heading(origin: F64, pointer: F64) -> Direction? {
-  if pointer > origin { :up } else if pointer < origin { :down } else { none }
+pub fn heading(origin: Fraction, pointer: Fraction) -> Direction? {
+  order = pointer.compare(origin)
+  if order > 0 { :up } else if order < 0 { :down } else { none }
 }
 
 // Returns the layout in which the first held thumb has gone most nearly as far as the pointer. A
 // tie goes to the shorter move.
-pub fn follow(motion: Motion, scale: Scale, origin: F64, pointer: F64) -> List<Int> {
+pub fn follow(motion: Motion, scale: Scale, origin: Fraction, pointer: Fraction) -> List<Int> {
   proved require motion.rules.allows(motion.start)
   claim motion.can_give(result)
-  claim if pointer == origin { result == motion.start }
+  claim if identical(pointer, origin) { result == motion.start }
 
   direction = heading(origin, pointer) else return motion.start
-  travel = (pointer - origin).abs()
   thumb = motion.held[0]
   from = motion.start[thumb]
-  steps = scale.steps_within(travel, from, direction)
+  goal = scale.fraction(from).plus(pointer.minus(origin))
+  reached = scale.at_or_beyond(goal, direction.opposite()) else panic("the thumb came from a stop")
+  steps = scale.stops.steps_between(from, reached)
   near = motion.at_most(steps, direction)
   far = motion.at_least(steps + 1, direction) else return near
-  midway = (scale.distance(from, near[thumb]) + scale.distance(from, far[thumb])) / 2.0
-  if travel > midway { far } else { near }
+  if heading(scale.midway(near[thumb], far[thumb]), goal) == direction { far } else { near }
 }

@@ -2,15 +2,17 @@
 
 import ./direction { Direction }
 import ./drag { Drag }
+import ./fraction { Fraction }
 import ./motion { Motion }
 import ./rules { Rules }
 import ./track { Scale }
 
 // Starts a drag of what's within `radius` of a press, if anything is. Both numbers are fractions of
 // the track. Thumbs on different stops can be a stack, since on a fine scale they look like one.
-pub fn press_on_thumb(values: [Int], scale: Scale, pointer: F64, radius: F64) -> Drag? {
-  under = in_track_order(values)
-    .filter(thumb => (scale.fraction(values[thumb]) - pointer).abs() <= radius)
+pub fn press_on_thumb(values: [Int], scale: Scale, pointer: Fraction, radius: Fraction) -> Drag? {
+  low = try scale.at_or_beyond(pointer.minus(radius), :up)
+  high = try scale.at_or_beyond(pointer.plus(radius), :down)
+  under = in_track_order(values).filter(thumb => low <= values[thumb] <= high)
   if under.is_empty() { return none }
   Drag { origin: pointer, hold: if under.size == 1 { :thumbs(under) } else { :stack(under) } }
 }
@@ -28,8 +30,9 @@ pub fn leaver(rules: Rules, start: [Int], stack: [Size], direction: Direction) -
 
 // Starts a drag of the span that a press is in, if it has a thumb on each side. A stack at either
 // end goes along whole, or the part that was left would block it.
-pub fn press_on_span(values: [Int], scale: Scale, pointer: F64) -> Drag? {
-  low = try values.filter(value => scale.fraction(value) < pointer).max()
+pub fn press_on_span(values: [Int], scale: Scale, pointer: Fraction) -> Drag? {
+  stop = try scale.at_or_beyond(pointer, :down)
+  low = try values.filter(value => value <= stop).max()
   high = try values.filter(value => value > low).min()
   Drag {
     origin: pointer,
@@ -37,15 +40,18 @@ pub fn press_on_span(values: [Int], scale: Scale, pointer: F64) -> Drag? {
   }
 }
 
-// Starts a drag as if the nearest thumb had been pressed and then brought to the pointer.
-pub fn press_on_track(values: [Int], scale: Scale, pointer: F64) -> Drag {
-  fractions = values.map(value => scale.fraction(value))
+// Starts a drag as if the nearest thumb had been pressed and then brought to the pointer. A press
+// midway brings the lower one.
+pub fn press_on_track(values: [Int], scale: Scale, pointer: Fraction) -> Drag {
   order = in_track_order(values)
-  below = order.count(thumb => fractions[thumb] < pointer)
-  neighbors = order[..below].last_items(1) + order[below..].first_items(1)
-  nearest =
-    neighbors.min_by(thumb => (fractions[thumb] - pointer).abs()) else panic("a slider has a thumb")
-  Drag { origin: fractions[nearest], hold: :thumbs([nearest]) }
+  stop = scale.at_or_beyond(pointer, :down)
+  below = if stop is some(highest) { values.count(value => value <= highest) } else { 0 }
+
+  // Beyond the outermost thumb, both of these are that thumb.
+  (lower, upper) = (order[max(below - 1, 0)], order[min(below, order.size - 1)])
+  is_past_midway = pointer.compare(scale.midway(values[lower], values[upper])) > 0
+  nearest = if is_past_midway { upper } else { lower }
+  Drag { origin: scale.fraction(values[nearest]), hold: :thumbs([nearest]) }
 }
 
 // Returns two thumbs and those between them, in their order on the track.

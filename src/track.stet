@@ -1,7 +1,8 @@
 // Where the stops are on the screen. A fraction is a place along the track, from 0 at the first
-// stop to 1 at the last.
+// stop to 1 at the last. It's exact, and only the positions for drawing are rounded.
 
 import ./direction { Direction }
+import ./fraction { Fraction }
 import ./stops { Stops }
 
 // These are in any unit that the pointer also uses, such as pixels.
@@ -31,15 +32,19 @@ pub data Track {
 
 // Returns the fraction that's level with a point, which is outside 0 to 1 beyond the track's ends.
 // A track with no length, such as a hidden one, has none.
-pub fn fraction_at(track: Track, point: Point) -> F64? {
+pub fn fraction_at(track: Track, point: Point) -> Fraction? {
   if track.length == 0.0 { return none }
   along = if track.orientation.is_vertical { point.y } else { point.x }
-  track.mirrored((along - track.start) / track.length)
+  from_start = Fraction.from_float(along).minus(Fraction.from_float(track.start))
+  share = from_start.over(Fraction.from_float(track.length))
+  if track.orientation.grows_with_axis { share } else { Fraction(1, 1).minus(share) }
 }
 
-// Converts between a fraction and a share of the track that's measured from its left or top.
-fn Track.mirrored(self, share: F64) -> F64 {
-  if @orientation.grows_with_axis { share } else { 1.0 - share }
+// Returns a distance on the screen as a fraction of the track.
+pub fn fraction_of(track: Track, distance: Length) -> Fraction {
+  require track.length > 0.0
+
+  Fraction.from_float(distance).over(Fraction.from_float(track.length))
 }
 
 // A track with its stops laid out on it.
@@ -47,27 +52,27 @@ pub data Scale { track: Track, stops: read Stops }
 
 // Returns a stop's x, or its y on a vertical track.
 pub fn Scale.position(self, stop: Int) -> F64 {
-  @track.start + @track.length * @track.mirrored(@fraction(stop))
+  share = F64(@offset(stop)) / F64(@units())
+  from_start = if @track.orientation.grows_with_axis { share } else { 1.0 - share }
+  @track.start + @track.length * from_start
 }
 
-pub fn Scale.fraction(self, stop: Int) -> F64 {
-  if @extent() == 0 { 0.0 } else { F64(@offset(stop)) / F64(@extent()) }
+pub fn Scale.fraction(self, stop: Int) -> Fraction { Fraction(@offset(stop), @units()) }
+
+// The fraction that's halfway between two stops.
+pub fn Scale.midway(self, a: Int, b: Int) -> Fraction {
+  Fraction(@offset(a) + @offset(b), 2 * @units())
 }
 
-// The distance between two stops, as a fraction of the track.
-pub fn Scale.distance(self, a: Int, b: Int) -> F64 { (@fraction(a) - @fraction(b)).abs() }
-
-// Counts the whole steps from a stop that fit both in this distance and on the track.
-pub fn Scale.steps_within(self, distance: F64, from: Int, direction: Direction) -> Size {
-  room = if direction is :up { @extent() - @offset(from) } else { @offset(from) }
-  units = (distance * F64(@extent())).to_int_clamped(0, room)
+// Returns the nearest stop that's at a fraction or beyond it, if there's one in that direction.
+pub fn Scale.at_or_beyond(self, fraction: Fraction, direction: Direction) -> Int? {
+  rounded = fraction.share_of(@units(), if direction is :up { :ceiling } else { :floor })
+  last = @offset(@stops.last)
+  offset = if direction is :up { max(rounded, 0) } else { min(rounded, last) }
+  if offset < 0 or offset > last { return none }
   match @track.spacing {
-    :even => units
-    :by_value => {
-      reached = @stops.at_or_beyond(from + direction.signed(units), direction.opposite())
-        else panic("the move was limited to the track")
-      @stops.steps_between(from, reached)
-    }
+    :by_value => @stops.at_or_beyond(@stops.first + offset, direction)
+    :even => @stops.value_at(offset)
   }
 }
 
@@ -79,4 +84,5 @@ fn Scale.offset(self, stop: Int) -> Int {
   }
 }
 
-fn Scale.extent(self) -> Int { @offset(@stops.last) }
+// How many of those units long the track is. A lone stop is at the low end of a track of one.
+fn Scale.units(self) -> Int { max(@offset(@stops.last), 1) }

@@ -1,0 +1,65 @@
+// Exact fractions, for deciding which side of a boundary the pointer is on. Floats won't do, since
+// 68/1000 - 6/100 is then more than 8/1000.
+
+import big { Integer }
+
+// These aren't reduced, so compare them with `compare`, and not with `==`.
+pub type Fraction { numerator: Integer, denominator: Integer } where denominator.sign() > 0
+
+pub fn Fraction.new(numerator: Int, denominator: Int) -> Fraction {
+  require denominator > 0
+
+  Fraction { numerator: Integer.from_int(numerator), denominator: Integer.from_int(denominator) }
+}
+
+// Every float is a whole number of 53 bits, times a power of two.
+pub fn Fraction.from_float(number: F64) -> Fraction {
+  if number == 0.0 { return Fraction(0, 1) }
+  (mantissa, exponent) = number.frexp()
+  digits = mantissa.ldexp(53).to_int() else panic("the number is finite")
+
+  // Leaving out the zeros keeps whole and half pixels small, and so quick to work with.
+  zeros = digits.trailing_zeros()
+  power = exponent - 53 + zeros
+  Fraction {
+    numerator: Integer.from_int(digits >> zeros).shl(max(power, 0)),
+    denominator: Integer.from_int(1).shl(max(-power, 0)),
+  }
+}
+
+pub fn Fraction.plus(self, other: Fraction) -> Fraction {
+  Fraction {
+    numerator: @numerator.mul(other.denominator).add(other.numerator.mul(@denominator)),
+    denominator: @denominator.mul(other.denominator),
+  }
+}
+
+pub fn Fraction.minus(self, other: Fraction) -> Fraction {
+  Fraction {
+    numerator: @numerator.mul(other.denominator).sub(other.numerator.mul(@denominator)),
+    denominator: @denominator.mul(other.denominator),
+  }
+}
+
+// The divisor has to be above zero.
+pub fn Fraction.over(self, divisor: Fraction) -> Fraction {
+  Fraction {
+    numerator: @numerator.mul(divisor.denominator),
+    denominator: @denominator.mul(divisor.numerator),
+  }
+}
+
+pub fn Fraction.abs(self) -> Fraction { Fraction { ..self, numerator: @numerator.abs() } }
+
+// Returns -1, 0 or 1, as this is less than, equal to or greater than the other.
+pub fn Fraction.compare(self, other: Fraction) -> Int {
+  claim if identical(self, other) { result == 0 }
+
+  @numerator.mul(other.denominator).compare(other.numerator.mul(@denominator))
+}
+
+// Returns this fraction of a number, rounded. If that's beyond an Int, it returns the nearest Int.
+pub fn Fraction.share_of(self, whole: Int, rounding: Round) -> Int {
+  share = @numerator.mul_int(whole).div_rounded(@denominator, rounding) else never
+  share.to_int() else if share.negative { Int.min_value() } else { Int.max_value() }
+}
