@@ -8,7 +8,7 @@
 5. Thumbs that I pushed return to their old values if I drag back before I let go.
 6. I get a preview of every change, and a commit only when a change is finished. A canceled drag changes nothing.
 7. A click on a thumb, even on its very edge, changes no value.
-8. A pointer exactly on a boundary gets the answer that the rules give, wherever it is on the track and whichever way the track runs.
+8. A pointer exactly on a boundary gets the answer that the rules in README.md give, wherever it is on the track and whichever way the track runs.
 
 ## Other rules
 - A dragged thumb goes to the allowed place that's nearest on the screen. A span follows by its lowest thumb.
