@@ -1,165 +1,122 @@
-// Whole gestures, compared with the model, and events in any order.
+// Whole gestures and events in any order, compared with the model.
 
-import multislider { Controls, Event, Meeting, Orientation, Point, Slider, Spacing, Track }
+import multislider { Controls, Event, Keystroke, Meeting, Notices, Slider, Track }
 import random
 
-import ./helpers { pixels }
 import ./model { World }
+import ./model_slider { ModelSlider, Step }
+import ./screen { Screen }
 
-// A world on the screen. All its lengths are in half pixels, and a spot is a number of those from
-// the track's low end. A place is a spot times the extent, so that every stop is at a whole one.
-data Screen {
-  world: World,
-  start: Int,
-  length: Int,
-  orientation: Orientation,
-  spacing: Spacing,
-  radius: Int,
-  threshold: Int,
-  drags_spans: Bool,
-}
-
-// Tracks are short, and most have every stop on a half pixel, so the pointer is often on a
-// boundary.
-fn Screen.random(edit rng: random.Rng, meeting: Meeting) -> Screen {
-  var screen = Screen {
-    world: World.random(edit rng, meeting),
-    start: rng.below(200) - 100,
-    length: 1 + rng.below(200),
-    orientation: Orientation.all[rng.below(4)],
-    spacing: Spacing.all[rng.below(2)],
-    radius: rng.below(6),
-    threshold: max(0, rng.below(9) - 3),
-    drags_spans: rng.below(2) == 0,
+// Takes a step on both sliders, and compares all that a caller can see.
+fn expect_same_step(edit slider: Slider, edit model: ModelSlider, step: Step) {
+  screen = copy model.screen
+  var notices = Notices {}
+  match step {
+    :press(spot) => notices = slider.handle(:press(screen.point(spot)))
+    :grab(spot) => notices = slider.handle(:grab(screen.point(spot)))
+    :move(spot) => notices = slider.handle(:move(screen.point(spot)))
+    :release(spot) => notices = slider.handle(:release(screen.point(spot)))
+    :cancel => notices = slider.handle(:cancel)
+    :key(key) => notices = slider.handle(:key(key))
+    :resize(resized) => (slider.track, slider.controls) = (resized.track(), resized.controls())
+    :focus(one, other) if one == other => slider.focus_thumb(one)
+    :focus(one, other) => slider.focus_span(one, other)
+    :set(values) if screen.world.allows(values) => slider.set_values(values)
+    :set(values) => expect slider.set_values(values) fails _
   }
 
-  if rng.below(4) > 0 { screen.length = screen.extent() * (1 + rng.below(20)) }
-  screen
+  expect notices == model.apply(step)
+  expect slider.values == model.values and slider.committed == model.committed
+  expect slider.focus == model.focus
+  expect slider.is_dragging() == (model.gesture is not none)
 }
 
-fn Screen.offset(self, value: Int) -> Int {
-  if @spacing is :even { @world.stops_below(value) } else { value - @world.stops[0] }
-}
-
-fn Screen.extent(self) -> Int { max(1, @offset(@world.stops[@world.stops.size - 1])) }
-
-fn Screen.place(self, value: Int) -> Int { @offset(value) * @length }
-
-fn Screen.point(self, spot: Int) -> Point {
-  match @orientation {
-    :left_to_right => Point { x: pixels(@start + spot) }
-    :right_to_left => Point { x: pixels(@start + @length - spot) }
-    :top_to_bottom => Point { y: pixels(@start + spot) }
-    :bottom_to_top => Point { y: pixels(@start + @length - spot) }
-  }
-}
-
-fn Screen.slider(self, values: [Int]) -> Slider {
-  track = Track {
-    start: pixels(@start),
-    length: pixels(@length),
-    orientation: @orientation,
-    spacing: @spacing,
-  }
-
-  Slider(@world.rules(), values, track, Controls {
-    thumb_radius: pixels(@radius),
-    stack_threshold: pixels(@threshold),
-    drags_spans: @drags_spans,
-  })
-}
-
-// Half the time this is beside `near`. Otherwise it's anywhere on the track or a little beyond it.
-fn Screen.random_spot(self, edit rng: random.Rng, near: Int) -> Int {
-  if rng.below(2) == 0 { near + rng.below(13) - 6 } else { rng.below(@length + 61) - 30 }
-}
-
-// What a press holds, and the place that the drag is measured from. On a stack it holds nothing
-// yet.
-fn Screen.grip(self, start: [Int], press: Int) -> (List<Size>, Int) {
-  thumbs = List.filled_by(start.size, i => Size(i)).sorted_by(i => start[i])
-  under = @thumbs_under(start, press)
-  if under.size > 0 {
-    return (if under.size == 1 { under } else { [] }, press)
-  }
-
-  below = thumbs.filter(i => @place(start[i]) < press).reversed()
-  above = thumbs.filter(i => @place(start[i]) > press)
-  if @drags_spans and below.size > 0 and above.size > 0 {
-    return (thumbs.filter(i => start[below[0]] <= start[i] <= start[above[0]]), press)
-  }
-
-  // The sort is stable, so a press midway brings the lower thumb.
-  nearest = (below + above).sorted_by(i => (@place(start[i]) - press).abs())[0]
-  ([nearest], @place(start[nearest]))
-}
-
-fn Screen.thumbs_under(self, start: [Int], press: Int) -> List<Size> {
-  List
-    .filled_by(start.size, i => Size(i))
-    .filter(i => (@place(start[i]) - press).abs() <= @radius * @extent())
-}
-
-fn expect_drag_matches(
-  screen: Screen,
-  layouts: [List<Int>],
-  edit slider: Slider,
+// Calls `play` with new pairs of a slider and its model, each in a small world.
+fn on_pairs(
   edit rng: random.Rng,
+  meeting: Meeting,
+  count: Size,
+  play: fn(edit Slider, edit ModelSlider, edit random.Rng),
 ) {
-  start = copy slider.values
-  on_thumb = screen.place(start[rng.below(start.size)]) / screen.extent()
-  press = screen.random_spot(edit rng, on_thumb)
-  (gripped, origin) = screen.grip(start, press * screen.extent())
-  var held = gripped, shown = copy start
-  for turn in 0..6 {
-    spot = if turn == 0 { press } else { screen.random_spot(edit rng, press) }
-    if held.is_empty() and (spot - press).abs() > screen.threshold {
-      sign = (spot - press).sign()
-      free = screen.thumbs_under(start, origin)
-        .filter(i => screen.world.moves(layouts, start, [i]).any((shift, _) => shift * sign > 0))
-      if free.max_by(i => (start[i] * sign, i * sign)) is some(thumb) { held = [thumb] }
-    }
-
-    expected = if held.is_empty() {
-      copy start
-    } else {
-      from = screen.place(start[held[0]])
-      goal = from + spot * screen.extent() - origin
-
-      // The nearest place wins, and a tie goes to the shorter move.
-      copy screen.world.moves(layouts, start, held)
-        .values()
-        .sorted_by(layout => {
-          to = screen.place(layout[held[0]])
-          ((to - goal).abs(), (to - from).abs())
-        })[0]
-    }
-
-    point = screen.point(spot)
-    notices = slider.handle(match turn {
-      0 => :press(point)
-      5 => :release(point)
-      else => :move(point)
-    })
-
-    expect slider.values == expected
-    expect held.is_empty() or slider.focus == held
-    expect notices.preview == if expected != shown { some(expected) } else { none }
-    expect notices.commit == if turn == 5 and expected != start { some(expected) } else { none }
-    shown = expected
+  for _ in 0..count {
+    world = World.random(edit rng, meeting)
+    screen = Screen.random(edit rng, world)
+    layouts = world.layouts()
+    start = copy rng.choice(layouts) else continue
+    var slider = Slider(world.rules(), start, screen.track(), screen.controls())
+    var model = ModelSlider { screen, layouts, values: start, committed: start }
+    play(edit slider, edit model, edit rng)
   }
+}
+
+fn spot_of_some_thumb(model: ModelSlider, edit rng: random.Rng) -> Int {
+  model.screen.place(model.committed[rng.below(model.committed.size)]) / model.screen.extent()
 }
 
 test "every drag in a small world gives the model's values and notices" {
-  meeting = each(Meeting.all)
-  var rng = random.new(2)
-  for _ in 0..600 {
-    screen = Screen.random(edit rng, meeting)
-    layouts = screen.world.layouts()
-    start = rng.choice(layouts) else continue
-    var slider = screen.slider(start)
-    for _ in 0..8 { expect_drag_matches(screen, layouts, edit slider, edit rng) }
+  var seeded = random.new(2)
+  on_pairs(edit seeded, each(Meeting.all), 600, (edit slider, edit model, edit rng) => {
+    for _ in 0..8 {
+      on_thumb = spot_of_some_thumb(model, edit rng)
+      press = model.screen.random_spot(edit rng, on_thumb)
+      expect_same_step(edit slider, edit model, :press(press))
+      for turn in 1..=5 {
+        spot = model.screen.random_spot(edit rng, press)
+        expect_same_step(
+          edit slider,
+          edit model,
+          if turn < 5 { :move(spot) } else { :release(spot) },
+        )
+      }
+    }
+  })
+}
+
+// Any step can come at any time, but a drag is likelier to go on than to end.
+fn random_step(model: ModelSlider, edit rng: random.Rng) -> Step {
+  on_thumb = spot_of_some_thumb(model, edit rng)
+  spot = model.screen.random_spot(edit rng, on_thumb)
+  if rng.below(3) == 0 {
+    return if model.gesture is none { :press(spot) } else { :move(spot) }
   }
+
+  match rng.below(12) {
+    0 => :press(spot)
+    1 => :grab(spot)
+    2 => :move(spot)
+    3 => :release(spot)
+    4 => :cancel
+    5 | 6 | 7 => :key(Keystroke.all[rng.below(Keystroke.all.size)])
+    8 => {
+      resized = Screen.random(edit rng, model.screen.world)
+      :resize(if rng.below(5) == 0 { Screen { ..resized, length: 0 } } else { resized })
+    }
+    9 | 10 => :focus(rng.below(model.values.size), rng.below(model.values.size))
+    else => :set(random_values(model, edit rng))
+  }
+}
+
+// These are the values now, another allowed layout, or a guess with any number of thumbs.
+fn random_values(model: ModelSlider, edit rng: random.Rng) -> List<Int> {
+  stops = model.screen.world.stops
+  match rng.below(4) {
+    0 => model.values
+    1 => model.layouts[rng.below(model.layouts.size)]
+    else =>
+      List.filled_by(rng.below(5), _ => stops[rng.below(stops.size)] + Int(rng.below(20) == 0))
+  }
+}
+
+test "so does any mix of drags, keys, cancels, resizes, new values and changes of focus" (
+  seed: u32,
+  meeting: Meeting,
+) {
+  var seeded = random.new(seed)
+  on_pairs(edit seeded, meeting, 8, (edit slider, edit model, edit rng) => {
+    for _ in 0..80 {
+      expect_same_step(edit slider, edit model, random_step(model, edit rng))
+    }
+  })
 }
 
 type Action = event(Event) | resize(Track) | focus(u8, u8) | set(List<i8>)

@@ -31,6 +31,7 @@ pub fn World.rules(self) -> Rules {
 }
 
 pub fn World.allows(self, values: [Int]) -> Bool {
+  if values.is_empty() { return false }
   row = values.sorted()
   gaps = List.filled_by(row.size - 1, i => row[i + 1] - row[i])
   values.all(value => @stops.has(value))

@@ -1,0 +1,163 @@
+// A plain model of a whole slider, written from README.md and NOTES.md. It chooses each layout from
+// the list of all that are allowed, and uses none of the package's logic.
+
+import multislider { Keystroke, Notices }
+
+import ./model { World }
+import ./screen { Screen }
+
+// All that a caller can do to a slider. The pointer is given as a spot.
+pub type Step =
+  | press(Int)
+  | grab(Int)
+  | move(Int)
+  | release(Int)
+  | cancel
+  | key(Keystroke)
+  | resize(Screen)
+  | focus(Size, Size)
+  | set(List<Int>)
+
+pub data ModelSlider {
+  screen: Screen,
+  layouts: List<List<Int>>,
+  values: List<Int>,
+  committed: List<Int>,
+  focus: List<Size> = [0],
+  gesture: Gesture? = none,
+}
+
+// A drag is measured from `part / whole` of the way along the track, which a resize doesn't change.
+// On a stack it holds nothing yet.
+pub data Gesture { part: Int, whole: Int, held: List<Size> = [], stack: List<Size> = [] }
+
+pub fn ModelSlider.apply(edit self, step: Step) -> Notices {
+  (shown, saved) = (copy @values, copy @committed)
+  can_begin = @gesture is none and @screen.length > 0
+  match step {
+    :press(spot) => if can_begin { @press(spot) }
+    :grab(spot) => if can_begin {
+      @gesture = Gesture { part: spot, whole: @screen.length, held: @focus }
+    }
+    :move(spot) => @move(spot)
+    :release(spot) => {
+      @move(spot)
+      @gesture = none
+    }
+    :cancel => (@values, @gesture) = (@committed, none)
+    :key(key) => if @gesture is none { @values = @after_key(key) }
+    :resize(screen) => @screen = screen
+    :focus(one, other) => @focus = @span(one, other)
+    :set(values) => {
+      if @screen.world.allows(values) { @set(values) }
+      return Notices {}
+    }
+  }
+
+  if @gesture is none { @committed = @values }
+  Notices {
+    preview: if @values != shown { some(copy @values) } else { none },
+    commit: if @committed != saved { some(copy @committed) } else { none },
+  }
+}
+
+fn ModelSlider.set(edit self, values: [Int]) {
+  before = replace(edit @values, values)
+  (@committed, @gesture) = (values, none)
+  if values.size != before.size {
+    @layouts = World { ..@screen.world, thumbs: values.size }.layouts()
+    @focus = [0]
+  } else if values != before {
+    @focus = @span(@focus[0], @focus[@focus.size - 1])
+  }
+}
+
+// The sort is stable, so on one stop a higher index counts as higher.
+fn ModelSlider.thumbs(self) -> List<Size> {
+  List.filled_by(@values.size, i => Size(i)).sorted_by(i => @values[i])
+}
+
+fn ModelSlider.span(self, one: Size, other: Size) -> List<Size> {
+  thumbs = @thumbs()
+  ends = [one, other].filter_map(end => thumbs.find(end)).sorted()
+  thumbs[ends[0]..=ends[1]]
+}
+
+fn ModelSlider.press(edit self, spot: Int) {
+  gesture = @grip(spot)
+  if gesture.stack.last() is some(top) and not (@focus.size == 1 and gesture.stack.has(@focus[0])) {
+    @focus = [top]
+  }
+
+  @gesture = gesture
+  @move(spot)
+}
+
+fn ModelSlider.grip(self, spot: Int) -> Gesture {
+  (thumbs, extent) = (@thumbs(), @screen.extent())
+  ahead = @values.map(value => @screen.place(value) - spot * extent)
+  pressed = Gesture { part: spot, whole: @screen.length }
+  under = thumbs.filter(i => ahead[i].abs() <= @screen.radius * extent)
+  if under.size == 1 { return Gesture { ..pressed, held: under } }
+  if under.size > 1 { return Gesture { ..pressed, stack: under } }
+
+  below = thumbs.filter(i => ahead[i] < 0).reversed()
+  above = thumbs.filter(i => ahead[i] > 0)
+  if @screen.drags_spans and below.size > 0 and above.size > 0 {
+    held = thumbs.filter(i => @values[below[0]] <= @values[i] <= @values[above[0]])
+    return Gesture { ..pressed, held }
+  }
+
+  // The sort is stable, so a press midway brings the lower thumb.
+  nearest = (below + above).sorted_by(i => ahead[i].abs())[0]
+  Gesture { part: @screen.offset(@values[nearest]), whole: extent, held: [nearest] }
+}
+
+fn ModelSlider.move(edit self, spot: Int) {
+  if @screen.length == 0 { return }
+  var gesture = @gesture else return
+
+  // This is in half pixels times `whole`.
+  travel = spot * gesture.whole - gesture.part * @screen.length
+  if gesture.held.is_empty() {
+    if travel.abs() <= @screen.threshold * gesture.whole { return }
+    sign = travel.sign()
+    free = gesture.stack.filter(i => @moves([i]).any((shift, _) => shift * sign > 0))
+    gesture.held = [free.max_by(i => (@committed[i] * sign, i * sign)) else return]
+  }
+
+  // The lowest held thumb goes to the nearest place, and a tie goes to the shorter move.
+  lowest = gesture.held.min_by(i => @committed[i]) else never
+  @values = @moves(gesture.held)
+    .values()
+    .sorted_by(layout => {
+      moved = @screen.place(layout[lowest]) - @screen.place(@committed[lowest])
+      ((moved * gesture.whole - travel * @screen.extent()).abs(), moved.abs())
+    })[0]
+
+  @focus = gesture.held
+  @gesture = gesture
+}
+
+fn ModelSlider.moves(self, held: [Size]) -> Map<Int, List<Int>> {
+  @screen.world.moves(@layouts, @committed, held)
+}
+
+fn ModelSlider.after_key(self, key: Keystroke) -> List<Int> {
+  (low, high) = (@screen.point(0), @screen.point(1))
+  (grows_left, grows_down) = (high.x < low.x, high.y > low.y)
+  (sign, steps) = match key {
+    :left => (if grows_left { 1 } else { -1 }, 1)
+    :right => (if grows_left { -1 } else { 1 }, 1)
+    :up => (if grows_down { -1 } else { 1 }, 1)
+    :down => (if grows_down { 1 } else { -1 }, 1)
+    :page_up => (1, Int(@screen.page_steps))
+    :page_down => (-1, Int(@screen.page_steps))
+    :home => (-1, Int.max_value())
+    :end => (1, Int.max_value())
+  }
+
+  moves = @moves(@focus)
+  lengths = moves.keys().map(shift => shift * sign).filter(length => length > 0 and steps > 0)
+  moves[sign * (lengths.filter(length => length <= steps).max() else lengths.min() else 0)]
+}

@@ -1,0 +1,80 @@
+// Where a small world is on the screen, for the tests that use the model.
+
+import multislider { Controls, Orientation, Point, Spacing, Track }
+import random
+
+import ./helpers { pixels }
+import ./model { World }
+
+// A world on the screen. All its lengths are in half pixels, and a spot is a number of those from
+// the track's low end. A place is a spot times the extent, so that every stop is at a whole one.
+pub data Screen {
+  world: World,
+  start: Int,
+  length: Int,
+  orientation: Orientation,
+  spacing: Spacing,
+  radius: Int,
+  threshold: Int,
+  drags_spans: Bool,
+  page_steps: Size,
+}
+
+// Tracks are short, and most have every stop on a half pixel, so the pointer is often on a
+// boundary.
+pub fn Screen.random(edit rng: random.Rng, take world: World) -> Screen {
+  var screen = Screen {
+    world,
+    start: rng.below(200) - 100,
+    length: 1 + rng.below(200),
+    orientation: Orientation.all[rng.below(4)],
+    spacing: Spacing.all[rng.below(2)],
+    radius: rng.below(6),
+    threshold: max(0, rng.below(9) - 3),
+    drags_spans: rng.below(2) == 0,
+    page_steps: rng.below(5),
+  }
+
+  if rng.below(4) > 0 { screen.length = screen.extent() * (1 + rng.below(20)) }
+  screen
+}
+
+pub fn Screen.offset(self, value: Int) -> Int {
+  if @spacing is :even { @world.stops_below(value) } else { value - @world.stops[0] }
+}
+
+pub fn Screen.extent(self) -> Int { max(1, @offset(@world.stops[@world.stops.size - 1])) }
+
+pub fn Screen.place(self, value: Int) -> Int { @offset(value) * @length }
+
+pub fn Screen.point(self, spot: Int) -> Point {
+  match @orientation {
+    :left_to_right => Point { x: pixels(@start + spot) }
+    :right_to_left => Point { x: pixels(@start + @length - spot) }
+    :top_to_bottom => Point { y: pixels(@start + spot) }
+    :bottom_to_top => Point { y: pixels(@start + @length - spot) }
+  }
+}
+
+pub fn Screen.track(self) -> Track {
+  Track {
+    start: pixels(@start),
+    length: pixels(@length),
+    orientation: @orientation,
+    spacing: @spacing,
+  }
+}
+
+pub fn Screen.controls(self) -> Controls {
+  Controls {
+    thumb_radius: pixels(@radius),
+    stack_threshold: pixels(@threshold),
+    drags_spans: @drags_spans,
+    page_steps: @page_steps,
+  }
+}
+
+// Half the time this is beside `near`. Otherwise it's anywhere on the track or a little beyond it.
+pub fn Screen.random_spot(self, edit rng: random.Rng, near: Int) -> Int {
+  if rng.below(2) == 0 { near + rng.below(13) - 6 } else { rng.below(@length + 61) - 30 }
+}
