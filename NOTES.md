@@ -17,6 +17,7 @@
 - A direction in which no stacked thumb can move, as at the track's end, picks nothing, and the choice stays open.
 - A click on a stack gives the focus to its highest thumb, unless one of them already has it. Keys move only what has the focus, even in a stack.
 - A span that's pressed takes along any thumbs that are stacked on its ends.
+- A focused span takes in the thumbs that new values put between its ends. If it got the focus during a drag, it also takes in those that a cancel puts there.
 - On uneven stops, a span keeps its count of stops, and not its width in value.
 - One least and one greatest gap apply to all neighbors.
 - A pushing thumb pulls its neighbor at the greatest gap.

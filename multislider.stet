@@ -7,7 +7,9 @@ import ./src/drag { Drag, follow, heading }
 import ./src/fraction { Fraction }
 import ./src/keyboard { after_key }
 import ./src/motion { Motion }
-import ./src/picking { leaver, press_on_span, press_on_thumb, press_on_track, span_between }
+import ./src/picking {
+  leaver, press_on_span, press_on_thumb, press_on_track, refit_span, span_between,
+}
 import ./src/problem
 import ./src/rules { check_layout }
 import ./src/stops
@@ -106,8 +108,7 @@ pub fn Slider.set_values(edit self, values: [Int]) fails Problem {
   if values.size != @values.size {
     @focus = [0]
   } else if values != @values {
-    // Other thumbs may now be between the ends of a span.
-    @focus = span_between(values, @focus[0], @focus[@focus.size - 1])
+    @focus = refit_span(values, @focus)
   }
 
   @values = values
@@ -169,10 +170,7 @@ pub fn Slider.handle(edit self, event: Event) -> Notices {
       @drag_to(point)
       @drag = none
     }
-    :cancel => {
-      @values = @committed
-      @drag = none
-    }
+    :cancel => @cancel()
     :key(key) => if not @is_dragging() {
       motion = Motion { rules: @rules, start: @committed, held: @focus }
       @values = after_key(motion, key, @track.orientation, @controls.page_steps)
@@ -238,6 +236,18 @@ fn Slider.drag_to(edit self, point: Point) {
   :thumbs(held) = drag.hold else return
   @focus = held
   @values = follow(Motion { rules: @rules, start: @committed, held }, @scale(), origin, pointer)
+}
+
+fn Slider.cancel(edit self) {
+  drag = @drag else return
+
+  // The focus may have been given during the drag, to a span of the layout that's being abandoned.
+  if @values != @committed and drag.hold != :thumbs(@focus) {
+    @focus = refit_span(@committed, @focus)
+  }
+
+  @values = @committed
+  @drag = none
 }
 
 fn Slider.scale(self) -> Scale { Scale { track: @track, stops: @rules.stops } }

@@ -61,6 +61,12 @@ pub fn span_between(values: [Int], one: Size, other: Size) -> List<Size> {
   in_track_order(values).filter(thumb => low <= rank(values, thumb) <= high)
 }
 
+// Returns a span as it is in another layout, where other thumbs may be between its ends. Without
+// them it could have too wide a gap, which a passing search would try at every stop in turn.
+pub fn refit_span(values: [Int], span: [Size]) -> List<Size> {
+  span_between(values, span[0], span[span.size - 1])
+}
+
 fn in_track_order(values: [Int]) -> List<Size> {
   List.filled_by(values.size, thumb => Size(thumb)).sorted_by(thumb => rank(values, thumb))
 }

@@ -44,7 +44,10 @@ pub fn ModelSlider.apply(edit self, step: Step) -> Notices {
       @move(spot)
       @gesture = none
     }
-    :cancel => (@values, @gesture) = (@committed, none)
+    :cancel => if @gesture.take() is some(gesture) {
+      @values = @committed
+      if @values != shown and @focus != gesture.held { @refit_focus() }
+    }
     :key(key) => if @gesture is none { @values = @after_key(key) }
     :resize(screen) => @screen = screen
     :focus(one, other) => @focus = @span(one, other)
@@ -68,9 +71,11 @@ fn ModelSlider.set(edit self, values: [Int]) {
     @layouts = World { ..@screen.world, thumbs: values.size }.layouts()
     @focus = [0]
   } else if values != before {
-    @focus = @span(@focus[0], @focus[@focus.size - 1])
+    @refit_focus()
   }
 }
+
+fn ModelSlider.refit_focus(edit self) { @focus = @span(@focus[0], @focus[@focus.size - 1]) }
 
 // The sort is stable, so on one stop a higher index counts as higher.
 fn ModelSlider.thumbs(self) -> List<Size> {

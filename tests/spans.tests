@@ -50,3 +50,14 @@ test "a focused span takes in a thumb that new values put between its ends" {
   slider.set_values([0, 20, 10])
   expect slider.handle(:key(:end)).commit == [last - 20, last, last - 10]
 }
+
+// Without the middle thumb, the search would try each of a hundred trillion stops in turn.
+test "a span that's focused during a drag takes in a thumb that a cancel puts between its ends" {
+  unit = 10_000_000_000_000
+  rules = Rules { stops: Stops.stepped(0, 100 * unit), max_gap: 10 * unit, meeting: :pass }
+  var slider = Slider(rules, [0, 20 * unit, 10 * unit], Track { length: 1000.0 })
+  expect drag_along(edit slider, [200, 50]) == [[0, 5 * unit, 10 * unit]]
+  slider.focus_span(0, 1)
+  _ = slider.handle(:cancel)
+  expect slider.handle(:key(:end)).commit == [80 * unit, 100 * unit, 90 * unit]
+}
