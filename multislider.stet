@@ -6,7 +6,7 @@ pub module
 import ./src/drag { Drag, follow, heading }
 import ./src/fraction { Fraction }
 import ./src/keyboard { after_key }
-import ./src/motion { Motion }
+import ./src/motion { Motion, are_thumbs }
 import ./src/picking {
   leaver, press_on_span, press_on_thumb, press_on_track, refit_span, span_between,
 }
@@ -77,6 +77,9 @@ pub type Slider {
   claim @values.size == @committed.size
   // Only a drag has values that aren't committed.
   claim @drag is not none or @values == @committed
+  // The thumbs that have the focus or are held always exist.
+  claim are_thumbs(@focus, @values.size)
+  claim if @drag is some(drag) { drag.hold.is_valid(@committed) }
   // The rules are always those that the author declared.
   claim every method { identical(@rules, old @rules) }
 

@@ -9,3 +9,8 @@ pub fn Direction.opposite(self) -> Direction {
 pub fn Direction.signed(self, amount: Int) -> Int {
   if self is :up { amount } else { -amount }
 }
+
+// How far `to` is beyond `from` in this direction. It's negative if `to` is behind.
+pub spec fn Direction.lead(self, from: Int, to: Int) -> Int {
+  if self is :up { to - from } else { from - to }
+}

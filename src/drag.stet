@@ -5,7 +5,7 @@
 
 import ./direction { Direction }
 import ./fraction { Fraction }
-import ./motion { Motion }
+import ./motion { Motion, are_thumbs }
 import ./track { Scale }
 
 // The held thumbs are where they started when the pointer is at the fraction `origin`.
@@ -18,6 +18,12 @@ pub type Hold =
   // These were all under the press, and the drag hasn't yet shown which one is meant.
   | stack(List<Size>)
 
+pub spec fn Hold.is_valid(self, start: [Int]) -> Bool {
+  match self {
+    :thumbs(thumbs) | :stack(thumbs) => are_thumbs(thumbs, start.size)
+  }
+}
+
 // Returns the way that the pointer has gone, or none if it's at the origin.
 pub fn heading(origin: Fraction, pointer: Fraction) -> Direction? {
   order = pointer.compare(origin)
@@ -27,7 +33,7 @@ pub fn heading(origin: Fraction, pointer: Fraction) -> Direction? {
 // Returns the layout in which the first held thumb has gone most nearly as far as the pointer. A
 // tie goes to the shorter move.
 pub fn follow(motion: Motion, scale: Scale, origin: Fraction, pointer: Fraction) -> List<Int> {
-  proved require motion.rules.allows(motion.start)
+  proved require motion.is_valid()
   claim motion.can_give(result)
   claim if identical(pointer, origin) { result == motion.start }
 

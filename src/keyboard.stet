@@ -23,7 +23,7 @@ pub fn after_key(
   orientation: Orientation,
   page_steps: Size,
 ) -> List<Int> {
-  proved require motion.rules.allows(motion.start)
+  proved require motion.is_valid()
   claim motion.can_give(result)
 
   direction = direction_of(key, orientation)

@@ -3,16 +3,18 @@
 import ./direction { Direction }
 import ./drag { Drag }
 import ./fraction { Fraction }
-import ./motion { Motion }
+import ./motion { Motion, are_thumbs }
 import ./rules { Rules }
 import ./track { Scale }
 
 // Starts a drag of what's within `radius` of a press, if anything is. Both numbers are fractions of
 // the track. Thumbs on different stops can be a stack, since on a fine scale they look like one.
 pub fn press_on_thumb(values: [Int], scale: Scale, pointer: Fraction, radius: Fraction) -> Drag? {
+  claim if result is some(drag) { drag.hold.is_valid(values) }
+
   low = try scale.at_or_beyond(pointer.minus(radius), :up)
   high = try scale.at_or_beyond(pointer.plus(radius), :down)
-  under = in_track_order(values).filter(thumb => low <= values[thumb] <= high)
+  under = thumbs_within(values, low, high)
   if under.is_empty() { return none }
   Drag { origin: pointer, hold: if under.size == 1 { :thumbs(under) } else { :stack(under) } }
 }
@@ -20,7 +22,8 @@ pub fn press_on_thumb(values: [Int], scale: Scale, pointer: Fraction, radius: Fr
 // Returns the thumb that leaves a stack in this direction, which is the foremost one that can. If
 // none can, the choice stays open, or a twitch toward the track's end would jam the whole drag.
 pub fn leaver(rules: Rules, start: [Int], stack: [Size], direction: Direction) -> Size? {
-  proved require rules.allows(start)
+  proved require rules.allows(start) and are_thumbs(stack, start.size)
+  claim if result is some(thumb) { stack.has(thumb) }
 
   front_first = if direction is :up { stack.reversed() } else { copy stack }
   front_first.first_where(
@@ -31,18 +34,20 @@ pub fn leaver(rules: Rules, start: [Int], stack: [Size], direction: Direction) -
 // Starts a drag of the span that a press is in, if it has a thumb on each side. A stack at either
 // end goes along whole, or the part that was left would block it.
 pub fn press_on_span(values: [Int], scale: Scale, pointer: Fraction) -> Drag? {
+  claim if result is some(drag) { drag.hold.is_valid(values) }
+
   stop = try scale.at_or_beyond(pointer, :down)
   low = try values.filter(value => value <= stop).max()
   high = try values.filter(value => value > low).min()
-  Drag {
-    origin: pointer,
-    hold: :thumbs(in_track_order(values).filter(thumb => low <= values[thumb] <= high)),
-  }
+  Drag { origin: pointer, hold: :thumbs(thumbs_within(values, low, high)) }
 }
 
 // Starts a drag as if the nearest thumb had been pressed and then brought to the pointer. A press
 // midway brings the lower one.
 pub fn press_on_track(values: [Int], scale: Scale, pointer: Fraction) -> Drag {
+  proved require values.size > 0
+  claim result.hold.is_valid(values)
+
   order = in_track_order(values)
   stop = scale.at_or_beyond(pointer, :down)
   below = if stop is some(highest) { values.count(value => value <= highest) } else { 0 }
@@ -56,6 +61,9 @@ pub fn press_on_track(values: [Int], scale: Scale, pointer: Fraction) -> Drag {
 
 // Returns two thumbs and those between them, in their order on the track.
 pub fn span_between(values: [Int], one: Size, other: Size) -> List<Size> {
+  proved require one < values.size and other < values.size
+  claim are_thumbs(result, values.size)
+
   (a, b) = (rank(values, one), rank(values, other))
   (low, high) = if a <= b { (a, b) } else { (b, a) }
   in_track_order(values).filter(thumb => low <= rank(values, thumb) <= high)
@@ -64,12 +72,37 @@ pub fn span_between(values: [Int], one: Size, other: Size) -> List<Size> {
 // Returns a span as it is in another layout, where other thumbs may be between its ends. Without
 // them it could have too wide a gap, which a passing search would try at every stop in turn.
 pub fn refit_span(values: [Int], span: [Size]) -> List<Size> {
+  proved require are_thumbs(span, values.size)
+  claim are_thumbs(result, values.size)
+
   span_between(values, span[0], span[span.size - 1])
 }
 
+fn thumbs_within(values: [Int], low: Int, high: Int) -> List<Size> {
+  claim is_in_track_order(values, result)
+  claim every thumb in 0..values.size { result.has(thumb) == (low <= values[thumb] <= high) }
+
+  in_track_order(values).filter(thumb => low <= values[thumb] <= high)
+}
+
 fn in_track_order(values: [Int]) -> List<Size> {
+  claim result.size == values.size and is_in_track_order(values, result)
+  claim every thumb in 0..values.size { result.has(thumb) }
+
   List.filled_by(values.size, thumb => Size(thumb)).sorted_by(thumb => rank(values, thumb))
 }
 
 // Of thumbs on the same stop, the one with the higher index counts as higher.
 fn rank(values: [Int], thumb: Size) -> (Int, Size) { (values[thumb], thumb) }
+
+pub spec fn is_in_track_order(values: [Int], thumbs: [Size]) -> Bool {
+  (every thumb in thumbs { thumb < values.size }) and every j in 0..thumbs.size {
+    every i in 0..j { is_below(values, thumbs[i], thumbs[j]) }
+  }
+}
+
+pub spec fn is_below(values: [Int], a: Int, b: Int) -> Bool {
+  0 <= a < values.size
+    and 0 <= b < values.size
+    and (values[a] < values[b] or (values[a] == values[b] and a < b))
+}

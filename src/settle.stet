@@ -50,12 +50,12 @@ pub fn settle(rules: Rules, start: [Int], direction: Direction) -> List<Int>? {
   row
 }
 
-spec fn is_cure(rules: Rules, start: [Int], direction: Direction, row: [Int]) -> Bool {
+pub spec fn is_cure(rules: Rules, start: [Int], direction: Direction, row: [Int]) -> Bool {
   is_ahead(row, start, direction) and rules.are_stops(row) and rules.keeps_gaps(row)
 }
 
 // No thumb of `row` is behind its place in `other`.
-spec fn is_ahead(row: [Int], other: [Int], direction: Direction) -> Bool {
+pub spec fn is_ahead(row: [Int], other: [Int], direction: Direction) -> Bool {
   row.size == other.size and every i in 0..row.size {
     if direction is :up { row[i] >= other[i] } else { row[i] <= other[i] }
   }

@@ -64,7 +64,24 @@ pub fn Stops.has(self, value: Int) -> Bool {
   }
 }
 
+// A stop's number, which says nothing for any other value.
+pub spec fn Stops.number_of(self, stop: Int) -> Int {
+  opaque
+  match @spread {
+    :stepped(step) => (stop - @first) / step
+    :listed(values) => values.find_where(other => other == stop) else 0
+  }
+}
+
+pub proof fn numbers_rise(stops: Stops, a: Int, b: Int) {
+  about stops.number_of(a), stops.number_of(b)
+  claim if stops.has(a) and stops.has(b) { (a < b) == (stops.number_of(a) < stops.number_of(b)) }
+}
+
 pub fn Stops.count(self) -> Size {
+  claim @has(@first) and @has(@last) and @number_of(@first) == 0 and @number_of(@last) == result - 1
+  claim result <= 2 * max_magnitude + 1
+
   match @spread {
     :stepped(step) => (@last - @first) / step + 1
     :listed(values) => values.size
@@ -73,7 +90,7 @@ pub fn Stops.count(self) -> Size {
 
 pub fn Stops.value_at(self, index: Int) -> Int {
   require 0 <= index < @count()
-  claim @has(result)
+  claim @has(result) and @number_of(result) == index
 
   match @spread {
     :stepped(step) => @first + index * step
@@ -86,7 +103,7 @@ internal fn Stops.index_of(self, value: Int) -> Size {
   require @first <= value <= @last
   claim result < @count() and @value_at(result) >= value
   claim if result > 0 { @value_at(result - 1) < value }
-  claim if @has(value) { @value_at(result) == value }
+  claim if @has(value) { @value_at(result) == value and result == @number_of(value) }
 
   match @spread {
     :stepped(step) => (value - @first).ceil_div(step)
@@ -112,5 +129,7 @@ internal fn Stops.at_or_beyond(self, value: Int, direction: Direction) -> Int? {
 
 // How many steps lead from one stop to another, in either order.
 internal fn Stops.steps_between(self, a: Int, b: Int) -> Size {
+  claim if @has(a) and @has(b) { result == (@number_of(a) - @number_of(b)).abs() }
+
   (@index_of(a) - @index_of(b)).abs()
 }
