@@ -5,7 +5,7 @@ pub module
 
 import ./src/drag { Drag, follow, heading }
 import ./src/fraction { Fraction }
-import ./src/keyboard { after_key }
+import ./src/keyboard { after_key, obeys_key }
 import ./src/motion { Motion, are_thumbs }
 import ./src/picking {
   leaver, press_on_span, press_on_thumb, press_on_track, refit_span, span_between,
@@ -161,6 +161,19 @@ pub fn Slider.handle(edit self, event: Event) -> Notices {
     }
   }
 
+  // A key moves the thumbs that have the focus, whenever they have room.
+  claim if event is :key(key) and not (old self).is_dragging() {
+    obeys_key((old self).motion(old @focus), key, @track.orientation, @controls.page_steps, @values)
+      and @focus == old @focus
+      and not @is_dragging()
+  }
+
+  claim if event is :key(_) | :press(_) | :grab(_) and (old self).is_dragging() {
+    identical(self, old self)
+  }
+
+  claim identical(@track, old @track) and identical(@controls, old @controls)
+
   // A canceled drag changes nothing.
   claim if event is :cancel { @values == old @committed and result.commit is none }
 
@@ -175,8 +188,7 @@ pub fn Slider.handle(edit self, event: Event) -> Notices {
     }
     :cancel => @cancel()
     :key(key) => if not @is_dragging() {
-      motion = Motion { rules: @rules, start: @committed, held: @focus }
-      @values = after_key(motion, key, @track.orientation, @controls.page_steps)
+      @values = after_key(@motion(@focus), key, @track.orientation, @controls.page_steps)
     }
   }
 
@@ -238,7 +250,7 @@ fn Slider.drag_to(edit self, point: Point) {
 
   :thumbs(held) = drag.hold else return
   @focus = held
-  @values = follow(Motion { rules: @rules, start: @committed, held }, @scale(), origin, pointer)
+  @values = follow(@motion(held), @scale(), origin, pointer)
 }
 
 fn Slider.cancel(edit self) {
@@ -254,3 +266,7 @@ fn Slider.cancel(edit self) {
 }
 
 fn Slider.scale(self) -> Scale { Scale { track: @track, stops: @rules.stops } }
+
+internal fn Slider.motion(self, held: [Size]) -> Motion {
+  Motion { rules: @rules, start: @committed, held }
+}

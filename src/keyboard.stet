@@ -24,7 +24,7 @@ pub fn after_key(
   page_steps: Size,
 ) -> List<Int> {
   proved require motion.is_valid()
-  claim motion.can_give(result)
+  claim obeys_key(motion, key, orientation, page_steps, result)
 
   direction = direction_of(key, orientation)
   steps: Size = match key {
@@ -38,4 +38,41 @@ pub fn after_key(
 
   // Without this jump, arrows could never take a thumb past a neighbor's least gap.
   motion.at_least(steps, direction) else near
+}
+
+// The held thumbs go as far as they can within the key's step. If that's nowhere, they go to the
+// next place that's allowed. So they stay only if there's no such place, or a page has no steps.
+pub spec fn obeys_key(
+  motion: Motion,
+  key: Keystroke,
+  orientation: Orientation,
+  page_steps: Int,
+  layout: [Int],
+) -> Bool {
+  direction = direction_of(key, orientation)
+  moved = motion.travel(layout, direction)
+  motion.can_give(layout)
+    and moved >= 0
+    and if page_steps == 0 and key is :page_up | :page_down {
+      moved == 0
+    } else {
+      every other: List<Int> {
+        could = motion.travel(other, direction)
+        if motion.can_reach(other) and could > 0 {
+          if is_in_step(key, page_steps, could) {
+            could <= moved and is_in_step(key, page_steps, moved)
+          } else {
+            0 < moved <= could
+          }
+        }
+      }
+    }
+}
+
+spec fn is_in_step(key: Keystroke, page_steps: Int, stops: Int) -> Bool {
+  match key {
+    :left | :right | :up | :down => stops <= 1
+    :page_up | :page_down => stops <= page_steps
+    :home | :end => true
+  }
 }
