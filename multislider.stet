@@ -3,7 +3,7 @@
 
 pub module
 
-import ./src/drag { Drag, follow, heading }
+import ./src/drag { Drag, follow, follows, heading }
 import ./src/fraction { Fraction }
 import ./src/keyboard { after_key, obeys_key }
 import ./src/motion { Motion, are_thumbs }
@@ -161,6 +161,9 @@ pub fn Slider.handle(edit self, event: Event) -> Notices {
     }
   }
 
+  // Held thumbs go to the allowed place that's nearest to where they're dragged.
+  claim if event is :move(point) | :release(point) { obeys_pointer(old self, point, self) }
+
   // A key moves the thumbs that have the focus, whenever they have room.
   claim if event is :key(key) and not (old self).is_dragging() {
     obeys_key((old self).motion(old @focus), key, @track.orientation, @controls.page_steps, @values)
@@ -206,6 +209,20 @@ spec fn notice_tells(notice: List<Int>?, before: [Int], after: [Int]) -> Bool {
   if notice is some(values) { values == after and after != before } else { after == before }
 }
 
+// What a move or a release does.
+internal spec fn obeys_pointer(before: Slider, point: Point, after: Slider) -> Bool {
+  drag = before.drag else return after.values == before.values
+  pointer = fraction_at(before.track, point) else return after.values == before.values
+  :thumbs(held) = drag.hold else return true
+  after.focus == held
+    and follows(
+      before.motion(held),
+      before.track,
+      pointer.ratio().minus(drag.origin.ratio()),
+      after.values,
+    )
+}
+
 fn Slider.press(edit self, point: Point) {
   if @is_dragging() { return }
   pointer = fraction_at(@track, point) else return
@@ -237,6 +254,8 @@ fn Slider.grab(edit self, point: Point) {
 }
 
 fn Slider.drag_to(edit self, point: Point) {
+  claim obeys_pointer(old self, point, self)
+
   edit drag = @drag else return
   pointer = fraction_at(@track, point) else return
   origin = drag.origin
@@ -250,7 +269,7 @@ fn Slider.drag_to(edit self, point: Point) {
 
   :thumbs(held) = drag.hold else return
   @focus = held
-  @values = follow(@motion(held), @scale(), origin, pointer)
+  @values = follow(@motion(held), @track, origin, pointer)
 }
 
 fn Slider.cancel(edit self) {

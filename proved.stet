@@ -3,7 +3,7 @@
 import ./multislider { Point, Rules, Slider }
 import ./src/drag { follow }
 import ./src/motion { Motion }
-import ./src/track { Scale, fraction_at }
+import ./src/track { fraction_at }
 
 // No two thumbs crowd each other, even if they aren't neighbors, and only those that pass can swap.
 pub proof fn thumbs_keep_clear(slider: Slider, a: Size, b: Size) {
@@ -63,8 +63,7 @@ spec fn is_dragged_to(slider: Slider, point: Point) -> Bool {
   :thumbs(held) = drag.hold else return true
   pointer = fraction_at(slider.track, point) else return true
   motion = Motion { rules: slider.rules, start: slider.committed, held }
-  scale = Scale { track: slider.track, stops: slider.rules.stops }
-  slider.values == follow(motion, scale, drag.origin, pointer)
+  slider.values == follow(motion, slider.track, drag.origin, pointer)
 }
 
 // It's the same drag, though it may since have picked a thumb from a stack.

@@ -4,9 +4,9 @@
 // previous one. That's why pushed thumbs come back when the pointer retreats.
 
 import ./direction { Direction }
-import ./fraction { Fraction }
+import ./fraction { Fraction, Ratio }
 import ./motion { Motion, are_thumbs }
-import ./track { Scale }
+import ./track { Scale, Track }
 
 // The held thumbs are where they started when the pointer is at the fraction `origin`.
 pub data Drag { origin: Fraction, hold: Hold }
@@ -32,18 +32,53 @@ pub fn heading(origin: Fraction, pointer: Fraction) -> Direction? {
 
 // Returns the layout in which the first held thumb has gone most nearly as far as the pointer. A
 // tie goes to the shorter move.
-pub fn follow(motion: Motion, scale: Scale, origin: Fraction, pointer: Fraction) -> List<Int> {
+pub fn follow(motion: Motion, track: Track, origin: Fraction, pointer: Fraction) -> List<Int> {
   proved require motion.is_valid()
-  claim motion.can_give(result)
-  claim if identical(pointer, origin) { result == motion.start }
+  claim follows(motion, track, pointer.ratio().minus(origin.ratio()), result)
 
-  direction = heading(origin, pointer) else return motion.start
+  scale = Scale { track, stops: motion.rules.stops }
   thumb = motion.held[0]
   from = motion.start[thumb]
+  proof start_is_behind_goal(scale, from, pointer.ratio().minus(origin.ratio()))
+  direction = heading(origin, pointer) else return motion.start
   goal = scale.fraction(from).plus(pointer.minus(origin))
   reached = scale.at_or_beyond(goal, direction.opposite()) else panic("the thumb came from a stop")
   steps = scale.stops.steps_between(from, reached)
+  prove direction.lead(from, reached) >= 0
+  prove every other: List<Int> {
+    if motion.can_reach(other) {
+      (motion.travel(other, direction) <= steps)
+        == (direction.lead(0, scale.excess(other[thumb], goal.ratio())) <= 0)
+    }
+  }
+
   near = motion.at_most(steps, direction)
   far = motion.at_least(steps + 1, direction) else return near
-  if heading(scale.midway(near[thumb], far[thumb]), goal) == direction { far } else { near }
+  if direction.signed(scale.side_of_midway(goal, near[thumb], far[thumb])) > 0 { far } else { near }
+}
+
+// Of all the layouts that the held thumbs can reach, none has the first of them nearer to where a
+// drag this long would put it, or as near by a shorter move.
+pub spec fn follows(motion: Motion, track: Track, length: Ratio, layout: [Int]) -> Bool {
+  motion.is_valid() and motion.can_give(layout) and every other: List<Int> {
+    if motion.can_reach(other) {
+      (ours, theirs) = (miss(motion, track, length, layout), miss(motion, track, length, other))
+      ours < theirs
+        or (ours == theirs and motion.shift_in(layout).abs() <= motion.shift_in(other).abs())
+    }
+  }
+}
+
+// How far the first held thumb is, on the screen, from where a drag this long would put it.
+pub spec fn miss(motion: Motion, track: Track, length: Ratio, layout: [Int]) -> Int {
+  scale = Scale { track, stops: motion.rules.stops }
+  thumb = motion.held.first() else 0
+  goal = scale.place(motion.start.get(thumb) else 0).plus(length)
+  scale.excess(layout.get(thumb) else 0, goal).abs()
+}
+
+pub proof fn start_is_behind_goal(scale: Scale, from: Int, length: Ratio) {
+  require length.bottom > 0
+  claim scale.place(from).plus(length).bottom > 0
+  claim scale.excess(from, scale.place(from).plus(length)).sign() == -length.top.sign()
 }

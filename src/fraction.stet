@@ -6,8 +6,26 @@ import big { Integer }
 // These aren't reduced, so compare them with `compare`, and not with `==`.
 pub type Fraction { numerator: Integer, denominator: Integer } where denominator.sign() > 0
 
+// A fraction as claims see it, with numbers of any size.
+pub spec data Ratio { top: Int, bottom: Int }
+
+pub spec fn Fraction.ratio(self) -> Ratio {
+  claim result.bottom > 0
+
+  Ratio { top: @numerator.value(), bottom: @denominator.value() }
+}
+
+pub spec fn Ratio.plus(self, other: Ratio) -> Ratio {
+  Ratio { top: @top * other.bottom + other.top * @bottom, bottom: @bottom * other.bottom }
+}
+
+pub spec fn Ratio.minus(self, other: Ratio) -> Ratio {
+  Ratio { top: @top * other.bottom - other.top * @bottom, bottom: @bottom * other.bottom }
+}
+
 pub fn Fraction.new(numerator: Int, denominator: Int) -> Fraction {
   require denominator > 0
+  claim result.ratio() == Ratio { top: numerator, bottom: denominator }
 
   Fraction { numerator: Integer.from_int(numerator), denominator: Integer.from_int(denominator) }
 }
@@ -28,6 +46,8 @@ pub fn Fraction.from_float(number: F64) -> Fraction {
 }
 
 pub fn Fraction.plus(self, other: Fraction) -> Fraction {
+  claim result.ratio() == @ratio().plus(other.ratio())
+
   Fraction {
     numerator: @numerator.mul(other.denominator).add(other.numerator.mul(@denominator)),
     denominator: @denominator.mul(other.denominator),
@@ -35,6 +55,8 @@ pub fn Fraction.plus(self, other: Fraction) -> Fraction {
 }
 
 pub fn Fraction.minus(self, other: Fraction) -> Fraction {
+  claim result.ratio() == @ratio().minus(other.ratio())
+
   Fraction {
     numerator: @numerator.mul(other.denominator).sub(other.numerator.mul(@denominator)),
     denominator: @denominator.mul(other.denominator),
@@ -53,13 +75,23 @@ pub fn Fraction.abs(self) -> Fraction { Fraction { ..self, numerator: @numerator
 
 // Returns -1, 0 or 1, as this is less than, equal to or greater than the other.
 pub fn Fraction.compare(self, other: Fraction) -> Int {
-  claim if identical(self, other) { result == 0 }
+  claim result == @ratio().minus(other.ratio()).top.sign()
 
   @numerator.mul(other.denominator).compare(other.numerator.mul(@denominator))
 }
 
 // Returns this fraction of a number, rounded. If that's beyond an Int, it returns the nearest Int.
 pub fn Fraction.share_of(self, whole: Int, rounding: Round) -> Int {
+  spec top = @ratio().top
+  spec bottom = @ratio().bottom
+
+  claim every n: Int {
+    if Int.min_value() < n < Int.max_value() {
+      (if rounding is :floor { (n <= result) == (n * bottom <= top * whole) })
+        and (if rounding is :ceiling { (n >= result) == (n * bottom >= top * whole) })
+    }
+  }
+
   share = @numerator.mul_int(whole).div_rounded(@denominator, rounding) else never
   share.to_int() else if share.negative { Int.min_value() } else { Int.max_value() }
 }

@@ -45,7 +45,7 @@ pub fn press_on_span(values: [Int], scale: Scale, pointer: Fraction) -> Drag? {
 // Starts a drag as if the nearest thumb had been pressed and then brought to the pointer. A press
 // midway brings the lower one.
 pub fn press_on_track(values: [Int], scale: Scale, pointer: Fraction) -> Drag {
-  proved require values.size > 0
+  proved require values.size > 0 and every value in values { scale.stops.has(value) }
   claim result.hold.is_valid(values)
 
   order = in_track_order(values)
@@ -54,7 +54,7 @@ pub fn press_on_track(values: [Int], scale: Scale, pointer: Fraction) -> Drag {
 
   // Beyond the outermost thumb, both of these are that thumb.
   (lower, upper) = (order[max(below - 1, 0)], order[min(below, order.size - 1)])
-  is_past_midway = pointer.compare(scale.midway(values[lower], values[upper])) > 0
+  is_past_midway = scale.side_of_midway(pointer, values[lower], values[upper]) > 0
   nearest = if is_past_midway { upper } else { lower }
   Drag { origin: scale.fraction(values[nearest]), hold: :thumbs([nearest]) }
 }

@@ -2,7 +2,7 @@
 // stop to 1 at the last. It's exact, and only the positions for drawing are rounded.
 
 import ./direction { Direction }
-import ./fraction { Fraction }
+import ./fraction { Fraction, Ratio }
 import ./stops { Stops }
 
 // These are in any unit that the pointer also uses, such as pixels.
@@ -52,21 +52,71 @@ pub data Scale { track: Track, stops: read Stops }
 
 // Returns a stop's x, or its y on a vertical track.
 pub fn Scale.position(self, stop: Int) -> F64 {
+  proved require @stops.has(stop)
+
   share = F64(@offset(stop)) / F64(@units())
   from_start = if @track.orientation.grows_with_axis { share } else { 1.0 - share }
   @track.start + @track.length * from_start
 }
 
-pub fn Scale.fraction(self, stop: Int) -> Fraction { Fraction(@offset(stop), @units()) }
+// Where a stop is, as a fraction of the track.
+pub spec fn Scale.place(self, stop: Int) -> Ratio {
+  match @track.spacing {
+    :by_value => Ratio { top: stop - @stops.first, bottom: max(@stops.last - @stops.first, 1) }
+    :even => Ratio { top: @stops.number_of(stop), bottom: max(@stops.number_of(@stops.last), 1) }
+  }
+}
 
-// The fraction that's halfway between two stops.
-pub fn Scale.midway(self, a: Int, b: Int) -> Fraction {
-  Fraction(@offset(a) + @offset(b), 2 * @units())
+// How far a stop is above a place, or below it if negative. The unit is the same for all stops.
+pub spec fn Scale.excess(self, stop: Int, place: Ratio) -> Int {
+  opaque
+  @place(stop).minus(place).top
+}
+
+pub proof fn excess_rises(scale: Scale, a: Int, b: Int, place: Ratio) {
+  about scale.excess(a, place), scale.excess(b, place)
+  claim if scale.stops.has(a) and scale.stops.has(b) and place.bottom > 0 {
+    (a < b) == (scale.excess(a, place) < scale.excess(b, place))
+  }
+}
+
+pub fn Scale.fraction(self, stop: Int) -> Fraction {
+  proved require @stops.has(stop)
+  claim result.ratio() == @place(stop)
+
+  Fraction(@offset(stop), @units())
+}
+
+// Returns -1, 0 or 1, as a fraction is below, at or above the point halfway between two stops.
+pub fn Scale.side_of_midway(self, fraction: Fraction, a: Int, b: Int) -> Int {
+  proved require @stops.has(a) and @stops.has(b)
+  claim result == -(@excess(a, fraction.ratio()) + @excess(b, fraction.ratio())).sign()
+
+  fraction.compare(Fraction(@offset(a) + @offset(b), 2 * @units()))
 }
 
 // Returns the nearest stop that's at a fraction or beyond it, if there's one in that direction.
 pub fn Scale.at_or_beyond(self, fraction: Fraction, direction: Direction) -> Int? {
+  claim if result is some(stop) { @stops.has(stop) }
+  claim every other: Int {
+    if @stops.has(other) {
+      (direction.lead(0, @excess(other, fraction.ratio())) >= 0)
+        == (result is some(stop) and direction.lead(stop, other) >= 0)
+    }
+  }
+
   rounded = fraction.share_of(@units(), if direction is :up { :ceiling } else { :floor })
+  prove every other: Int {
+    if @stops.has(other) {
+      (direction.lead(0, @excess(other, fraction.ratio())) >= 0)
+        == (direction.lead(rounded, @place(other).top) >= 0)
+    }
+  } by {
+    prove 0 <= @place(other).top <= 1 << 54
+    prove @excess(other, fraction.ratio())
+      == @place(other).top * fraction.ratio().bottom - fraction.ratio().top * @units()
+  }
+
   last = @offset(@stops.last)
   offset = if direction is :up { max(rounded, 0) } else { min(rounded, last) }
   if offset < 0 or offset > last { return none }
@@ -78,6 +128,9 @@ pub fn Scale.at_or_beyond(self, fraction: Fraction, direction: Direction) -> Int
 
 // How far a stop is from the first, in units that all have the same length on the screen.
 fn Scale.offset(self, stop: Int) -> Int {
+  proved require @stops.has(stop)
+  claim result == @place(stop).top
+
   match @track.spacing {
     :by_value => stop - @stops.first
     :even => @stops.index_of(stop)
