@@ -3,12 +3,14 @@
 
 pub module
 
+import ./src/direction { Direction }
 import ./src/drag { Drag, follow, follows, heading }
-import ./src/fraction { Fraction }
+import ./src/fraction { Fraction, Ratio }
 import ./src/keyboard { after_key, obeys_key }
 import ./src/motion { Motion, are_thumbs }
 import ./src/picking {
-  leaver, press_on_span, press_on_thumb, press_on_track, refit_span, span_between,
+  can_move, is_leaver, leaver, press_on_span, press_on_thumb, press_on_track, refit_span,
+  span_between,
 }
 import ./src/problem
 import ./src/rules { check_layout }
@@ -80,6 +82,8 @@ pub type Slider {
   // The thumbs that have the focus or are held always exist.
   claim are_thumbs(@focus, @values.size)
   claim if @drag is some(drag) { drag.hold.is_valid(@committed) }
+  // Nothing moves until a thumb has been picked from a stack.
+  claim if @drag is some(drag) and drag.hold is :stack(_) { @values == @committed }
   // The rules are always those that the author declared.
   claim every method { identical(@rules, old @rules) }
 
@@ -161,7 +165,8 @@ pub fn Slider.handle(edit self, event: Event) -> Notices {
     }
   }
 
-  // Held thumbs go to the allowed place that's nearest to where they're dragged.
+  // Held thumbs go to the allowed place that's nearest to where they're dragged. On a stack, the
+  // first direction decides which thumb is held, for the rest of the drag.
   claim if event is :move(point) | :release(point) { obeys_pointer(old self, point, self) }
 
   // A key moves the thumbs that have the focus, whenever they have room.
@@ -211,16 +216,46 @@ spec fn notice_tells(notice: List<Int>?, before: [Int], after: [Int]) -> Bool {
 
 // What a move or a release does.
 internal spec fn obeys_pointer(before: Slider, point: Point, after: Slider) -> Bool {
-  drag = before.drag else return after.values == before.values
-  pointer = fraction_at(before.track, point) else return after.values == before.values
-  :thumbs(held) = drag.hold else return true
-  after.focus == held
-    and follows(
-      before.motion(held),
-      before.track,
-      pointer.ratio().minus(drag.origin.ratio()),
-      after.values,
-    )
+  drag = before.drag else return is_undisturbed(before, after)
+  pointer = fraction_at(before.track, point) else return is_undisturbed(before, after)
+  length = pointer.ratio().minus(drag.origin.ratio())
+  match drag.hold {
+    :thumbs(held) => after.focus == held and drags_focus(before, drag.origin, length, after)
+    :stack(stack) => {
+      threshold = fraction_of(before.track, before.controls.stack_threshold).ratio()
+      direction: Direction = if length.top > 0 { :up } else { :down }
+      if length.top != 0
+          and length.abs().minus(threshold).top > 0
+          and any thumb in stack { can_move(before.rules, before.committed, thumb, direction) } {
+        after.focus.size == 1
+          and is_leaver(before.rules, before.committed, stack, after.focus[0], direction)
+          and drags_focus(before, drag.origin, length, after)
+      } else {
+        is_undisturbed(before, after)
+      }
+    }
+  }
+}
+
+// The thumbs that now have the focus have followed a drag of this length. If it goes on, it holds
+// them.
+internal spec fn drags_focus(
+  before: Slider,
+  origin: Fraction,
+  length: Ratio,
+  after: Slider,
+) -> Bool {
+  follows(before.motion(after.focus), before.track, length, after.values)
+    and if after.drag is some(drag) {
+      identical(drag.origin, origin) and drag.hold is :thumbs(held) and held == after.focus
+    }
+}
+
+// Nothing has changed, except that a drag may have ended.
+internal spec fn is_undisturbed(before: Slider, after: Slider) -> Bool {
+  after.values == before.values
+    and after.focus == before.focus
+    and (after.drag is none or identical(after.drag, before.drag))
 }
 
 fn Slider.press(edit self, point: Point) {

@@ -20,8 +20,21 @@ pub type Hold =
 
 pub spec fn Hold.is_valid(self, start: [Int]) -> Bool {
   match self {
-    :thumbs(thumbs) | :stack(thumbs) => are_thumbs(thumbs, start.size)
+    :thumbs(thumbs) => are_thumbs(thumbs, start.size)
+    :stack(thumbs) => thumbs.size > 1 and is_in_track_order(start, thumbs)
   }
+}
+
+pub spec fn is_in_track_order(values: [Int], thumbs: [Size]) -> Bool {
+  (every thumb in thumbs { thumb < values.size }) and every j in 0..thumbs.size {
+    every i in 0..j { is_below(values, thumbs[i], thumbs[j]) }
+  }
+}
+
+pub spec fn is_below(values: [Int], a: Int, b: Int) -> Bool {
+  0 <= a < values.size
+    and 0 <= b < values.size
+    and (values[a] < values[b] or (values[a] == values[b] and a < b))
 }
 
 // Returns the way that the pointer has gone, or none if it's at the origin.

@@ -23,6 +23,8 @@ pub spec fn Ratio.minus(self, other: Ratio) -> Ratio {
   Ratio { top: @top * other.bottom - other.top * @bottom, bottom: @bottom * other.bottom }
 }
 
+pub spec fn Ratio.abs(self) -> Ratio { Ratio { top: @top.abs(), bottom: @bottom } }
+
 pub fn Fraction.new(numerator: Int, denominator: Int) -> Fraction {
   require denominator > 0
   claim result.ratio() == Ratio { top: numerator, bottom: denominator }
@@ -71,7 +73,11 @@ pub fn Fraction.over(self, divisor: Fraction) -> Fraction {
   }
 }
 
-pub fn Fraction.abs(self) -> Fraction { Fraction { ..self, numerator: @numerator.abs() } }
+pub fn Fraction.abs(self) -> Fraction {
+  claim result.ratio() == @ratio().abs()
+
+  Fraction { ..self, numerator: @numerator.abs() }
+}
 
 // Returns -1, 0 or 1, as this is less than, equal to or greater than the other.
 pub fn Fraction.compare(self, other: Fraction) -> Int {

@@ -1,7 +1,7 @@
 // Decides which thumbs someone means to move.
 
 import ./direction { Direction }
-import ./drag { Drag }
+import ./drag { Drag, is_below, is_in_track_order }
 import ./fraction { Fraction }
 import ./motion { Motion, are_thumbs }
 import ./rules { Rules }
@@ -22,13 +22,48 @@ pub fn press_on_thumb(values: [Int], scale: Scale, pointer: Fraction, radius: Fr
 // Returns the thumb that leaves a stack in this direction, which is the foremost one that can. If
 // none can, the choice stays open, or a twitch toward the track's end would jam the whole drag.
 pub fn leaver(rules: Rules, start: [Int], stack: [Size], direction: Direction) -> Size? {
-  proved require rules.allows(start) and are_thumbs(stack, start.size)
-  claim if result is some(thumb) { stack.has(thumb) }
+  proved require rules.allows(start) and is_in_track_order(start, stack)
+  claim if result is some(thumb) { is_leaver(rules, start, stack, thumb, direction) }
+  claim if result is none {
+    every thumb in stack { not can_move(rules, start, thumb, direction) }
+  }
 
   front_first = if direction is :up { stack.reversed() } else { copy stack }
-  front_first.first_where(
-    thumb => Motion { rules, start, held: [thumb] }.at_least(1, direction) is not none
-  )
+  front_first.first_where(thumb => has_room(rules, start, thumb, direction))
+}
+
+fn has_room(rules: Rules, start: [Int], thumb: Size, direction: Direction) -> Bool {
+  proved require rules.allows(start) and thumb < start.size
+  claim result == can_move(rules, start, thumb, direction)
+
+  Motion { rules, start, held: [thumb] }.at_least(1, direction) is not none
+}
+
+// The thumb can move this way, and none that's in front of it in the stack can.
+pub spec fn is_leaver(
+  rules: Rules,
+  start: [Int],
+  stack: [Size],
+  thumb: Size,
+  direction: Direction,
+) -> Bool {
+  stack.has(thumb) and can_move(rules, start, thumb, direction) and every other in stack {
+    is_in_front = if direction is :up {
+      is_below(start, thumb, other)
+    } else {
+      is_below(start, other, thumb)
+    }
+
+    not (is_in_front and can_move(rules, start, other, direction))
+  }
+}
+
+pub spec fn can_move(rules: Rules, start: [Int], thumb: Size, direction: Direction) -> Bool {
+  opaque
+  motion = Motion { rules, start, held: [thumb] }
+  any layout: List<Int> {
+    motion.can_reach(layout) and motion.travel(layout, direction) > 0
+  }
 }
 
 // Starts a drag of the span that a press is in, if it has a thumb on each side. A stack at either
@@ -94,15 +129,3 @@ fn in_track_order(values: [Int]) -> List<Size> {
 
 // Of thumbs on the same stop, the one with the higher index counts as higher.
 fn rank(values: [Int], thumb: Size) -> (Int, Size) { (values[thumb], thumb) }
-
-pub spec fn is_in_track_order(values: [Int], thumbs: [Size]) -> Bool {
-  (every thumb in thumbs { thumb < values.size }) and every j in 0..thumbs.size {
-    every i in 0..j { is_below(values, thumbs[i], thumbs[j]) }
-  }
-}
-
-pub spec fn is_below(values: [Int], a: Int, b: Int) -> Bool {
-  0 <= a < values.size
-    and 0 <= b < values.size
-    and (values[a] < values[b] or (values[a] == values[b] and a < b))
-}
