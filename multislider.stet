@@ -8,10 +8,7 @@ import ./src/drag { Drag, follow, follows, heading }
 import ./src/fraction { Fraction, Ratio }
 import ./src/keyboard { after_key, obeys_key }
 import ./src/motion { Motion, are_thumbs }
-import ./src/picking {
-  can_move, is_leaver, leaver, press_on_span, press_on_thumb, press_on_track, refit_span,
-  span_between,
-}
+import ./src/picking
 import ./src/problem
 import ./src/rules { check_layout }
 import ./src/stops
@@ -115,7 +112,7 @@ pub fn Slider.set_values(edit self, values: [Int]) fails Problem {
   if values.size != @values.size {
     @focus = [0]
   } else if values != @values {
-    @focus = refit_span(values, @focus)
+    @focus = picking.refit_span(values, @focus)
   }
 
   @values = values
@@ -144,7 +141,7 @@ pub fn Slider.focus_thumb(edit self, thumb: Size) {
 pub fn Slider.focus_span(edit self, one: Size, other: Size) {
   require one < @values.size and other < @values.size
 
-  @focus = span_between(@values, one, other)
+  @focus = picking.span_between(@values, one, other)
 }
 
 // Applies an event, and says what it changed. During a drag, keys and further presses are ignored.
@@ -163,6 +160,15 @@ pub fn Slider.handle(edit self, event: Event) -> Notices {
     every thumb in 0..@values.size {
       @values[thumb] == (old @committed)[thumb] or @focus.has(thumb)
     }
+  }
+
+  // A press takes hold of what's there, and a grab of what has the focus.
+  claim if event is :press(point) and not (old self).is_dragging() {
+    obeys_press(old self, point, self)
+  }
+
+  claim if event is :grab(point) and not (old self).is_dragging() {
+    obeys_grab(old self, point, self)
   }
 
   // Held thumbs go to the allowed place that's nearest to where they're dragged. On a stack, the
@@ -214,6 +220,39 @@ spec fn notice_tells(notice: List<Int>?, before: [Int], after: [Int]) -> Bool {
   if notice is some(values) { values == after and after != before } else { after == before }
 }
 
+internal spec fn obeys_press(before: Slider, point: Point, after: Slider) -> Bool {
+  pointer = fraction_at(before.track, point) else return identical(after, before)
+  drag = after.drag else return false
+  is_drag_for_press(before, pointer, drag) and match drag.hold {
+    :thumbs(_) =>
+      drags_focus(before, drag.origin, pointer.ratio().minus(drag.origin.ratio()), after)
+    :stack(stack) => after.focus.size == 1 and stack.has(after.focus[0])
+  }
+}
+
+internal spec fn is_drag_for_press(slider: Slider, pointer: Fraction, drag: Drag) -> Bool {
+  (values, scale, place) = (slider.values, slider.scale(), pointer.ratio())
+  if slider.track.length == 0.0 { return false }
+  radius = fraction_of(slider.track, slider.controls.thumb_radius).ratio()
+  if picking.is_on_thumb(values, scale, place, radius) {
+    identical(drag.origin, pointer)
+      and picking.holds_all_under(values, scale, place, radius, drag.hold)
+  } else if slider.controls.drags_spans and picking.is_in_span(values, scale, place) {
+    identical(drag.origin, pointer) and picking.holds_span(values, scale, place, drag.hold)
+  } else {
+    picking.brings_nearest(values, scale, place, drag)
+  }
+}
+
+internal spec fn obeys_grab(before: Slider, point: Point, after: Slider) -> Bool {
+  pointer = fraction_at(before.track, point) else return identical(after, before)
+  drag = after.drag else return false
+  identical(drag.origin, pointer)
+    and drag.hold == :thumbs(before.focus)
+    and after.focus == before.focus
+    and after.values == before.values
+}
+
 // What a move or a release does.
 internal spec fn obeys_pointer(before: Slider, point: Point, after: Slider) -> Bool {
   drag = before.drag else return is_undisturbed(before, after)
@@ -224,11 +263,11 @@ internal spec fn obeys_pointer(before: Slider, point: Point, after: Slider) -> B
     :stack(stack) => {
       threshold = fraction_of(before.track, before.controls.stack_threshold).ratio()
       direction: Direction = if length.top > 0 { :up } else { :down }
-      if length.top != 0
-          and length.abs().minus(threshold).top > 0
-          and any thumb in stack { can_move(before.rules, before.committed, thumb, direction) } {
+      if length.top != 0 and length.abs().minus(threshold).top > 0 and any thumb in stack {
+        picking.can_move(before.rules, before.committed, thumb, direction)
+      } {
         after.focus.size == 1
-          and is_leaver(before.rules, before.committed, stack, after.focus[0], direction)
+          and picking.is_leaver(before.rules, before.committed, stack, after.focus[0], direction)
           and drags_focus(before, drag.origin, length, after)
       } else {
         is_undisturbed(before, after)
@@ -259,6 +298,12 @@ internal spec fn is_undisturbed(before: Slider, after: Slider) -> Bool {
 }
 
 fn Slider.press(edit self, point: Point) {
+  claim if (old self).is_dragging() {
+    identical(self, old self)
+  } else {
+    obeys_press(old self, point, self)
+  }
+
   if @is_dragging() { return }
   pointer = fraction_at(@track, point) else return
   drag = @drag_for_press(pointer)
@@ -273,13 +318,16 @@ fn Slider.press(edit self, point: Point) {
 }
 
 fn Slider.drag_for_press(self, pointer: Fraction) -> Drag {
+  require @track.length > 0.0
+  claim is_drag_for_press(self, pointer, result)
+
   radius = fraction_of(@track, @controls.thumb_radius)
-  if press_on_thumb(@values, @scale(), pointer, radius) is some(drag) { return drag }
-  if @controls.drags_spans and press_on_span(@values, @scale(), pointer) is some(drag) {
+  if picking.press_on_thumb(@values, @scale(), pointer, radius) is some(drag) { return drag }
+  if @controls.drags_spans and picking.press_on_span(@values, @scale(), pointer) is some(drag) {
     return drag
   }
 
-  press_on_track(@values, @scale(), pointer)
+  picking.press_on_track(@values, @scale(), pointer)
 }
 
 fn Slider.grab(edit self, point: Point) {
@@ -298,7 +346,7 @@ fn Slider.drag_to(edit self, point: Point) {
     threshold = fraction_of(@track, @controls.stack_threshold)
     if pointer.minus(origin).abs().compare(threshold) <= 0 { return }
     direction = heading(origin, pointer) else return
-    thumb = leaver(@rules, @committed, stack, direction) else return
+    thumb = picking.leaver(@rules, @committed, stack, direction) else return
     drag.hold = :thumbs([thumb])
   }
 
@@ -312,14 +360,14 @@ fn Slider.cancel(edit self) {
 
   // The focus may have been given during the drag, to a span of the layout that's being abandoned.
   if @values != @committed and drag.hold != :thumbs(@focus) {
-    @focus = refit_span(@committed, @focus)
+    @focus = picking.refit_span(@committed, @focus)
   }
 
   @values = @committed
   @drag = none
 }
 
-fn Slider.scale(self) -> Scale { Scale { track: @track, stops: @rules.stops } }
+internal fn Slider.scale(self) -> Scale { Scale { track: @track, stops: @rules.stops } }
 
 internal fn Slider.motion(self, held: [Size]) -> Motion {
   Motion { rules: @rules, start: @committed, held }

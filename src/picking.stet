@@ -1,8 +1,8 @@
 // Decides which thumbs someone means to move.
 
 import ./direction { Direction }
-import ./drag { Drag, is_below, is_in_track_order }
-import ./fraction { Fraction }
+import ./drag { Drag, Hold, is_below, is_in_track_order }
+import ./fraction { Fraction, Ratio }
 import ./motion { Motion, are_thumbs }
 import ./rules { Rules }
 import ./track { Scale }
@@ -10,13 +10,45 @@ import ./track { Scale }
 // Starts a drag of what's within `radius` of a press, if anything is. Both numbers are fractions of
 // the track. Thumbs on different stops can be a stack, since on a fine scale they look like one.
 pub fn press_on_thumb(values: [Int], scale: Scale, pointer: Fraction, radius: Fraction) -> Drag? {
-  claim if result is some(drag) { drag.hold.is_valid(values) }
+  proved require scale.has_stops(values)
+  claim (result is not none) == is_on_thumb(values, scale, pointer.ratio(), radius.ratio())
+  claim if result is some(drag) {
+    identical(drag.origin, pointer)
+      and holds_all_under(values, scale, pointer.ratio(), radius.ratio(), drag.hold)
+  }
 
   low = try scale.at_or_beyond(pointer.minus(radius), :up)
   high = try scale.at_or_beyond(pointer.plus(radius), :down)
   under = thumbs_within(values, low, high)
   if under.is_empty() { return none }
   Drag { origin: pointer, hold: if under.size == 1 { :thumbs(under) } else { :stack(under) } }
+}
+
+pub spec fn is_on_thumb(values: [Int], scale: Scale, pointer: Ratio, radius: Ratio) -> Bool {
+  any value in values { is_under(value, scale, pointer, radius) }
+}
+
+// One thumb under the press is held, and several are a stack.
+pub spec fn holds_all_under(
+  values: [Int],
+  scale: Scale,
+  pointer: Ratio,
+  radius: Ratio,
+  hold: Hold,
+) -> Bool {
+  thumbs = match hold {
+    :thumbs(all) | :stack(all) => all
+  }
+
+  hold.is_valid(values)
+    and (hold is :stack(_) or thumbs.size == 1)
+    and every thumb in 0..values.size {
+      thumbs.has(thumb) == is_under(values[thumb], scale, pointer, radius)
+    }
+}
+
+spec fn is_under(stop: Int, scale: Scale, pointer: Ratio, radius: Ratio) -> Bool {
+  scale.excess(stop, pointer.minus(radius)) >= 0 and scale.excess(stop, pointer.plus(radius)) <= 0
 }
 
 // Returns the thumb that leaves a stack in this direction, which is the foremost one that can. If
@@ -69,7 +101,11 @@ pub spec fn can_move(rules: Rules, start: [Int], thumb: Size, direction: Directi
 // Starts a drag of the span that a press is in, if it has a thumb on each side. A stack at either
 // end goes along whole, or the part that was left would block it.
 pub fn press_on_span(values: [Int], scale: Scale, pointer: Fraction) -> Drag? {
-  claim if result is some(drag) { drag.hold.is_valid(values) }
+  proved require scale.has_stops(values)
+  claim (result is not none) == is_in_span(values, scale, pointer.ratio())
+  claim if result is some(drag) {
+    identical(drag.origin, pointer) and holds_span(values, scale, pointer.ratio(), drag.hold)
+  }
 
   stop = try scale.at_or_beyond(pointer, :down)
   low = try values.filter(value => value <= stop).max()
@@ -77,21 +113,55 @@ pub fn press_on_span(values: [Int], scale: Scale, pointer: Fraction) -> Drag? {
   Drag { origin: pointer, hold: :thumbs(thumbs_within(values, low, high)) }
 }
 
+pub spec fn is_in_span(values: [Int], scale: Scale, pointer: Ratio) -> Bool {
+  (any value in values { scale.excess(value, pointer) <= 0 })
+    and (any value in values { scale.excess(value, pointer) > 0 })
+}
+
+// The held thumbs are those that have no other between them and the press.
+pub spec fn holds_span(values: [Int], scale: Scale, pointer: Ratio, hold: Hold) -> Bool {
+  :thumbs(held) = hold else return false
+  hold.is_valid(values) and is_in_track_order(values, held) and every thumb in 0..values.size {
+    held.has(thumb) != any other in values {
+      if scale.excess(other, pointer) <= 0 { values[thumb] < other } else { other < values[thumb] }
+    }
+  }
+}
+
 // Starts a drag as if the nearest thumb had been pressed and then brought to the pointer. A press
 // midway brings the lower one.
 pub fn press_on_track(values: [Int], scale: Scale, pointer: Fraction) -> Drag {
-  proved require values.size > 0 and every value in values { scale.stops.has(value) }
-  claim result.hold.is_valid(values)
+  proved require values.size > 0 and scale.has_stops(values)
+  claim brings_nearest(values, scale, pointer.ratio(), result)
 
   order = in_track_order(values)
   stop = scale.at_or_beyond(pointer, :down)
-  below = if stop is some(highest) { values.count(value => value <= highest) } else { 0 }
+  below = if stop is some(highest) {
+    order.partition_point(thumb => values[thumb] <= highest)
+  } else {
+    0
+  }
+
+  prove every i in 0..order.size {
+    (i < below) == (scale.excess(values[order[i]], pointer.ratio()) <= 0)
+  }
 
   // Beyond the outermost thumb, both of these are that thumb.
   (lower, upper) = (order[max(below - 1, 0)], order[min(below, order.size - 1)])
   is_past_midway = scale.side_of_midway(pointer, values[lower], values[upper]) > 0
   nearest = if is_past_midway { upper } else { lower }
   Drag { origin: scale.fraction(values[nearest]), hold: :thumbs([nearest]) }
+}
+
+// No thumb is nearer to the press than the one that's held, or as near and lower in value.
+pub spec fn brings_nearest(values: [Int], scale: Scale, pointer: Ratio, drag: Drag) -> Bool {
+  :thumbs(held) = drag.hold else return false
+  if held.size != 1 or held[0] >= values.size { return false }
+  value = values[held[0]]
+  drag.origin.ratio() == scale.place(value) and every other in values {
+    (ours, theirs) = (scale.excess(value, pointer).abs(), scale.excess(other, pointer).abs())
+    ours < theirs or (ours == theirs and value <= other)
+  }
 }
 
 // Returns two thumbs and those between them, in their order on the track.

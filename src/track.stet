@@ -59,6 +59,10 @@ pub fn Scale.position(self, stop: Int) -> F64 {
   @track.start + @track.length * from_start
 }
 
+pub spec fn Scale.has_stops(self, values: [Int]) -> Bool {
+  every value in values { @stops.has(value) }
+}
+
 // Where a stop is, as a fraction of the track.
 pub spec fn Scale.place(self, stop: Int) -> Ratio {
   match @track.spacing {
