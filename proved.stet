@@ -1,9 +1,10 @@
 // Laws about the slider as its users see it. This file is only here for its proofs.
 
-import ./multislider { Point, Rules, Slider }
-import ./src/drag { follow }
-import ./src/motion { Motion }
-import ./src/track { fraction_at }
+import ./multislider { Event, Notices, Point, Rules, Slider, obeys_pointer }
+import ./src/drag { Drag, follows, has_one_answer, stays_at_origin }
+import ./src/fraction { Ratio }
+import ./src/picking { is_on_thumb }
+import ./src/track { fraction_at, fraction_of }
 
 // No two thumbs crowd each other, even if they aren't neighbors, and only those that pass can swap.
 pub proof fn thumbs_keep_clear(slider: Slider, a: Size, b: Size) {
@@ -21,61 +22,149 @@ proof fn row_rises(rules: Rules, row: [Int], a: Size, b: Size) {
   if a < b { row_rises(rules, row, a, b - 1) }
 }
 
-// Wherever a drag goes, coming back to the press puts every thumb back where the press left it.
-pub fn retreat_restores(edit slider: Slider, press: Point, path: [Point]) -> Bool {
-  require not slider.is_dragging()
+// Wherever a drag goes, coming back to where it began puts every thumb back where the press or the
+// grab left it. The pointer may come back by a move or by its release.
+pub fn retreat_restores(
+  edit slider: Slider,
+  point: Point,
+  grabs: Bool,
+  detour: [Event],
+  releases: Bool,
+) -> Bool {
+  require not slider.is_dragging(), not detour.any(ends_drag)
   claim result
 
-  press_at(edit slider, press)
-  pressed = copy slider
-  for point in path {
-    invariant continues_drag(pressed, slider)
-
-    move_to(edit slider, point)
+  begin(edit slider, point, grabs)
+  if not slider.is_dragging() { return true }
+  begun = copy slider
+  wander(edit slider, detour)
+  spec turned = slider
+  go_to(edit slider, point, releases)
+  proof if begun.drag is some(drag) and fraction_at(slider.track, point) is some(pointer) {
+    length = pointer.ratio().minus(drag.origin.ratio())
+    motion = turned.motion(slider.focus)
+    if length.top != 0 {
+      prove follows(motion, slider.track, length, begun.values)
+      has_one_answer(motion, slider.track, length, begun.values, slider.values)
+    } else if follows(motion, slider.track, length, slider.values) {
+      stays_at_origin(motion, slider.track, length, slider.values)
+    } else {
+      prove slider.values == turned.committed
+    }
   }
 
-  move_to(edit slider, press)
-  slider.values == pressed.values
+  slider.values == begun.values
 }
 
-fn press_at(edit slider: Slider, point: Point) {
+// The same goes for any point that the drag has been to, once it holds its thumbs.
+pub fn revisit_restores(
+  edit slider: Slider,
+  point: Point,
+  detour: [Event],
+  releases: Bool,
+) -> Bool {
+  require holds_thumbs(slider), not detour.any(ends_drag)
+  claim result
+
+  go_to(edit slider, point, false)
+  visited = copy slider
+  wander(edit slider, detour)
+  go_to(edit slider, point, releases)
+  proof if visited.drag is some(drag) and fraction_at(slider.track, point) is some(pointer) {
+    length = pointer.ratio().minus(drag.origin.ratio())
+    has_one_answer(
+      visited.motion(visited.focus),
+      slider.track,
+      length,
+      visited.values,
+      slider.values,
+    )
+  }
+
+  slider.values == visited.values
+}
+
+// A click on a thumb or a stack changes no value, and gives no notice.
+pub fn click_changes_nothing(edit slider: Slider, point: Point) -> Bool {
   require not slider.is_dragging()
-  claim is_dragged_to(slider, point)
+  claim if is_on_some_thumb(old slider, point) { result and slider.values == old slider.values }
+
+  spec before = slider
+  pressed = slider.handle(:press(point))
+  spec held = slider
+  released = slider.handle(:release(point))
+  proof if is_on_some_thumb(before, point)
+      and fraction_at(slider.track, point) is some(pointer)
+      and held.drag is some(drag)
+      and drag.hold is :thumbs(thumbs) {
+    length = pointer.ratio().minus(pointer.ratio())
+    stays_at_origin(before.motion(thumbs), slider.track, length, held.values)
+    stays_at_origin(before.motion(thumbs), slider.track, length, slider.values)
+  }
+
+  pressed == Notices {} and released == Notices {}
+}
+
+spec fn is_on_some_thumb(slider: Slider, point: Point) -> Bool {
+  pointer = fraction_at(slider.track, point) else return false
+  radius = fraction_of(slider.track, slider.controls.thumb_radius)
+  is_on_thumb(slider.values, slider.scale(), pointer.ratio(), radius.ratio())
+}
+
+fn holds_thumbs(slider: Slider) -> Bool {
+  slider.track.length > 0.0 and slider.drag is some(drag) and drag.hold is :thumbs(_)
+}
+
+fn ends_drag(event: Event) -> Bool { event is :release(_) | :cancel }
+
+fn begin(edit slider: Slider, point: Point, grabs: Bool) {
+  require not slider.is_dragging()
   claim if slider.drag is some(drag) {
     fraction_at(slider.track, point) is some(pointer)
-      and (drag.hold is :thumbs(_)
-        or (identical(pointer, drag.origin) and slider.values == slider.committed))
+      and has_begun(slider, drag, pointer.ratio().minus(drag.origin.ratio()))
   }
 
-  _ = slider.handle(:press(point))
+  _ = slider.handle(if grabs { :grab(point) } else { :press(point) })
+  proof if slider.drag is some(drag) and fraction_at(slider.track, point) is some(pointer) {
+    length = pointer.ratio().minus(drag.origin.ratio())
+    if not grabs and length.top == 0 and drag.hold is :thumbs(held) {
+      stays_at_origin(slider.motion(held), slider.track, length, slider.values)
+    }
+  }
 }
 
-fn move_to(edit slider: Slider, point: Point) {
-  claim is_dragged_to(slider, point)
+// Only a press on the track begins with a drag of some length, which brings a thumb to it.
+spec fn has_begun(slider: Slider, drag: Drag, length: Ratio) -> Bool {
+  if length.top == 0 { return slider.values == slider.committed }
+  drag.hold is :thumbs(held) and follows(slider.motion(held), slider.track, length, slider.values)
+}
+
+fn go_to(edit slider: Slider, point: Point, releases: Bool) {
+  claim obeys_pointer(old slider, point, slider)
+  claim identical(slider.track, old slider.track) and identical(slider.rules, old slider.rules)
+  claim if not releases and (old slider).is_dragging() { continues_drag(old slider, slider) }
+
+  _ = slider.handle(if releases { :release(point) } else { :move(point) })
+}
+
+fn wander(edit slider: Slider, detour: [Event]) {
+  require slider.is_dragging(), not detour.any(ends_drag)
   claim continues_drag(old slider, slider)
 
-  _ = slider.handle(:move(point))
-}
+  for event in detour {
+    invariant continues_drag(old slider, slider)
 
-// Where the pointer has been before leaves no trace in the values, apart from which thumb is held.
-spec fn is_dragged_to(slider: Slider, point: Point) -> Bool {
-  drag = slider.drag else return true
-  :thumbs(held) = drag.hold else return true
-  pointer = fraction_at(slider.track, point) else return true
-  motion = Motion { rules: slider.rules, start: slider.committed, held }
-  slider.values == follow(motion, slider.track, drag.origin, pointer)
+    _ = slider.handle(event)
+  }
 }
 
 // It's the same drag, though it may since have picked a thumb from a stack.
 spec fn continues_drag(earlier: Slider, later: Slider) -> Bool {
-  if not identical(later.rules, earlier.rules) or not identical(later.track, earlier.track) {
-    return false
-  }
-
-  if later.committed != earlier.committed { return false }
-  first = earlier.drag else return later.drag is none
+  first = earlier.drag else return false
   drag = later.drag else return false
-  identical(drag.origin, first.origin)
+  identical(later.rules, earlier.rules)
+    and identical(later.track, earlier.track)
+    and later.committed == earlier.committed
+    and identical(drag.origin, first.origin)
     and (first.hold is :stack(_) or drag.hold == first.hold)
-    and (drag.hold is :thumbs(_) or later.values == earlier.values)
 }

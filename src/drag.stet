@@ -3,9 +3,11 @@
 // Each layout of a drag is worked out afresh from the one that it started with, and never from the
 // previous one. That's why pushed thumbs come back when the pointer retreats.
 
+part proofs/drag
+
 import ./direction { Direction }
 import ./fraction { Fraction, Ratio }
-import ./motion { Motion, are_thumbs }
+import ./motion { Motion, are_thumbs, is_between }
 import ./track { Scale, Track }
 
 // The held thumbs are where they started when the pointer is at the fraction `origin`.
@@ -88,10 +90,4 @@ pub spec fn miss(motion: Motion, track: Track, length: Ratio, layout: [Int]) -> 
   thumb = motion.held.first() else 0
   goal = scale.place(motion.start.get(thumb) else 0).plus(length)
   scale.excess(layout.get(thumb) else 0, goal).abs()
-}
-
-pub proof fn start_is_behind_goal(scale: Scale, from: Int, length: Ratio) {
-  require length.bottom > 0
-  claim scale.place(from).plus(length).bottom > 0
-  claim scale.excess(from, scale.place(from).plus(length)).sign() == -length.top.sign()
 }
