@@ -1,8 +1,9 @@
 // Laws about the slider as its users see it. This file is only here for its proofs.
 
 import ./multislider { Event, Notices, Point, Rules, Slider, obeys_pointer }
-import ./src/drag { Drag, follows, has_one_answer, stays_at_origin }
+import ./src/drag { Drag, comes_back, follows, has_one_answer, is_part_of, stays_at_origin }
 import ./src/fraction { Ratio }
+import ./src/motion { is_between }
 import ./src/picking { is_on_thumb }
 import ./src/track { fraction_at, fraction_of }
 
@@ -82,6 +83,40 @@ pub fn revisit_restores(
   }
 
   slider.values == visited.values
+}
+
+// If the pointer comes part of the way back, every thumb is somewhere between its old value and
+// where the drag had taken it. This returns the values at `far`.
+pub fn partial_retreat(edit slider: Slider, far: Point, near: Point, releases: Bool) -> List<Int> {
+  require holds_thumbs(slider)
+  claim if is_on_way(old slider, near, far) {
+    is_between(old slider.committed, slider.values, result)
+  }
+
+  spec before = slider
+  go_to(edit slider, far, false)
+  reached = copy slider.values
+  go_to(edit slider, near, releases)
+  proof if drag_length(before, near) is some(short)
+      and drag_length(before, far) is some(long)
+      and is_part_of(short, long) {
+    comes_back(before.motion(slider.focus), slider.track, short, long, slider.values, reached)
+  }
+
+  reached
+}
+
+// `near` is between where the drag is measured from and `far`.
+spec fn is_on_way(slider: Slider, near: Point, far: Point) -> Bool {
+  drag_length(slider, near) is some(short)
+    and drag_length(slider, far) is some(long)
+    and is_part_of(short, long)
+}
+
+spec fn drag_length(slider: Slider, point: Point) -> Ratio? {
+  drag = slider.drag else return none
+  pointer = fraction_at(slider.track, point) else return none
+  pointer.ratio().minus(drag.origin.ratio())
 }
 
 // A click on a thumb or a stack changes no value, and gives no notice.

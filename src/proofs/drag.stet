@@ -48,3 +48,71 @@ pub proof fn has_one_answer(motion: Motion, track: Track, length: Ratio, one: [I
   prove motion.shift_in(one) == motion.shift_in(other)
   prove is_between(motion.start, one, other) and is_between(motion.start, other, one)
 }
+
+// Both drags go the same way, and the first goes no farther.
+pub spec fn is_part_of(short: Ratio, long: Ratio) -> Bool {
+  (short.top >= 0 and long.minus(short).top >= 0) or (short.top <= 0 and long.minus(short).top <= 0)
+}
+
+// A shorter drag moves no thumb farther than a longer one does.
+pub proof fn comes_back(
+  motion: Motion,
+  track: Track,
+  short: Ratio,
+  long: Ratio,
+  near: [Int],
+  far: [Int],
+) {
+  require short.bottom > 0, long.bottom > 0, is_part_of(short, long)
+  require follows(motion, track, short, near), follows(motion, track, long, far)
+  claim is_between(motion.start, near, far)
+
+  direction: Direction = if short.top >= 0 and long.minus(short).top >= 0 { :up } else { :down }
+  prove direction.lead(0, long.top) >= 0
+  goes_with_drag(motion, track, short, near)
+  goes_with_drag(motion, track, long, far)
+  thumb = motion.held[0]
+  scale = Scale { track, stops: motion.rules.stops }
+  midway_stays_behind(scale, motion.start[thumb], near[thumb], far[thumb], short, long, direction)
+  prove 0 <= motion.travel(near, direction) <= motion.travel(far, direction)
+  motion.shorter_pushes_less(near, far, direction)
+}
+
+// If a drag has reached the point halfway between two stops, so has a longer one.
+proof fn midway_stays_behind(
+  scale: Scale,
+  from: Int,
+  a: Int,
+  b: Int,
+  short: Ratio,
+  long: Ratio,
+  direction: Direction,
+) {
+  require short.bottom > 0, long.bottom > 0, direction.lead(0, long.minus(short).top) >= 0
+
+  spec near = scale.place(from).plus(short)
+  spec far = scale.place(from).plus(long)
+
+  claim near.bottom > 0 and far.bottom > 0
+  claim direction.lead(
+    (scale.excess(a, far) + scale.excess(b, far)).sign(),
+    (scale.excess(a, near) + scale.excess(b, near)).sign(),
+  ) >= 0
+
+  units = scale.place(from).bottom
+  twice = scale.place(a).top + scale.place(b).top - 2 * scale.place(from).top
+  (near_gap, far_gap) =
+    (twice * short.bottom - 2 * units * short.top, twice * long.bottom - 2 * units * long.top)
+  prove scale.excess(a, near) + scale.excess(b, near) == near_gap * units
+  prove scale.excess(a, far) + scale.excess(b, far) == far_gap * units
+  prove direction.lead(far_gap * short.bottom, near_gap * long.bottom) >= 0
+  scaling_keeps_sign(near_gap, units)
+  scaling_keeps_sign(far_gap, units)
+  scaling_keeps_sign(near_gap, long.bottom)
+  scaling_keeps_sign(far_gap, short.bottom)
+}
+
+proof fn scaling_keeps_sign(number: Int, factor: Int) {
+  require factor > 0
+  claim (number * factor).sign() == number.sign()
+}

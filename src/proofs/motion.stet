@@ -97,3 +97,32 @@ proof fn Motion.least_cure_pushes_least(
     prove is_ahead(farther(@start, other, push), pushed, push)
   }
 }
+
+// A shorter move takes no thumb farther than a longer one does.
+pub proof fn Motion.shorter_pushes_less(self, near: [Int], far: [Int], direction: Direction) {
+  require @is_valid(),
+    @can_give(near),
+    @can_give(far),
+    0 <= @travel(near, direction) <= @travel(far, direction)
+  claim is_between(@start, near, far)
+
+  if @rules.meeting is :push {
+    prove @can_reach(@start) and @shift_in(@start) == 0
+    @farther_is_reachable(far, @start, direction)
+    prove is_between(@start, far, farther(far, @start, direction))
+    @farther_is_reachable(near, @start, direction)
+    prove is_between(@start, near, farther(near, @start, direction))
+    back: Direction = if direction is :up { :down } else { :up }
+    @farther_is_reachable(near, far, back)
+    prove is_between(@start, near, farther(near, far, back))
+  }
+}
+
+proof fn Motion.farther_is_reachable(self, one: [Int], other: [Int], direction: Direction) {
+  require @is_valid(), @rules.meeting is :push, @can_reach(one), @can_reach(other)
+  require @travel(one, direction) >= @travel(other, direction)
+  claim @can_reach(farther(one, other, direction))
+    and @shift_in(farther(one, other, direction)) == @shift_in(one)
+
+  prove every thumb in @held { farther(one, other, direction)[thumb] == one[thumb] }
+}
