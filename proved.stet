@@ -1,8 +1,9 @@
 // Laws about the slider as its users see it. This file is only here for its proofs.
 
-import ./multislider { Event, Notices, Point, Rules, Slider, obeys_pointer }
-import ./src/drag { Drag, comes_back, follows, has_one_answer, is_part_of, stays_at_origin }
+import ./multislider { Event, Keystroke, Notices, Point, Rules, Slider, obeys_pointer }
+import ./src/drag { Drag, comes_back, follows, has_one_answer, is_part_of, miss, stays_at_origin }
 import ./src/fraction { Ratio }
+import ./src/keyboard { direction_of }
 import ./src/motion { is_between }
 import ./src/picking { is_on_thumb }
 import ./src/track { fraction_at, fraction_of }
@@ -21,6 +22,78 @@ proof fn row_rises(rules: Rules, row: [Int], a: Size, b: Size) {
   claim row[a] <= row[b]
 
   if a < b { row_rises(rules, row, a, b - 1) }
+}
+
+// A thumb is never stuck. If it's dragged nearest to a stop where it fits, it goes there, and no
+// other thumb moves. This says so without the terms that the claims of `handle` are written in.
+pub fn drag_reaches_free_stop(
+  edit slider: Slider,
+  thumb: Size,
+  stop: Int,
+  point: Point,
+  releases: Bool,
+) {
+  require thumb < slider.values.size
+  require slider.drag is some(drag) and drag.hold == :thumbs([thumb])
+  spec wanted = (old slider).committed.with_item_at(thumb, stop)
+
+  claim if slider.rules.allows(wanted) and is_dragged_to(old slider, thumb, stop, point) {
+    slider.values == wanted
+  }
+
+  spec before = slider
+  go_to(edit slider, point, releases)
+  proof if slider.rules.allows(wanted)
+      and is_dragged_to(before, thumb, stop, point)
+      and drag_length(before, point) is some(length) {
+    motion = before.motion([thumb])
+    prove follows(motion, before.track, length, slider.values)
+    prove motion.can_reach(wanted)
+    prove miss(motion, before.track, length, slider.values)
+      <= miss(motion, before.track, length, wanted)
+    prove slider.rules.stops.has(slider.values[thumb])
+    prove slider.values[thumb] == stop
+    prove motion.shift_in(wanted) == motion.shift_in(slider.values)
+    prove is_between(before.committed, slider.values, wanted)
+  }
+}
+
+// Of all the stops, this one is nearest to where the drag would put the thumb.
+spec fn is_dragged_to(slider: Slider, thumb: Size, stop: Int, point: Point) -> Bool {
+  length = drag_length(slider, point) else return false
+  scale = slider.scale()
+  from = slider.committed.get(thumb) else return false
+  goal = scale.place(from).plus(length)
+  every other: Int {
+    if other != stop and slider.rules.stops.has(other) {
+      scale.excess(stop, goal).abs() < scale.excess(other, goal).abs()
+    }
+  }
+}
+
+// An arrow likewise takes the focused thumb to the next stop, if it fits there.
+pub fn arrow_reaches_free_stop(edit slider: Slider, thumb: Size, stop: Int, arrow: Keystroke) {
+  require not slider.is_dragging(),
+    slider.focus == [thumb],
+    thumb < slider.values.size,
+    arrow is :left | :right | :up | :down
+  spec wanted = (old slider).values.with_item_at(thumb, stop)
+  spec stops = (old slider).rules.stops
+  spec is_next = direction_of(arrow, (old slider).track.orientation)
+      .lead(stops.number_of((old slider).values[thumb]), stops.number_of(stop))
+    == 1
+
+  claim if is_next and slider.rules.allows(wanted) {
+    slider.values == wanted and slider.committed == wanted
+  }
+
+  spec before = slider
+  _ = slider.handle(:key(arrow))
+  proof if is_next and slider.rules.allows(wanted) {
+    prove before.motion([thumb]).can_reach(wanted)
+    prove slider.values[thumb] == stop
+    prove is_between(before.committed, slider.values, wanted)
+  }
 }
 
 // Wherever a drag goes, coming back to where it began puts every thumb back where the press or the

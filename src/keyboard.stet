@@ -7,7 +7,7 @@ import ./track { Orientation }
 pub type Keystroke = left | right | up | down | page_up | page_down | home | end
 
 // An arrow along the track moves the way that it points. Across the track, up and right increase.
-table direction_of(key: Keystroke, orientation: Orientation) -> Direction {
+pub table direction_of(key: Keystroke, orientation: Orientation) -> Direction {
   :left                                 | :right_to_left => :up
   :right                                | :right_to_left => :down
   :down                                 | :top_to_bottom => :up
