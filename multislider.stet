@@ -3,6 +3,10 @@
 
 pub module
 
+// An event that crashed or hung would take its caller's screen with it.
+must not panic
+must terminate
+
 import ./src/direction { Direction }
 import ./src/drag { Drag, follow, follows, heading }
 import ./src/fraction { Fraction, Ratio }

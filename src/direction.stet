@@ -7,6 +7,8 @@ pub fn Direction.opposite(self) -> Direction {
 
 // Turns a distance in this direction into a change of value, or such a change back into a distance.
 pub fn Direction.signed(self, amount: Int) -> Int {
+  require amount > Int.min_value()
+
   if self is :up { amount } else { -amount }
 }
 

@@ -57,7 +57,9 @@ pub fn follow(motion: Motion, track: Track, origin: Fraction, pointer: Fraction)
   proof start_is_behind_goal(scale, from, pointer.ratio().minus(origin.ratio()))
   direction = heading(origin, pointer) else return motion.start
   goal = scale.fraction(from).plus(pointer.minus(origin))
-  reached = scale.at_or_beyond(goal, direction.opposite()) else panic("the thumb came from a stop")
+
+  // The thumb came from a stop.
+  reached = scale.at_or_beyond(goal, direction.opposite()) else never
   steps = scale.stops.steps_between(from, reached)
   prove direction.lead(from, reached) >= 0
   prove every other: List<Int> {

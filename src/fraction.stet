@@ -32,17 +32,22 @@ pub fn Fraction.new(numerator: Int, denominator: Int) -> Fraction {
   Fraction { numerator: Integer.from_int(numerator), denominator: Integer.from_int(denominator) }
 }
 
-// Every float is a whole number of 53 bits, times a power of two.
+// Every finite float is a whole number of up to 53 bits, times a power of two. They're read from
+// its bits, since a proof can't show that frexp and ldexp give a number that fits in an Int.
 pub fn Fraction.from_float(number: F64) -> Fraction {
-  if number == 0.0 { return Fraction(0, 1) }
-  (mantissa, exponent) = number.frexp()
-  digits = mantissa.ldexp(53).to_int() else panic("the number is finite")
+  claim if number > 0.0 { result.ratio().top > 0 }
+
+  bits = number.bits()
+  (exponent, stored) = (Int((bits >> 52) & 0x7ff), Int(bits & ((1 << 52) - 1)))
+  digits = if exponent > 0 { stored + (1 << 52) } else { stored }
+  if digits == 0 { return Fraction(0, 1) }
 
   // Leaving out the zeros keeps whole and half pixels small, and so quick to work with.
   zeros = digits.trailing_zeros()
-  power = exponent - 53 + zeros
+  power = max(exponent, 1) - 1075 + zeros
+  odd = digits >> zeros
   Fraction {
-    numerator: Integer.from_int(digits >> zeros).shl(max(power, 0)),
+    numerator: Integer.from_int(if number < 0.0 { -odd } else { odd }).shl(max(power, 0)),
     denominator: Integer.from_int(1).shl(max(-power, 0)),
   }
 }
@@ -65,8 +70,9 @@ pub fn Fraction.minus(self, other: Fraction) -> Fraction {
   }
 }
 
-// The divisor has to be above zero.
 pub fn Fraction.over(self, divisor: Fraction) -> Fraction {
+  proved require divisor.ratio().top > 0
+
   Fraction {
     numerator: @numerator.mul(divisor.denominator),
     denominator: @denominator.mul(divisor.numerator),

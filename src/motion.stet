@@ -92,7 +92,7 @@ pub fn Motion.at_most(self, steps: Size, direction: Direction) -> List<Int> {
   prove @can_give(@start) and @shift_in(@start) == 0
   if steps == 0 { return @start }
   shift = direction.signed(min(steps, @room(direction)))
-  @search(shift, direction.opposite()) else panic("the thumbs fit where they started")
+  @search(shift, direction.opposite()) else never  // They fit where they started.
 }
 
 // Returns the layout after the shortest move of at least this many stops, if there is one.
@@ -117,13 +117,14 @@ fn Motion.room(self, direction: Direction) -> Size {
   }
 
   end = if direction is :up { @rules.stops.last } else { @rules.stops.first }
-  @held.map(thumb => @rules.stops.steps_between(@start[thumb], end)).min()
-    else panic("some thumb is held")
+  @held.map(thumb => @rules.stops.steps_between(@start[thumb], end)).min() else never
 }
 
 // Returns the layout for the first shift that fits, trying `from` and then those beyond it.
 fn Motion.search(self, from: Int, direction: Direction) -> List<Int>? {
-  proved require @is_valid() and @is_within_end(from, direction.opposite())
+  proved require @is_valid()
+    and @is_within_end(from, direction.opposite())
+    and from.abs() <= max_shift
   claim if result is some(layout) { @can_give(layout) and @is_in_search(layout, from, direction) }
   claim every other: List<Int> {
     if @is_in_search(other, from, direction) {
@@ -134,7 +135,8 @@ fn Motion.search(self, from: Int, direction: Direction) -> List<Int>? {
   back = if direction is :up { @rules.stops.first } else { @rules.stops.last }
   var shift = from, rearmost = List.filled(@start.size, Int(back))
   loop {
-    invariant direction.lead(from, shift) >= 0
+    decreases max_shift - direction.lead(0, shift)
+    invariant direction.lead(from, shift) >= 0 and shift.abs() <= max_shift
     invariant rearmost.size == @start.size and @rules.are_stops(rearmost)
     invariant @bounds_search(rearmost, shift, direction)
     invariant every other: List<Int> {
@@ -159,7 +161,7 @@ fn Motion.search(self, from: Int, direction: Direction) -> List<Int>? {
 
 // Moves the held thumbs with no regard for gaps. Returns none if one would leave the track.
 fn Motion.shifted(self, shift: Int) -> List<Int>? {
-  proved require @is_valid()
+  proved require @is_valid() and shift.abs() <= max_shift
   claim if result is some(layout) { @is_placed(layout) and @shift_in(layout) == shift }
   claim (result is not none) == (@is_within_end(shift, :down) and @is_within_end(shift, :up))
 
@@ -211,7 +213,7 @@ fn Motion.try_pushing(
   steps = @farthest_held_move(placed, rearmost)
   if steps > 0 { return :skip(steps) }
   proof @farther_is_cure(placed, rearmost, push)
-  pushed = settle(@rules, placed, push) else panic("the other thumbs were just found to have room")
+  pushed = settle(@rules, placed, push) else never  // The others were just found to have room.
   proof @least_cure_pushes_least(placed, rearmost, pushed, push)
   :fits(pushed)
 }
@@ -228,8 +230,7 @@ fn Motion.farthest_held_move(self, before: [Int], after: [Int]) -> Size {
     every thumb in @held { before[thumb] == after[thumb] }
   }
 
-  @held.map(thumb => @rules.stops.steps_between(before[thumb], after[thumb])).max()
-    else panic("some thumb is held")
+  @held.map(thumb => @rules.stops.steps_between(before[thumb], after[thumb])).max() else never
 }
 
 fn Motion.try_passing(self, placed: [Int], search: Direction) -> Trial {
@@ -274,8 +275,7 @@ fn Motion.skip_bad_gap(self, placed: [Int], gap: BadGap, search: Direction) -> T
     :wide(_) if behind_stays => {
       // Only a held thumb that hasn't yet entered this gap can fill it.
       proof @must_fill(placed, gap, search)
-      coming = @held.map(thumb => placed[thumb]).filter(value => search.signed(behind - value) >= 0)
-      nearest = coming.max_by(value => search.signed(value)) else return :dead_end
+      nearest = @nearest_behind(placed, behind, search) else return :dead_end
       proof @must_lead(placed, behind, nearest, search)
       (nearest, behind + search.signed(1))
     }
@@ -293,6 +293,23 @@ fn Motion.skip_bad_gap(self, placed: [Int], gap: BadGap, search: Direction) -> T
   prove @must_reach(placed, from, to, search)
   stop = @rules.stops.at_or_beyond(to, search) else return :dead_end
   :skip(@rules.stops.steps_between(from, stop))
+}
+
+// Of the held thumbs that haven't gone beyond a value, returns where the foremost one is.
+fn Motion.nearest_behind(self, placed: [Int], limit: Int, search: Direction) -> Int? {
+  proved require are_thumbs(@held, placed.size)
+  claim if result is some(nearest) { placed.has(nearest) and search.lead(nearest, limit) >= 0 }
+  claim every thumb in @held {
+    if search.lead(placed[thumb], limit) >= 0 {
+      result is some(nearest) and search.lead(placed[thumb], nearest) >= 0
+    }
+  }
+
+  moving = @held.map(thumb => placed[thumb])
+  match search {
+    :up => moving.filter(value => value <= limit).max()
+    :down => moving.filter(value => value >= limit).min()
+  }
 }
 
 // Whether a thumb that isn't held has this value.

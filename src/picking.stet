@@ -198,4 +198,8 @@ fn in_track_order(values: [Int]) -> List<Size> {
 }
 
 // Of thumbs on the same stop, the one with the higher index counts as higher.
-fn rank(values: [Int], thumb: Size) -> (Int, Size) { (values[thumb], thumb) }
+fn rank(values: [Int], thumb: Size) -> (Int, Size) {
+  require thumb < values.size
+
+  (values[thumb], thumb)
+}

@@ -23,6 +23,7 @@ pub fn settle(rules: Rules, start: [Int], direction: Direction) -> List<Int>? {
   var row = copy start
   var checked = 0  // This many gaps are known to be allowed, counting from the back of the row.
   while checked < row.size - 1 {
+    decreases (room_left(rules, row, direction), row.size - checked)
     invariant checked >= 0 and rules.are_stops(row) and is_ahead(row, start, direction)
     invariant every i in 1..row.size {
       (if direction is :up { i } else { row.size - i }) > checked
@@ -59,4 +60,14 @@ pub spec fn is_ahead(row: [Int], other: [Int], direction: Direction) -> Bool {
   row.size == other.size and every i in 0..row.size {
     if direction is :up { row[i] >= other[i] } else { row[i] <= other[i] }
   }
+}
+
+// Each cure takes a thumb nearer to the track's end, which is why settling finishes.
+spec fn room_left(rules: Rules, row: [Int], direction: Direction) -> Int {
+  row.sum(
+    value => direction.lead(
+      value,
+      if direction is :up { rules.stops.last } else { rules.stops.first },
+    )
+  )
 }

@@ -129,7 +129,8 @@ internal fn Stops.at_or_beyond(self, value: Int, direction: Direction) -> Int? {
 
 // How many steps lead from one stop to another, in either order.
 internal fn Stops.steps_between(self, a: Int, b: Int) -> Size {
-  claim if @has(a) and @has(b) { result == (@number_of(a) - @number_of(b)).abs() }
+  proved require @has(a) and @has(b)
+  claim result == (@number_of(a) - @number_of(b)).abs()
 
   (@index_of(a) - @index_of(b)).abs()
 }

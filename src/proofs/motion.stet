@@ -2,6 +2,9 @@
 
 part of motion
 
+// A search stops once it's off the track, and a skip is a Size, so no shift gets this far.
+const max_shift = 1 << 57
+
 // The shift takes no held thumb past this end of the track.
 spec fn Motion.is_within_end(self, shift: Int, end: Direction) -> Bool {
   every thumb in @held {
