@@ -8,9 +8,9 @@ must not panic
 must terminate
 
 import ./src/direction { Direction }
-import ./src/drag { Drag, follow, follows, heading }
-import ./src/fraction { Fraction, Ratio }
-import ./src/keyboard { after_key, obeys_key }
+import ./src/drag { Drag, follow, heading }
+import ./src/fraction { Fraction }
+import ./src/keyboard { after_key }
 import ./src/motion { Motion, are_thumbs }
 import ./src/picking
 import ./src/problem
@@ -149,6 +149,7 @@ pub fn Slider.focus_span(edit self, one: Size, other: Size) {
 }
 
 // Applies an event, and says what it changed. During a drag, keys and further presses are ignored.
+// proved.stet says where each event takes the thumbs.
 pub fn Slider.handle(edit self, event: Event) -> Notices {
   // Every change has a preview, and every change of the committed values has a commit.
   claim notice_tells(result.preview, old @values, @values)
@@ -166,26 +167,7 @@ pub fn Slider.handle(edit self, event: Event) -> Notices {
     }
   }
 
-  // A press takes hold of what's there, and a grab of what has the focus.
-  claim if event is :press(point) and not (old self).is_dragging() {
-    obeys_press(old self, point, self)
-  }
-
-  claim if event is :grab(point) and not (old self).is_dragging() {
-    obeys_grab(old self, point, self)
-  }
-
-  // Held thumbs go to the allowed place that's nearest to where they're dragged. On a stack, the
-  // first direction decides which thumb is held, for the rest of the drag.
-  claim if event is :move(point) | :release(point) { obeys_pointer(old self, point, self) }
-
-  // A key moves the thumbs that have the focus, whenever they have room.
-  claim if event is :key(key) and not (old self).is_dragging() {
-    obeys_key((old self).motion(old @focus), key, @track.orientation, @controls.page_steps, @values)
-      and @focus == old @focus
-      and not @is_dragging()
-  }
-
+  // A drag ignores keys and further presses.
   claim if event is :key(_) | :press(_) | :grab(_) and (old self).is_dragging() {
     identical(self, old self)
   }
@@ -224,90 +206,7 @@ spec fn notice_tells(notice: List<Int>?, before: [Int], after: [Int]) -> Bool {
   if notice is some(values) { values == after and after != before } else { after == before }
 }
 
-internal spec fn obeys_press(before: Slider, point: Point, after: Slider) -> Bool {
-  pointer = fraction_at(before.track, point) else return identical(after, before)
-  drag = after.drag else return false
-  is_drag_for_press(before, pointer, drag) and match drag.hold {
-    :thumbs(_) =>
-      drags_focus(before, drag.origin, pointer.ratio().minus(drag.origin.ratio()), after)
-    :stack(stack) => after.focus.size == 1 and stack.has(after.focus[0])
-  }
-}
-
-internal spec fn is_drag_for_press(slider: Slider, pointer: Fraction, drag: Drag) -> Bool {
-  (values, scale, place) = (slider.values, slider.scale(), pointer.ratio())
-  if slider.track.length == 0.0 { return false }
-  radius = fraction_of(slider.track, slider.controls.thumb_radius).ratio()
-  if picking.is_on_thumb(values, scale, place, radius) {
-    identical(drag.origin, pointer)
-      and picking.holds_all_under(values, scale, place, radius, drag.hold)
-  } else if slider.controls.drags_spans and picking.is_in_span(values, scale, place) {
-    identical(drag.origin, pointer) and picking.holds_span(values, scale, place, drag.hold)
-  } else {
-    picking.brings_nearest(values, scale, place, drag)
-  }
-}
-
-internal spec fn obeys_grab(before: Slider, point: Point, after: Slider) -> Bool {
-  pointer = fraction_at(before.track, point) else return identical(after, before)
-  drag = after.drag else return false
-  identical(drag.origin, pointer)
-    and drag.hold == :thumbs(before.focus)
-    and after.focus == before.focus
-    and after.values == before.values
-}
-
-// What a move or a release does.
-internal spec fn obeys_pointer(before: Slider, point: Point, after: Slider) -> Bool {
-  drag = before.drag else return is_undisturbed(before, after)
-  pointer = fraction_at(before.track, point) else return is_undisturbed(before, after)
-  length = pointer.ratio().minus(drag.origin.ratio())
-  match drag.hold {
-    :thumbs(held) => after.focus == held and drags_focus(before, drag.origin, length, after)
-    :stack(stack) => {
-      threshold = fraction_of(before.track, before.controls.stack_threshold).ratio()
-      direction: Direction = if length.top > 0 { :up } else { :down }
-      if length.top != 0 and length.abs().minus(threshold).top > 0 and any thumb in stack {
-        picking.can_move(before.rules, before.committed, thumb, direction)
-      } {
-        after.focus.size == 1
-          and picking.is_leaver(before.rules, before.committed, stack, after.focus[0], direction)
-          and drags_focus(before, drag.origin, length, after)
-      } else {
-        is_undisturbed(before, after)
-      }
-    }
-  }
-}
-
-// The thumbs that now have the focus have followed a drag of this length. If it goes on, it holds
-// them.
-internal spec fn drags_focus(
-  before: Slider,
-  origin: Fraction,
-  length: Ratio,
-  after: Slider,
-) -> Bool {
-  follows(before.motion(after.focus), before.track, length, after.values)
-    and if after.drag is some(drag) {
-      identical(drag.origin, origin) and drag.hold is :thumbs(held) and held == after.focus
-    }
-}
-
-// Nothing has changed, except that a drag may have ended.
-internal spec fn is_undisturbed(before: Slider, after: Slider) -> Bool {
-  after.values == before.values
-    and after.focus == before.focus
-    and (after.drag is none or identical(after.drag, before.drag))
-}
-
 fn Slider.press(edit self, point: Point) {
-  claim if (old self).is_dragging() {
-    identical(self, old self)
-  } else {
-    obeys_press(old self, point, self)
-  }
-
   if @is_dragging() { return }
   pointer = fraction_at(@track, point) else return
   drag = @drag_for_press(pointer)
@@ -323,7 +222,6 @@ fn Slider.press(edit self, point: Point) {
 
 fn Slider.drag_for_press(self, pointer: Fraction) -> Drag {
   require @track.length > 0.0
-  claim is_drag_for_press(self, pointer, result)
 
   radius = fraction_of(@track, @controls.thumb_radius)
   if picking.press_on_thumb(@values, @scale(), pointer, radius) is some(drag) { return drag }
@@ -341,22 +239,31 @@ fn Slider.grab(edit self, point: Point) {
 }
 
 fn Slider.drag_to(edit self, point: Point) {
-  claim obeys_pointer(old self, point, self)
-
   edit drag = @drag else return
   pointer = fraction_at(@track, point) else return
   origin = drag.origin
   if drag.hold is :stack(stack) {
-    threshold = fraction_of(@track, @controls.stack_threshold)
-    if pointer.minus(origin).abs().compare(threshold) <= 0 { return }
-    direction = heading(origin, pointer) else return
+    direction = pull(@track, @controls, origin, pointer) else return
+
+    // An importer's proof needs these steps. See slow/importer.sh.
+    prove every stacked in stack { stacked < @committed.size }
     thumb = picking.leaver(@rules, @committed, stack, direction) else return
+    prove thumb < @committed.size
     drag.hold = :thumbs([thumb])
   }
 
   :thumbs(held) = drag.hold else return
+  prove are_thumbs(held, @committed.size)  // So does this one.
   @focus = held
-  @values = follow(@motion(held), @track, origin, pointer)
+  @values = follow(Motion { rules: @rules, start: @committed, held }, @track, origin, pointer)
+}
+
+// Returns the way that a drag has gone, once that's far enough to pick a thumb from a stack.
+fn pull(track: Track, controls: Controls, origin: Fraction, pointer: Fraction) -> Direction? {
+  require track.length > 0.0
+
+  threshold = fraction_of(track, controls.stack_threshold)
+  if pointer.minus(origin).abs().compare(threshold) > 0 { heading(origin, pointer) } else { none }
 }
 
 fn Slider.cancel(edit self) {

@@ -1,9 +1,12 @@
 // Laws about the slider as its users see it. This file is only here for its proofs.
 
-import ./multislider { Event, Keystroke, Notices, Point, Rules, Slider, obeys_pointer }
+part events
+
+import ./multislider { Controls, Event, Keystroke, Notices, Point, Rules, Slider, Track }
+import ./src/direction { Direction }
 import ./src/drag { Drag, comes_back, follows, has_one_answer, is_part_of, miss, stays_at_origin }
-import ./src/fraction { Ratio }
-import ./src/keyboard { direction_of }
+import ./src/fraction { Fraction, Ratio }
+import ./src/keyboard { direction_of, obeys_key }
 import ./src/motion { is_between }
 import ./src/picking { is_on_thumb }
 import ./src/track { fraction_at, fraction_of }
@@ -42,7 +45,7 @@ pub fn drag_reaches_free_stop(
   }
 
   spec before = slider
-  go_to(edit slider, point, releases)
+  _ = go_to(edit slider, point, releases)
   proof if slider.rules.allows(wanted)
       and is_dragged_to(before, thumb, stop, point)
       and drag_length(before, point) is some(length) {
@@ -88,7 +91,7 @@ pub fn arrow_reaches_free_stop(edit slider: Slider, thumb: Size, stop: Int, arro
   }
 
   spec before = slider
-  _ = slider.handle(:key(arrow))
+  strike(edit slider, arrow)
   proof if is_next and slider.rules.allows(wanted) {
     prove before.motion([thumb]).can_reach(wanted)
     prove slider.values[thumb] == stop
@@ -113,7 +116,7 @@ pub fn retreat_restores(
   begun = copy slider
   wander(edit slider, detour)
   spec turned = slider
-  go_to(edit slider, point, releases)
+  _ = go_to(edit slider, point, releases)
   proof if begun.drag is some(drag) and fraction_at(slider.track, point) is some(pointer) {
     length = pointer.ratio().minus(drag.origin.ratio())
     motion = turned.motion(slider.focus)
@@ -140,10 +143,10 @@ pub fn revisit_restores(
   require holds_thumbs(slider), not detour.any(ends_drag)
   claim result
 
-  go_to(edit slider, point, false)
+  _ = go_to(edit slider, point, false)
   visited = copy slider
   wander(edit slider, detour)
-  go_to(edit slider, point, releases)
+  _ = go_to(edit slider, point, releases)
   proof if visited.drag is some(drag) and fraction_at(slider.track, point) is some(pointer) {
     length = pointer.ratio().minus(drag.origin.ratio())
     has_one_answer(
@@ -167,9 +170,9 @@ pub fn partial_retreat(edit slider: Slider, far: Point, near: Point, releases: B
   }
 
   spec before = slider
-  go_to(edit slider, far, false)
+  _ = go_to(edit slider, far, false)
   reached = copy slider.values
-  go_to(edit slider, near, releases)
+  _ = go_to(edit slider, near, releases)
   proof if drag_length(before, near) is some(short)
       and drag_length(before, far) is some(long)
       and is_part_of(short, long) {
@@ -198,9 +201,9 @@ pub fn click_changes_nothing(edit slider: Slider, point: Point) -> Bool {
   claim if is_on_some_thumb(old slider, point) { result and slider.values == old slider.values }
 
   spec before = slider
-  pressed = slider.handle(:press(point))
+  pressed = press_at(edit slider, point)
   spec held = slider
-  released = slider.handle(:release(point))
+  released = go_to(edit slider, point, true)
   proof if is_on_some_thumb(before, point)
       and fraction_at(slider.track, point) is some(pointer)
       and held.drag is some(drag)
@@ -232,7 +235,7 @@ fn begin(edit slider: Slider, point: Point, grabs: Bool) {
       and has_begun(slider, drag, pointer.ratio().minus(drag.origin.ratio()))
   }
 
-  _ = slider.handle(if grabs { :grab(point) } else { :press(point) })
+  if grabs { grab_at(edit slider, point) } else { _ = press_at(edit slider, point) }
   proof if slider.drag is some(drag) and fraction_at(slider.track, point) is some(pointer) {
     length = pointer.ratio().minus(drag.origin.ratio())
     if not grabs and length.top == 0 and drag.hold is :thumbs(held) {
@@ -247,14 +250,6 @@ spec fn has_begun(slider: Slider, drag: Drag, length: Ratio) -> Bool {
   drag.hold is :thumbs(held) and follows(slider.motion(held), slider.track, length, slider.values)
 }
 
-fn go_to(edit slider: Slider, point: Point, releases: Bool) {
-  claim obeys_pointer(old slider, point, slider)
-  claim identical(slider.track, old slider.track) and identical(slider.rules, old slider.rules)
-  claim if not releases and (old slider).is_dragging() { continues_drag(old slider, slider) }
-
-  _ = slider.handle(if releases { :release(point) } else { :move(point) })
-}
-
 fn wander(edit slider: Slider, detour: [Event]) {
   require slider.is_dragging(), not detour.any(ends_drag)
   claim continues_drag(old slider, slider)
@@ -262,7 +257,11 @@ fn wander(edit slider: Slider, detour: [Event]) {
   for event in detour {
     invariant continues_drag(old slider, slider)
 
-    _ = slider.handle(event)
+    if event is :move(point) {
+      _ = go_to(edit slider, point, false)
+    } else {
+      _ = slider.handle(event)
+    }
   }
 }
 

@@ -55,13 +55,21 @@ spec fn is_under(stop: Int, scale: Scale, pointer: Ratio, radius: Ratio) -> Bool
 // none can, the choice stays open, or a twitch toward the track's end would jam the whole drag.
 pub fn leaver(rules: Rules, start: [Int], stack: [Size], direction: Direction) -> Size? {
   proved require rules.allows(start) and is_in_track_order(start, stack)
-  claim if result is some(thumb) { is_leaver(rules, start, stack, thumb, direction) }
+  claim if result is some(thumb) {
+    thumb < start.size
+      and stack.has(thumb)
+      and can_move(rules, start, thumb, direction)
+      and is_leaver(rules, start, stack, thumb, direction)
+  }
+
   claim if result is none {
     every thumb in stack { not can_move(rules, start, thumb, direction) }
   }
 
-  front_first = if direction is :up { stack.reversed() } else { copy stack }
-  front_first.first_where(thumb => has_room(rules, start, thumb, direction))
+  match direction {
+    :up => stack.last_where(thumb => has_room(rules, start, thumb, direction))
+    :down => stack.first_where(thumb => has_room(rules, start, thumb, direction))
+  }
 }
 
 fn has_room(rules: Rules, start: [Int], thumb: Size, direction: Direction) -> Bool {
@@ -79,6 +87,7 @@ pub spec fn is_leaver(
   thumb: Size,
   direction: Direction,
 ) -> Bool {
+  opaque
   stack.has(thumb) and can_move(rules, start, thumb, direction) and every other in stack {
     is_in_front = if direction is :up {
       is_below(start, thumb, other)

@@ -16,7 +16,7 @@ pub spec fn Rules.allows(self, values: [Int]) -> Bool {
 }
 
 pub spec fn Rules.are_stops(self, values: [Int]) -> Bool {
-  every value in values { @stops.has(value) }
+  values.size <= Size.max_items() and every value in values { @stops.includes(value) }
 }
 
 pub spec fn Rules.keeps_gaps(self, row: [Int]) -> Bool {

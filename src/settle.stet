@@ -11,6 +11,7 @@ import ./rules { Rules, gap_fault }
 // the gap asked, and spoil a gap that was fine, so a single sweep isn't enough.
 pub fn settle(rules: Rules, start: [Int], direction: Direction) -> List<Int>? {
   proved require rules.are_stops(start)
+  claim terminates
   claim if result is some(settled) { is_cure(rules, start, direction, settled) }
 
   // It finds a cure whenever there is one, and no cure moves any thumb less.
@@ -36,6 +37,7 @@ pub fn settle(rules: Rules, start: [Int], direction: Direction) -> List<Int>? {
 
     behind = if direction is :up { checked } else { row.size - 1 - checked }
     ahead = behind + direction.signed(1)
+    spec before = row
     match gap_fault(rules, direction.signed(row[ahead] - row[behind])) {
       none => checked += 1
       some(:narrow(least)) => {
@@ -46,6 +48,9 @@ pub fn settle(rules: Rules, start: [Int], direction: Direction) -> List<Int>? {
         if checked > 0 { checked -= 1 }
       }
     }
+
+    // An importer's proof needs this step. See slow/importer.sh.
+    prove row == before or room_left(rules, row, direction) < room_left(rules, before, direction)
   }
 
   row
@@ -64,6 +69,8 @@ pub spec fn is_ahead(row: [Int], other: [Int], direction: Direction) -> Bool {
 
 // Each cure takes a thumb nearer to the track's end, which is why settling finishes.
 spec fn room_left(rules: Rules, row: [Int], direction: Direction) -> Int {
+  claim if rules.are_stops(row) { result >= 0 }
+
   row.sum(
     value => direction.lead(
       value,

@@ -64,6 +64,9 @@ pub fn Stops.has(self, value: Int) -> Bool {
   }
 }
 
+// The same as `has`, for a proof's numbers, which may not fit in an Int.
+pub spec fn Stops.includes(self, value: Int) -> Bool { @first <= value <= @last and @has(value) }
+
 // A stop's number, which says nothing for any other value.
 pub spec fn Stops.number_of(self, stop: Int) -> Int {
   opaque
@@ -75,7 +78,9 @@ pub spec fn Stops.number_of(self, stop: Int) -> Int {
 
 pub proof fn numbers_rise(stops: Stops, a: Int, b: Int) {
   about stops.number_of(a), stops.number_of(b)
-  claim if stops.has(a) and stops.has(b) { (a < b) == (stops.number_of(a) < stops.number_of(b)) }
+  claim if stops.includes(a) and stops.includes(b) {
+    (a < b) == (stops.number_of(a) < stops.number_of(b))
+  }
 }
 
 pub fn Stops.count(self) -> Size {

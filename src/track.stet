@@ -60,7 +60,7 @@ pub fn Scale.position(self, stop: Int) -> F64 {
 }
 
 pub spec fn Scale.has_stops(self, values: [Int]) -> Bool {
-  every value in values { @stops.has(value) }
+  every value in values { @stops.includes(value) }
 }
 
 // Where a stop is, as a fraction of the track.
@@ -79,7 +79,7 @@ pub spec fn Scale.excess(self, stop: Int, place: Ratio) -> Int {
 
 pub proof fn excess_rises(scale: Scale, a: Int, b: Int, place: Ratio) {
   about scale.excess(a, place), scale.excess(b, place)
-  claim if scale.stops.has(a) and scale.stops.has(b) and place.bottom > 0 {
+  claim if scale.stops.includes(a) and scale.stops.includes(b) and place.bottom > 0 {
     (a < b) == (scale.excess(a, place) < scale.excess(b, place))
   }
 }

@@ -29,7 +29,7 @@ spec fn Motion.has_still_thumb(self, placed: [Int], value: Int) -> Bool {
 // Nothing fits until the shift is enough to take a thumb from the stop `from` to `to` or beyond.
 spec fn Motion.must_reach(self, placed: [Int], from: Int, to: Int, search: Direction) -> Bool {
   stops = @rules.stops
-  stops.has(from) and search.lead(from, to) > 0 and every other: List<Int> {
+  stops.includes(from) and search.lead(from, to) > 0 and every other: List<Int> {
     if @is_in_search(other, @shift_in(placed), search) {
       any stop in other {
         search.lead(to, stop) >= 0
@@ -41,6 +41,8 @@ spec fn Motion.must_reach(self, placed: [Int], from: Int, to: Int, search: Direc
 }
 
 proof fn neighbors_are_thumbs(values: [Int], row: [Int], i: Int) {
+  require values.size <= Size.max_items(),
+    every value in values { Int.min_value() <= value <= Int.max_value() }
   require row == values.sorted(), 1 <= i < row.size
   claim has_pair(values, row[i - 1], row[i]) and has_pair(values, row[i], row[i - 1])
   claim row[i - 1] <= row[i]
@@ -48,6 +50,7 @@ proof fn neighbors_are_thumbs(values: [Int], row: [Int], i: Int) {
 }
 
 proof fn count_held(placed: [Int], held: [Size], value: Int) {
+  require placed.size <= Size.max_items(), held.size <= Size.max_items()
   require every j in 0..held.size {
     held[j] < placed.size and every i in 0..j { held[i] != held[j] }
   }
@@ -162,7 +165,7 @@ spec fn Motion.must_cross(self, placed: [Int], value: Int, search: Direction) ->
 // The first thumb to cross a value is the one that's nearest to it.
 proof fn Motion.must_lead(self, placed: [Int], value: Int, nearest: Int, search: Direction) {
   require @is_valid(), @is_placed(placed), @must_cross(placed, value, search)
-  require @rules.stops.has(nearest), search.lead(nearest, value) >= 0
+  require @rules.stops.includes(nearest), search.lead(nearest, value) >= 0
   require every thumb in @held {
     search.lead(placed[thumb], value) < 0 or search.lead(placed[thumb], nearest) >= 0
   }
@@ -177,21 +180,43 @@ proof fn Motion.must_close(self, placed: [Int], gap: BadGap, search: Direction) 
   require @has_still_thumb(placed, gap.ahead), not @has_still_thumb(placed, gap.behind)
   claim @must_reach(placed, gap.behind, gap.ahead - search.lead(0, @rules.max_gap else 0), search)
 
-  @lies_ahead(placed, search)
   most = @rules.max_gap else 0
-  if placed.find_where(value => value == gap.behind) is some(a) {
-    prove @held.has(a)
+  if placed.find_where(value => value == gap.behind) is some(thumb) {
+    prove @held.has(thumb)
     prove every other: List<Int> {
-      if @is_in_search(other, @shift_in(placed), search)
-          and search.lead(other[a], gap.ahead) > most {
-        false
+      if @is_in_search(other, @shift_in(placed), search) {
+        search.lead(other[thumb], gap.ahead) <= most
       }
     } by {
-      @has_no_hole(other, other[a], gap.ahead, search)
-      prove every t in 0..other.size {
-        search.lead(other[t], other[a]) >= 0 or search.lead(gap.ahead, other[t]) >= 0
+      @nothing_overtakes(placed, gap, thumb, other, search)
+      prove other.has(gap.ahead)
+      if search.lead(other[thumb], gap.ahead) > most {
+        @has_no_hole(other, other[thumb], gap.ahead, search)
       }
     }
+  }
+}
+
+// No thumb gets between the held one at a gap's start and the gap's end.
+proof fn Motion.nothing_overtakes(
+  self,
+  placed: [Int],
+  gap: BadGap,
+  thumb: Int,
+  other: [Int],
+  search: Direction,
+) {
+  require @is_valid(), @is_placed(placed), @rules.meeting is :pass, @is_bad_gap(placed, gap, search)
+  require 0 <= thumb < placed.size, placed[thumb] == gap.behind, @held.has(thumb)
+  require @is_in_search(other, @shift_in(placed), search)
+  claim every i in 0..other.size {
+    search.lead(other[i], other[thumb]) >= 0 or search.lead(gap.ahead, other[i]) >= 0
+  }
+
+  @lies_ahead(placed, search)
+  prove is_ahead(other, placed, search)
+  prove every i in @held {
+    if search.lead(placed[i], placed[thumb]) >= 0 { search.lead(other[i], other[thumb]) >= 0 }
   }
 }
 

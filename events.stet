@@ -1,0 +1,119 @@
+// Where each event takes the thumbs. These claims aren't on `handle` itself, because a program that
+// claims anything about a slider would then have to prove them again, and can't.
+
+part of proved
+
+// A press takes hold of what's there.
+pub fn press_at(edit slider: Slider, point: Point) -> Notices {
+  require not slider.is_dragging()
+  claim obeys_press(old slider, point, slider)
+
+  slider.handle(:press(point))
+}
+
+// A grab takes hold of what has the focus.
+pub fn grab_at(edit slider: Slider, point: Point) {
+  require not slider.is_dragging()
+  claim obeys_grab(old slider, point, slider)
+
+  _ = slider.handle(:grab(point))
+}
+
+// Held thumbs go to the allowed place that's nearest to where they're dragged. On a stack, the
+// first direction decides which thumb is held, for the rest of the drag.
+pub fn go_to(edit slider: Slider, point: Point, releases: Bool) -> Notices {
+  claim obeys_pointer(old slider, point, slider)
+
+  slider.handle(if releases { :release(point) } else { :move(point) })
+}
+
+// A key moves the thumbs that have the focus, whenever they have room.
+pub fn strike(edit slider: Slider, key: Keystroke) {
+  require not slider.is_dragging()
+  claim obeys_key(
+    (old slider).motion(old slider.focus),
+    key,
+    slider.track.orientation,
+    slider.controls.page_steps,
+    slider.values,
+  )
+  claim slider.focus == old slider.focus and not slider.is_dragging()
+
+  _ = slider.handle(:key(key))
+}
+
+pub spec fn obeys_press(before: Slider, point: Point, after: Slider) -> Bool {
+  pointer = fraction_at(before.track, point) else return identical(after, before)
+  drag = after.drag else return false
+  is_drag_for_press(before, pointer, drag) and match drag.hold {
+    :thumbs(_) =>
+      drags_focus(before, drag.origin, pointer.ratio().minus(drag.origin.ratio()), after)
+    :stack(stack) => after.focus.size == 1 and stack.has(after.focus[0])
+  }
+}
+
+pub spec fn is_drag_for_press(slider: Slider, pointer: Fraction, drag: Drag) -> Bool {
+  (values, scale, place) = (slider.values, slider.scale(), pointer.ratio())
+  if slider.track.length == 0.0 { return false }
+  radius = fraction_of(slider.track, slider.controls.thumb_radius).ratio()
+  if picking.is_on_thumb(values, scale, place, radius) {
+    identical(drag.origin, pointer)
+      and picking.holds_all_under(values, scale, place, radius, drag.hold)
+  } else if slider.controls.drags_spans and picking.is_in_span(values, scale, place) {
+    identical(drag.origin, pointer) and picking.holds_span(values, scale, place, drag.hold)
+  } else {
+    picking.brings_nearest(values, scale, place, drag)
+  }
+}
+
+pub spec fn obeys_grab(before: Slider, point: Point, after: Slider) -> Bool {
+  pointer = fraction_at(before.track, point) else return identical(after, before)
+  drag = after.drag else return false
+  identical(drag.origin, pointer)
+    and drag.hold == :thumbs(before.focus)
+    and after.focus == before.focus
+    and after.values == before.values
+}
+
+// What a move or a release does.
+pub spec fn obeys_pointer(before: Slider, point: Point, after: Slider) -> Bool {
+  drag = before.drag else return is_undisturbed(before, after)
+  pointer = fraction_at(before.track, point) else return is_undisturbed(before, after)
+  length = pointer.ratio().minus(drag.origin.ratio())
+  match drag.hold {
+    :thumbs(held) => after.focus == held and drags_focus(before, drag.origin, length, after)
+    :stack(stack) => if pull_of(before.track, before.controls, length) is some(direction)
+        and any thumb in stack {
+          picking.can_move(before.rules, before.committed, thumb, direction)
+        } {
+      after.focus.size == 1
+        and picking.is_leaver(before.rules, before.committed, stack, after.focus[0], direction)
+        and drags_focus(before, drag.origin, length, after)
+    } else {
+      is_undisturbed(before, after)
+    }
+  }
+}
+
+// The direction of a drag that's longer than the stack threshold.
+pub spec fn pull_of(track: Track, controls: Controls, length: Ratio) -> Direction? {
+  if track.length == 0.0 or length.top == 0 { return none }
+  threshold = fraction_of(track, controls.stack_threshold).ratio()
+  if length.abs().minus(threshold).top <= 0 { none } else if length.top > 0 { :up } else { :down }
+}
+
+// The thumbs that now have the focus have followed a drag of this length. If it goes on, it holds
+// them.
+pub spec fn drags_focus(before: Slider, origin: Fraction, length: Ratio, after: Slider) -> Bool {
+  follows(before.motion(after.focus), before.track, length, after.values)
+    and if after.drag is some(drag) {
+      identical(drag.origin, origin) and drag.hold is :thumbs(held) and held == after.focus
+    }
+}
+
+// Nothing has changed, except that a drag may have ended.
+pub spec fn is_undisturbed(before: Slider, after: Slider) -> Bool {
+  after.values == before.values
+    and after.focus == before.focus
+    and (after.drag is none or identical(after.drag, before.drag))
+}
