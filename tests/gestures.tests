@@ -1,8 +1,9 @@
 // Whole gestures and events in any order, compared with the model.
 
-import multislider { Controls, Event, Keystroke, Meeting, Notices, Slider, Track }
+import multislider { Controls, Event, Keystroke, Meeting, Notices, Rules, Slider, Stops, Track }
 import random
 
+import ./helpers { at }
 import ./model { World }
 import ./model_slider { ModelSlider, Step }
 import ./screen { Screen }
@@ -29,6 +30,9 @@ fn expect_same_step(edit slider: Slider, edit model: ModelSlider, step: Step) {
   expect slider.values == model.values and slider.committed == model.committed
   expect slider.focus == model.focus
   expect slider.is_dragging() == (model.gesture is not none)
+  for thumb, position in slider.positions() {
+    expect (position - model.screen.position(model.values[thumb])).abs() < 1e-9
+  }
 }
 
 // Calls `play` with new pairs of a slider and its model, each in a small world.
@@ -117,6 +121,49 @@ test "so does any mix of drags, keys, cancels, resizes, new values and changes o
       expect_same_step(edit slider, edit model, random_step(model, edit rng))
     }
   })
+}
+
+// The model can't list these layouts. A search that tried each stop in turn would never finish.
+test "any mix of those steps is quick on a quadrillion stops" (seed: u32, meeting: Meeting) {
+  var rng = random.new(seed)
+  unit = 10_000_000_000_000
+  world = World {
+    stops: List.filled_by(11, i => 10 * i * unit),
+    min_gap: 0,
+    max_gap: 20 * unit,
+    meeting,
+    thumbs: 3,
+  }
+
+  rules = Rules {
+    ..world.rules(),
+    stops: Stops.stepped(0, 100 * unit),
+    min_gap: rng.below(3) * unit,
+  }
+
+  layouts = world.layouts()
+  var slider = Slider(
+    rules,
+    [0, 20 * unit, 40 * unit],
+    Track { length: 100.0 },
+    Controls { drags_spans: rng.below(2) == 0 },
+  )
+  for _ in 0..300 {
+    point = at(rng.below(100))
+    match rng.below(8) {
+      0 => _ = slider.handle(:press(point))
+      1 => _ = slider.handle(:grab(point))
+      2 => _ = slider.handle(:move(point))
+      3 => _ = slider.handle(:release(point))
+      4 => _ = slider.handle(:cancel)
+      5 => _ = slider.handle(:key(Keystroke.all[rng.below(Keystroke.all.size)]))
+      6 => slider.focus_span(rng.below(3), rng.below(3))
+      else => slider.set_values(layouts[rng.below(layouts.size)]) catch :too_close(_, _) {}
+    }
+
+    row = slider.values.sorted()
+    expect every i in 1..3 { rules.min_gap <= row[i] - row[i - 1] <= 20 * unit }
+  }
 }
 
 type Action = event(Event) | resize(Track) | focus(u8, u8) | set(List<i8>)

@@ -56,6 +56,13 @@ pub fn Screen.point(self, spot: Int) -> Point {
   }
 }
 
+// A stop's x, or its y on a vertical track.
+pub fn Screen.position(self, value: Int) -> F64 {
+  (low, high) = (@point(0), @point(@length))
+  (from, to) = (low.x + low.y, high.x + high.y)
+  from + (to - from) * F64(@offset(value)) / F64(@extent())
+}
+
 pub fn Screen.track(self) -> Track {
   Track {
     start: pixels(@start),
