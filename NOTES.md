@@ -9,6 +9,8 @@
 6. I get a preview of every change, and a commit only when a change is finished. A canceled drag changes nothing.
 7. A click on a thumb, even on its very edge, changes no value.
 8. A pointer exactly on a boundary gets the answer that the rules in README.md give, wherever it is on the track and whichever way the track runs.
+9. A thumb that I drag or move by a key goes there whenever that place is free. Another thumb is pushed only when it has to be, and no farther.
+10. No event crashes or hangs.
 
 ## Other rules
 - A dragged thumb goes to the allowed place that's nearest on the screen. A span follows by its lowest thumb.
@@ -23,7 +25,7 @@
 - A pushing thumb pulls its neighbor at the greatest gap.
 - Passing thumbs keep their gaps too, so a thumb jumps over its neighbor's least gap, and can't leave too wide a gap behind it.
 - An arrow along the track moves the way that it points. Across the track, up and right increase. Home goes toward the lowest stop and End toward the highest.
-- A key that can't move within its own step jumps to the next place that's allowed, if there is one.
+- A key that can't move within its own step jumps to the next place that's allowed, if there is one. With `page_steps` of 0, Page Up and Page Down do nothing.
 - During a drag, keys and further presses are ignored.
 - While the track has no length, the pointer moves nothing.
 - The first thumb has the focus at the start, and whenever the number of thumbs changes.

@@ -65,11 +65,29 @@ A pointer that's exactly on a boundary gets the same answer all along the track,
 With ten thumbs an event takes microseconds, however many even steps there are. On listed stops, it can take time in proportion to the stops where the gaps don't fit.
 
 ## What's proved
-- After any events, every thumb is on a declared stop and every gap is respected. Thumbs change order only if they pass.
-- Unless thumbs push, an event takes only the thumbs that it leaves in focus away from their committed values.
-- After a press and any moves, moving back to the pressed point puts every thumb back where the press left it.
-- An event gives a preview exactly when the values change, and a commit exactly when the committed values do. Nothing is committed during a drag, and canceling restores the committed values.
+These hold for any stops, gaps and number of thumbs, whether thumbs block, push or pass. The claims are on `Slider`, and in events.stet and proved.stet.
 
-**Only tested:** which thumb a press or a stack gives, how far the pointer or a key moves it, the answers on a boundary, that pushed thumbs come back bit by bit during a retreat, positions, and that every event finishes without a panic. Moves and whole drags are compared with a model that lists every layout of small sliders. Boundaries are also tried on tracks of up to 2^50 pixels, with values of any size.
+- **The rules.** After any events, every thumb is on a declared stop and every gap is respected. Thumbs change order only if they pass.
+- **A press** takes the thumb or the stack within the radius, or else the span around it if spans can be dragged, or else a nearest thumb. A grab takes what has the focus. A click on a thumb or a stack changes no value and gives no notice.
+- **A drag** takes what it holds to the nearest place that the rules allow, and a tie goes to the shorter move. So a thumb that's dragged to a stop where it fits goes there, and no other moves.
+- **A stack** stays still until the drag is longer than the threshold, in a direction in which one of its thumbs can move. The foremost such thumb is then held for the rest of the drag.
+- **A key** moves what has the focus as far as it can go within the key's step, or else to the next place that's allowed. During a drag, keys and further presses change nothing.
+- **Pushing.** A thumb is pushed or pulled only if it has to be, and no farther. Unless thumbs push, only those that are held leave their committed values.
+- **A retreat,** by a move or by the release, after a press or a grab. Coming back to where the drag began puts every thumb back where the press or the grab left it. So does coming back to any later point, once the drag holds its thumbs. Coming part of the way back leaves each thumb between its old value and where the drag had taken it. These three suppose that the track hasn't changed meanwhile.
+- **Notices.** An event gives a preview exactly when the values change, and a commit exactly when the committed values do. Nothing is committed during a drag, and canceling restores the committed values.
+- **Every call ends, and without a panic,** apart from the checks at run time below and running out of memory. That doesn't say how soon it ends.
+
+**Where the proofs stop.** They begin once the pointer, the radius and the threshold are exact fractions of the track, and once a key is a direction. They take the standard library and `big` on trust.
+
+**Only tested:**
+- Turning a point or a length in pixels into a fraction of the track, and which way each key points. So the answers on a boundary are proved for the fractions, and tested for the pixels.
+- Positions for drawing, and the time that an event takes.
+- Which thumb of a stack a press beside it brings, and which one a click gives the focus to.
+- Which thumbs have the focus after `focus_thumb`, `focus_span`, `set_values` or a cancel. It's proved only that they exist.
+- Which `Problem` a refusal names.
+
+Small sliders are compared with a model that lists every layout, through any mix of drags, grabs, keys, cancels, resizes, new values and changes of focus. Boundaries are also tried on tracks of up to 2^50 pixels, with values of any size.
 
 **Checked at run time,** with a panic: that coordinates are finite, that lengths and gaps aren't negative, and that a thumb given the focus exists.
+
+**In a program that imports the package,** `stet add` reports 2 loops that may not terminate, because it doesn't run the proofs that they do. Your own functions can rely on the first rule above, and can prove `claim terminates` and `claim never panics except ["deep recursion"]`, where the recursion is `big`'s. `must not panic` isn't accepted there. slow/importer.sh checks this, so run it after you change a claim or a proof.

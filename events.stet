@@ -1,5 +1,6 @@
 // Where each event takes the thumbs. These claims aren't on `handle` itself, because a program that
-// claims anything about a slider would then have to prove them again, and can't.
+// claims anything about a slider would then have to prove them again, which fails (see
+// slow/importer.sh).
 
 part of proved
 

@@ -149,7 +149,7 @@ pub fn Slider.focus_span(edit self, one: Size, other: Size) {
 }
 
 // Applies an event, and says what it changed. During a drag, keys and further presses are ignored.
-// proved.stet says where each event takes the thumbs.
+// events.stet claims where each event takes the thumbs.
 pub fn Slider.handle(edit self, event: Event) -> Notices {
   // Every change has a preview, and every change of the committed values has a commit.
   claim notice_tells(result.preview, old @values, @values)

@@ -28,7 +28,7 @@ proof fn row_rises(rules: Rules, row: [Int], a: Size, b: Size) {
 }
 
 // A thumb is never stuck. If it's dragged nearest to a stop where it fits, it goes there, and no
-// other thumb moves. This says so without the terms that the claims of `handle` are written in.
+// other thumb moves. This says so without the terms that the claims in events.stet are written in.
 pub fn drag_reaches_free_stop(
   edit slider: Slider,
   thumb: Size,

@@ -33,6 +33,8 @@ pub data Track {
 // Returns the fraction that's level with a point, which is outside 0 to 1 beyond the track's ends.
 // A track with no length, such as a hidden one, has none.
 pub fn fraction_at(track: Track, point: Point) -> Fraction? {
+  claim (result is none) == (track.length == 0.0)
+
   if track.length == 0.0 { return none }
   along = if track.orientation.is_vertical { point.y } else { point.x }
   from_start = Fraction.from_float(along).minus(Fraction.from_float(track.start))
