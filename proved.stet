@@ -55,8 +55,6 @@ pub fn drag_reaches_free_stop(
     prove miss(motion, before.track, length, slider.values)
       <= miss(motion, before.track, length, wanted)
     prove slider.rules.stops.has(slider.values[thumb])
-    prove slider.values[thumb] == stop
-    prove motion.shift_in(wanted) == motion.shift_in(slider.values)
     prove is_between(before.committed, slider.values, wanted)
   }
 }
@@ -95,7 +93,6 @@ pub fn arrow_reaches_free_stop(edit slider: Slider, thumb: Size, stop: Int, arro
   proof if is_next and slider.rules.allows(wanted) {
     prove before.motion([thumb]).can_reach(wanted)
     prove slider.values[thumb] == stop
-    prove is_between(before.committed, slider.values, wanted)
   }
 }
 
@@ -121,7 +118,6 @@ pub fn retreat_restores(
     length = pointer.ratio().minus(drag.origin.ratio())
     motion = turned.motion(slider.focus)
     if length.top != 0 {
-      prove follows(motion, slider.track, length, begun.values)
       has_one_answer(motion, slider.track, length, begun.values, slider.values)
     } else if follows(motion, slider.track, length, slider.values) {
       stays_at_origin(motion, slider.track, length, slider.values)

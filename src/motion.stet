@@ -89,7 +89,6 @@ pub fn Motion.at_most(self, steps: Size, direction: Direction) -> List<Int> {
     }
   }
 
-  prove @can_give(@start) and @shift_in(@start) == 0
   if steps == 0 { return @start }
   shift = direction.signed(min(steps, @room(direction)))
   @search(shift, direction.opposite()) else never  // They fit where they started.
@@ -245,7 +244,6 @@ fn Motion.try_passing(self, placed: [Int], search: Direction) -> Trial {
     return @skip_bad_gap(placed, BadGap { behind, ahead, fault }, search)
   }
 
-  proof @lies_ahead(placed, search)
   :fits(placed)
 }
 

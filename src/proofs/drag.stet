@@ -18,8 +18,6 @@ pub proof fn stays_at_origin(motion: Motion, track: Track, length: Ratio, layout
     motion.start[motion.held[0]],
     length,
   )
-  prove motion.can_reach(motion.start) and motion.shift_in(motion.start) == 0
-  prove motion.shift_in(layout) == 0
 }
 
 // The held thumbs never move against the drag.
@@ -45,8 +43,6 @@ pub proof fn has_one_answer(motion: Motion, track: Track, length: Ratio, one: [I
 
   goes_with_drag(motion, track, length, one)
   goes_with_drag(motion, track, length, other)
-  prove motion.shift_in(one) == motion.shift_in(other)
-  prove is_between(motion.start, one, other) and is_between(motion.start, other, one)
 }
 
 // Both drags go the same way, and the first goes no farther.
@@ -103,13 +99,13 @@ proof fn midway_stays_behind(
   twice = scale.place(a).top + scale.place(b).top - 2 * scale.place(from).top
   (near_gap, far_gap) =
     (twice * short.bottom - 2 * units * short.top, twice * long.bottom - 2 * units * long.top)
+
+  // Each sum has its gap's sign, and over a common denominator the gaps are in order.
   prove scale.excess(a, near) + scale.excess(b, near) == near_gap * units
-  prove scale.excess(a, far) + scale.excess(b, far) == far_gap * units
-  prove direction.lead(far_gap * short.bottom, near_gap * long.bottom) >= 0
+    and scale.excess(a, far) + scale.excess(b, far) == far_gap * units
+    and direction.lead(far_gap * short.bottom, near_gap * long.bottom) >= 0
   scaling_keeps_sign(near_gap, units)
   scaling_keeps_sign(far_gap, units)
-  scaling_keeps_sign(near_gap, long.bottom)
-  scaling_keeps_sign(far_gap, short.bottom)
 }
 
 proof fn scaling_keeps_sign(number: Int, factor: Int) {

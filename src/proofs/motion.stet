@@ -88,16 +88,15 @@ proof fn Motion.least_cure_pushes_least(
 
   @farther_is_cure(placed, fit, push)
   prove is_ahead(farther(@start, fit, push), pushed, push)
+
+  // That cure leaves the held thumbs in place, so the least one does too.
   prove every thumb in @held { pushed[thumb] == placed[thumb] }
-  prove @can_reach(pushed) and @shift_in(pushed) == @shift_in(placed)
-  prove is_ahead(pushed, @start, push)
   prove every other: List<Int> {
     if @can_reach(other) and @shift_in(other) == @shift_in(pushed) {
       is_between(@start, pushed, other)
     }
   } by {
     @farther_is_cure(placed, other, push)
-    prove is_ahead(farther(@start, other, push), pushed, push)
   }
 }
 
@@ -113,11 +112,9 @@ pub proof fn Motion.shorter_pushes_less(self, near: [Int], far: [Int], direction
     prove @can_reach(@start) and @shift_in(@start) == 0
     @farther_is_reachable(far, @start, direction)
     prove is_between(@start, far, farther(far, @start, direction))
-    @farther_is_reachable(near, @start, direction)
     prove is_between(@start, near, farther(near, @start, direction))
     back: Direction = if direction is :up { :down } else { :up }
     @farther_is_reachable(near, far, back)
-    prove is_between(@start, near, farther(near, far, back))
   }
 }
 

@@ -78,13 +78,6 @@ proof fn Motion.thumbs_are_apart(self, values: [Int], a: Int, b: Int) {
     0 <= b < values.size,
     a != b
   claim (values[a] - values[b]).abs() >= @rules.min_gap
-
-  row = values.sorted()
-  prove every j in 0..row.size {
-    every i in 0..j { row[j] - row[i] >= @rules.min_gap }
-  }
-
-  permutation_all_pairs(values, row, (x, y) => (x - y).abs() >= @rules.min_gap)
 }
 
 // In an allowed layout, any stretch between two thumbs that's over the greatest gap has a thumb in
@@ -98,11 +91,7 @@ proof fn Motion.has_no_hole(self, values: [Int], from: Int, to: Int, search: Dir
 
   row = values.sorted()
   (low, high) = (min(from, to), max(from, to))
-  prove row[0] <= low and row[row.size - 1] >= high
-  if row.find_where(value => value > low) is some(i) {
-    prove i > 0 and row[i - 1] <= low
-    prove low < row[i] < high
-  }
+  if row.find_where(value => value > low) is some(i) { prove i > 0 and row[i - 1] <= low }
 }
 
 // A held thumb that's too near a still one has to get clear of it on the far side.
@@ -114,7 +103,6 @@ proof fn Motion.must_clear(self, placed: [Int], from: Int, still: Int, search: D
   claim @must_reach(placed, from, still + search.lead(0, @rules.min_gap), search)
 
   thumbs = range_list(0, placed.size)
-  @lies_ahead(placed, search)
   if thumbs.first_where(t => placed[t] == still and not @held.has(t)) is some(b) {
     prove any a in thumbs { a != b and placed[a] == from }
     if thumbs.first_where(t => t != b and placed[t] == from) is some(a) {
@@ -189,7 +177,6 @@ proof fn Motion.must_close(self, placed: [Int], gap: BadGap, search: Direction) 
       }
     } by {
       @nothing_overtakes(placed, gap, thumb, other, search)
-      prove other.has(gap.ahead)
       if search.lead(other[thumb], gap.ahead) > most {
         @has_no_hole(other, other[thumb], gap.ahead, search)
       }
@@ -245,12 +232,5 @@ proof fn Motion.bad_gap_is_refused(self, placed: [Int], gap: BadGap, search: Dir
 
   if @rules.allows(placed) {
     if gap.fault is :wide(_) { @has_no_hole(placed, gap.behind, gap.ahead, search) }
-    prove every a in 0..placed.size {
-      every b in 0..placed.size {
-        if a != b { (placed[a] - placed[b]).abs() >= @rules.min_gap }
-      }
-    } by {
-      @thumbs_are_apart(placed, a, b)
-    }
   }
 }
