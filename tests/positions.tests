@@ -22,3 +22,13 @@ test "a lone stop is at the low end" {
   slider = Slider(Rules { stops: Stops.listed([5]) }, [5, 5], Track { start: 3.0, length: 90.0 })
   expect slider.positions() == [3.0, 3.0]
 }
+
+// Reading through the list for each tick would take minutes.
+test "each of a million listed stops has its tick placed quickly" {
+  squares = List.filled_by(1_000_001, i => i * i)
+  slider =
+    Slider(Rules { stops: Stops.listed(squares) }, [0], Track { length: 1e6, spacing: :even })
+  for i, stop in squares {
+    expect slider.position_of(stop).map(x => x.round()) == F64(i)
+  }
+}
