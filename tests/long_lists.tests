@@ -1,0 +1,43 @@
+// No call on a slider reads through its listed stops, where the gaps fit. One that did would run
+// into the test's limit on steps.
+
+import multislider { Controls, Keystroke, Meeting, Rules, Slider, Spacing, Stops, Track }
+import random
+
+import ./helpers { at }
+
+const stop_count = 1_000_000
+
+// The stops are the squares, so whether a value is one can be told without the list.
+fn any_stop(edit rng: random.Rng) -> Int { rng.below(stop_count).pow(2) }
+
+fn is_stop(value: Int) -> Bool { value.isqrt().pow(2) == value }
+
+test "every call is quick on a million listed stops, and tells a stop from its neighbors" {
+  var rng = random.new(4)
+  stops = Stops.listed(List.filled_by(stop_count, i => i * i))
+  var slider = Slider(
+    Rules { stops, meeting: each(Meeting.all) },
+    [0],
+    Track { length: 1000.0 },
+    Controls { drags_spans: true },
+  )
+  for _ in 0..20_000 {
+    slider.track.spacing = Spacing.all[rng.below(Spacing.all.size)]
+    value = any_stop(edit rng) + rng.below(2)
+    expect stops.has(value) == is_stop(value)
+    expect (slider.position_of(value) is not none) == is_stop(value)
+
+    values = [value, any_stop(edit rng), any_stop(edit rng)].sorted()
+    if is_stop(value) {
+      slider.set_values(values)
+    } else {
+      expect slider.set_values(values) fails :not_a_stop(_)
+    }
+
+    _ = slider.handle(:press(at(rng.below(1000))))
+    _ = slider.handle(:release(at(rng.below(1000))))
+    _ = slider.handle(:key(Keystroke.all[rng.below(Keystroke.all.size)]))
+    expect slider.values.all(is_stop) and slider.positions().all(x => 0.0 <= x <= 1000.0)
+  }
+}
