@@ -54,7 +54,7 @@ pub fn drag_reaches_free_stop(
     prove motion.can_reach(wanted)
     prove miss(motion, before.track, length, slider.values)
       <= miss(motion, before.track, length, wanted)
-    prove slider.rules.stops.has(slider.values[thumb])
+    prove slider.rules.stops.includes(slider.values[thumb])
     prove is_between(before.committed, slider.values, wanted)
   }
 }
@@ -66,7 +66,7 @@ spec fn is_dragged_to(slider: Slider, thumb: Size, stop: Int, point: Point) -> B
   from = slider.committed.get(thumb) else return false
   goal = scale.place(from).plus(length)
   every other: Int {
-    if other != stop and slider.rules.stops.has(other) {
+    if other != stop and slider.rules.stops.includes(other) {
       scale.excess(stop, goal).abs() < scale.excess(other, goal).abs()
     }
   }

@@ -58,14 +58,21 @@ fn checked_value(value: Int) -> Value fails Problem {
 }
 
 pub fn Stops.has(self, value: Int) -> Bool {
+  claim result == @includes(value)
+
+  @first <= value <= @last and match @spread {
+    :stepped(step) => (value - @first) % step == 0
+    :listed(values) => values[values.partition_point(stop => stop < value)] == value
+  }
+}
+
+// What it means for a value to be a stop.
+pub spec fn Stops.includes(self, value: Int) -> Bool {
   @first <= value <= @last and match @spread {
     :stepped(step) => (value - @first) % step == 0
     :listed(values) => values.any(stop => stop == value)
   }
 }
-
-// The same as `has`, for a proof's numbers, which may not fit in an Int.
-pub spec fn Stops.includes(self, value: Int) -> Bool { @first <= value <= @last and @has(value) }
 
 // A stop's number, which says nothing for any other value.
 pub spec fn Stops.number_of(self, stop: Int) -> Int {
@@ -84,7 +91,10 @@ pub proof fn numbers_rise(stops: Stops, a: Int, b: Int) {
 }
 
 pub fn Stops.count(self) -> Size {
-  claim @has(@first) and @has(@last) and @number_of(@first) == 0 and @number_of(@last) == result - 1
+  claim @includes(@first)
+    and @includes(@last)
+    and @number_of(@first) == 0
+    and @number_of(@last) == result - 1
   claim result <= 2 * max_magnitude + 1
 
   match @spread {
@@ -95,7 +105,7 @@ pub fn Stops.count(self) -> Size {
 
 pub fn Stops.value_at(self, index: Int) -> Int {
   require 0 <= index < @count()
-  claim @has(result) and @number_of(result) == index
+  claim @includes(result) and @number_of(result) == index
 
   match @spread {
     :stepped(step) => @first + index * step
@@ -108,7 +118,7 @@ internal fn Stops.index_of(self, value: Int) -> Size {
   require @first <= value <= @last
   claim result < @count() and @value_at(result) >= value
   claim if result > 0 { @value_at(result - 1) < value }
-  claim if @has(value) { @value_at(result) == value and result == @number_of(value) }
+  claim if @includes(value) { @value_at(result) == value and result == @number_of(value) }
 
   match @spread {
     :stepped(step) => (value - @first).ceil_div(step)
@@ -119,10 +129,10 @@ internal fn Stops.index_of(self, value: Int) -> Size {
 // Returns the nearest stop that's at the value or beyond it, or none if the value is off the track.
 internal fn Stops.at_or_beyond(self, value: Int, direction: Direction) -> Int? {
   claim (result is none) == (value < @first or value > @last)
-  claim if result is some(stop) { @has(stop) and direction.signed(stop - value) >= 0 }
+  claim if result is some(stop) { @includes(stop) and direction.signed(stop - value) >= 0 }
   claim if result is some(stop) {
     every other: Int {
-      if value <= other < stop or stop < other <= value { not @has(other) }
+      if value <= other < stop or stop < other <= value { not @includes(other) }
     }
   }
 
@@ -134,7 +144,7 @@ internal fn Stops.at_or_beyond(self, value: Int, direction: Direction) -> Int? {
 
 // How many steps lead from one stop to another, in either order.
 internal fn Stops.steps_between(self, a: Int, b: Int) -> Size {
-  proved require @has(a) and @has(b)
+  proved require @includes(a) and @includes(b)
   claim result == (@number_of(a) - @number_of(b)).abs()
 
   (@index_of(a) - @index_of(b)).abs()

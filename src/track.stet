@@ -54,7 +54,7 @@ pub data Scale { track: Track, stops: read Stops }
 
 // Returns a stop's x, or its y on a vertical track.
 pub fn Scale.position(self, stop: Int) -> F64 {
-  proved require @stops.has(stop)
+  proved require @stops.includes(stop)
 
   share = F64(@offset(stop)) / F64(@units())
   from_start = if @track.orientation.grows_with_axis { share } else { 1.0 - share }
@@ -87,7 +87,7 @@ pub proof fn excess_rises(scale: Scale, a: Int, b: Int, place: Ratio) {
 }
 
 pub fn Scale.fraction(self, stop: Int) -> Fraction {
-  proved require @stops.has(stop)
+  proved require @stops.includes(stop)
   claim result.ratio() == @place(stop)
 
   Fraction(@offset(stop), @units())
@@ -95,7 +95,7 @@ pub fn Scale.fraction(self, stop: Int) -> Fraction {
 
 // Returns -1, 0 or 1, as a fraction is below, at or above the point halfway between two stops.
 pub fn Scale.side_of_midway(self, fraction: Fraction, a: Int, b: Int) -> Int {
-  proved require @stops.has(a) and @stops.has(b)
+  proved require @stops.includes(a) and @stops.includes(b)
   claim result == -(@excess(a, fraction.ratio()) + @excess(b, fraction.ratio())).sign()
 
   fraction.compare(Fraction(@offset(a) + @offset(b), 2 * @units()))
@@ -103,9 +103,9 @@ pub fn Scale.side_of_midway(self, fraction: Fraction, a: Int, b: Int) -> Int {
 
 // Returns the nearest stop that's at a fraction or beyond it, if there's one in that direction.
 pub fn Scale.at_or_beyond(self, fraction: Fraction, direction: Direction) -> Int? {
-  claim if result is some(stop) { @stops.has(stop) }
+  claim if result is some(stop) { @stops.includes(stop) }
   claim every other: Int {
-    if @stops.has(other) {
+    if @stops.includes(other) {
       (direction.lead(0, @excess(other, fraction.ratio())) >= 0)
         == (result is some(stop) and direction.lead(stop, other) >= 0)
     }
@@ -113,7 +113,7 @@ pub fn Scale.at_or_beyond(self, fraction: Fraction, direction: Direction) -> Int
 
   rounded = fraction.share_of(@units(), if direction is :up { :ceiling } else { :floor })
   prove every other: Int {
-    if @stops.has(other) {
+    if @stops.includes(other) {
       (direction.lead(0, @excess(other, fraction.ratio())) >= 0)
         == (direction.lead(rounded, @place(other).top) >= 0)
     }
@@ -134,7 +134,7 @@ pub fn Scale.at_or_beyond(self, fraction: Fraction, direction: Direction) -> Int
 
 // How far a stop is from the first, in units that all have the same length on the screen.
 fn Scale.offset(self, stop: Int) -> Int {
-  proved require @stops.has(stop)
+  proved require @stops.includes(stop)
   claim result == @place(stop).top
 
   match @track.spacing {
