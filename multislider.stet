@@ -95,6 +95,7 @@ pub fn Slider.new(
   track: Track,
   controls: Controls = Controls {},
 ) -> Slider fails Problem {
+  claim succeeds == (old rules).accepts(values)
   claim if succeeds {
     result.values == values and result.committed == values and identical(result.rules, old rules)
   }
@@ -106,6 +107,7 @@ pub fn Slider.new(
 // Replaces the thumbs, as when someone types a price or adds a color to a gradient. This ends any
 // drag, and gives no notices. If the number of thumbs changes, the first one gets the focus.
 pub fn Slider.set_values(edit self, values: [Int]) fails Problem {
+  claim succeeds == @rules.accepts(values)
   claim if succeeds {
     @values == values and @committed == values and not @is_dragging()
   }

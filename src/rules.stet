@@ -15,6 +15,11 @@ pub spec fn Rules.allows(self, values: [Int]) -> Bool {
   @are_stops(values) and @keeps_gaps(if @meeting is :pass { values.sorted() } else { values })
 }
 
+// A slider can be given these values: some gap is allowed, and so is the layout, which has a thumb.
+pub spec fn Rules.accepts(self, values: [Int]) -> Bool {
+  @allows_gap(@min_gap) and values.size > 0 and @allows(values)
+}
+
 pub spec fn Rules.are_stops(self, values: [Int]) -> Bool {
   values.size <= Size.max_items() and every value in values { @stops.includes(value) }
 }
@@ -39,7 +44,7 @@ pub fn gap_fault(rules: Rules, gap: Int) -> Fault? {
 
 // Fails with the first thing that's wrong with a layout that comes from outside.
 pub fn check_layout(rules: Rules, values: [Int]) fails Problem {
-  claim succeeds == (rules.allows_gap(rules.min_gap) and values.size > 0 and rules.allows(values))
+  claim succeeds == rules.accepts(values)
 
   if rules.max_gap is some(most) and rules.min_gap > most { fail :min_gap_above_max }
   if values.is_empty() { fail :no_thumbs }

@@ -28,6 +28,10 @@ spec fn is_rising(values: [Value]) -> Bool {
 // Makes a stop at every step from `first` to `last`. The steps have to land on `last`, or it would
 // be a guess whether that's a stop.
 pub fn Stops.stepped(first: Int, last: Int, step: Int = 1) -> Stops fails Problem {
+  claim succeeds
+    == (-max_magnitude <= first <= last <= max_magnitude
+      and step >= 1
+      and (last - first) % step == 0)
   claim if succeeds {
     every value: Int {
       result.has(value) == (first <= value <= last and (value - first) % step == 0)
@@ -42,6 +46,7 @@ pub fn Stops.stepped(first: Int, last: Int, step: Int = 1) -> Stops fails Proble
 
 // Makes a stop at each of the values, which may be in any order and may repeat.
 pub fn Stops.listed(values: [Int]) -> Stops fails Problem {
+  claim succeeds == (values.size > 0 and every value in values { value.abs() <= max_magnitude })
   claim if succeeds {
     every value: Int { result.has(value) == values.has(value) }
   }
