@@ -139,6 +139,7 @@ pub fn Slider.is_dragging(self) -> Bool { @drag is not none }
 // Has keys move this thumb.
 pub fn Slider.focus_thumb(edit self, thumb: Size) {
   require thumb < @values.size
+  claim @focus == [thumb] and differs_only_in_focus(old self, self)
 
   @focus = [thumb]
 }
@@ -146,8 +147,17 @@ pub fn Slider.focus_thumb(edit self, thumb: Size) {
 // Has keys move these two thumbs, and all that are now between them, as one.
 pub fn Slider.focus_span(edit self, one: Size, other: Size) {
   require one < @values.size and other < @values.size
+  claim picking.is_span(@values, one, other, @focus) and differs_only_in_focus(old self, self)
 
   @focus = picking.span_between(@values, one, other)
+}
+
+spec fn differs_only_in_focus(before: Slider, after: Slider) -> Bool {
+  after.values == before.values
+    and after.committed == before.committed
+    and identical(after.drag, before.drag)
+    and identical(after.track, before.track)
+    and identical(after.controls, before.controls)
 }
 
 // Applies an event, and says what it changed. During a drag, keys and further presses are ignored.

@@ -26,6 +26,8 @@ fn main() {
   rules = Rules { stops: Stops.listed([0, 10, 25, 100]), min_gap: 10, meeting: :push }
   var slider = Slider(rules, [0, 25], Track { length: 400.0 })
   send(edit slider, :press(Point { x: 80.0 }))
+  slider.focus_span(0, 1)
+  slider.focus_thumb(1)
   slider.set_values([10])
   _ = slider.positions()
 }

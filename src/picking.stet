@@ -177,10 +177,20 @@ pub spec fn brings_nearest(values: [Int], scale: Scale, pointer: Ratio, drag: Dr
 pub fn span_between(values: [Int], one: Size, other: Size) -> List<Size> {
   proved require one < values.size and other < values.size
   claim are_thumbs(result, values.size)
+  claim is_span(values, one, other, result)
 
   (a, b) = (rank(values, one), rank(values, other))
   (low, high) = if a <= b { (a, b) } else { (b, a) }
   in_track_order(values).filter(thumb => low <= rank(values, thumb) <= high)
+}
+
+// A span leaves out just the thumbs that are below both of its ends, or above both.
+pub spec fn is_span(values: [Int], one: Size, other: Size, thumbs: [Size]) -> Bool {
+  is_in_track_order(values, thumbs) and every thumb in 0..values.size {
+    is_below_both = is_below(values, thumb, one) and is_below(values, thumb, other)
+    is_above_both = is_below(values, one, thumb) and is_below(values, other, thumb)
+    thumbs.has(thumb) != (is_below_both or is_above_both)
+  }
 }
 
 // Returns a span as it is in another layout, where other thumbs may be between its ends. Without
