@@ -1,5 +1,11 @@
 # Notes
 
+## Open questions
+- Should a key or a grab pick from a stack by its direction, as a drag from a press does? Here they move only what has the focus. So with blocking thumbs at 10, 100 and 100 of 100, a click on the stack focuses a thumb that no key or grab can move. A drag or `focus_thumb` still separates them.
+- Should a held thumb stay under the pointer if `track.spacing` changes during a drag? Here it keeps its value, and follows at a distance until the release. Otherwise its value would jump.
+- Should a click change nothing even if the track moves or is resized before the release? Here that counts as a drag, so a page that shifts under a click commits a new value. Rule 7 is kept only on a track that stays still.
+- Should `set_values` with the values that are showing let a drag go on? Here it ends the drag with no commit, so a program mustn't pass previews back to it.
+
 ## Rules that must always hold
 1. Every thumb rests on an allowed stop, even in the middle of a drag.
 2. Neighboring thumbs are never closer than the least gap, or farther apart than the greatest.
@@ -19,7 +25,7 @@
 - A direction in which no stacked thumb can move, as at the track's end, picks nothing, and the choice stays open.
 - A click on a stack gives the focus to its highest thumb, unless one of them already has it. Keys move only what has the focus, even in a stack.
 - A span that's pressed takes along any thumbs that are stacked on its ends.
-- A focused span takes in the thumbs that new values put between its ends. If it got the focus during a drag, it also takes in those that a cancel puts there.
+- A focused span takes in the thumbs that new values put between its ends, and loses those that they put outside. If it got the focus during a drag, it also takes in those that a cancel puts there.
 - On uneven stops, a span keeps its count of stops, and not its width in value.
 - One least and one greatest gap apply to all neighbors.
 - A pushing thumb pulls its neighbor at the greatest gap.
@@ -27,5 +33,6 @@
 - An arrow along the track moves the way that it points. Across the track, up and right increase. Home goes toward the lowest stop and End toward the highest.
 - A key that can't move within its own step jumps to the next place that's allowed, if there is one. With `page_steps` of 0, Page Up and Page Down do nothing.
 - During a drag, keys and further presses are ignored.
+- Each move and release gives the focus back to what the drag holds. A cancel doesn't restore the earlier focus.
 - While the track has no length, the pointer moves nothing.
 - The first thumb has the focus at the start, and whenever the number of thumbs changes.

@@ -62,16 +62,18 @@ demo/main.stet is a longer program, which draws a price filter as text.
 
 A pointer that's exactly on a boundary gets the same answer all along the track, whichever way that runs. A press no farther than the radius from a thumb's center is on that thumb, a drag picks from a stack only once it's farther than the threshold, a press midway brings the lower thumb, and a tie goes to the shorter move. These are decided without rounding, for any size of track or of values. The only limit is in the F64s that you pass, which hold every half pixel within 2^52 of zero and every whole one within 2^53, but not a number such as 0.1. The positions that you get back for drawing are rounded.
 
-With ten thumbs an event takes microseconds, however many even steps there are. On listed stops, it can take time in proportion to the stops where the gaps don't fit.
+With ten thumbs an event takes microseconds, however many even steps there are. On listed stops, it can take time in proportion to the stops where the gaps don't fit. Dragging a stack in a direction in which it can't move takes milliseconds with a hundred thumbs, and can take over a second with a thousand.
 
 ## What's proved
 These hold for any stops, gaps and number of thumbs, whether thumbs block, push or pass. The claims are on `Slider`, and in events.stet and proved.stet.
 
 - **The rules.** After any events, every thumb is on a declared stop and every gap is respected. Thumbs change order only if they pass.
-- **A press** takes the thumb or the stack within the radius, or else the span around it if spans can be dragged, or else a nearest thumb. A grab takes what has the focus. A click on a thumb or a stack changes no value and gives no notice.
+- **Declaring.** Stops, a new slider and new values are refused exactly when they break a rule, and are never adjusted.
+- **A press** takes the thumb or the stack within the radius, or else the span around it if spans can be dragged, or else a nearest thumb. A grab takes what has the focus. A click on a thumb or a stack changes no value and gives no notice, if the track doesn't change before the release.
 - **A drag** takes what it holds to the nearest place that the rules allow, and a tie goes to the shorter move. So a thumb that's dragged to a stop where it fits goes there, and no other moves.
 - **A stack** stays still until the drag is longer than the threshold, in a direction in which one of its thumbs can move. The foremost such thumb is then held for the rest of the drag.
 - **A key** moves what has the focus as far as it can go within the key's step, or else to the next place that's allowed. During a drag, keys and further presses change nothing.
+- **The focus.** `focus_thumb` and `focus_span` give it to just the thumbs that you asked for, and change nothing else.
 - **Pushing.** A thumb is pushed or pulled only if it has to be, and no farther. Unless thumbs push, only those that are held leave their committed values.
 - **A retreat,** by a move or by the release, after a press or a grab. Coming back to where the drag began puts every thumb back where the press or the grab left it. So does coming back to any later point, once the drag holds its thumbs. Coming part of the way back leaves each thumb between its old value and where the drag had taken it. These three suppose that the track hasn't changed meanwhile.
 - **Notices.** An event gives a preview exactly when the values change, and a commit exactly when the committed values do. Nothing is committed during a drag, and canceling restores the committed values.
@@ -83,11 +85,12 @@ These hold for any stops, gaps and number of thumbs, whether thumbs block, push 
 - Turning a point or a length in pixels into a fraction of the track, and which way each key points. So the answers on a boundary are proved for the fractions, and tested for the pixels.
 - Positions for drawing, and the time that an event takes.
 - Which thumb of a stack a press beside it brings, and which one a click gives the focus to.
-- Which thumbs have the focus after `focus_thumb`, `focus_span`, `set_values` or a cancel. It's proved only that they exist.
+- Which thumbs have the focus after `set_values` or a cancel. It's proved only that they exist.
+- That a grabbed span follows the pointer by its lowest thumb. It's proved to follow by the first in `focus`.
 - Which `Problem` a refusal names.
 
 Small sliders are compared with a model that lists every layout, through any mix of drags, grabs, keys, cancels, resizes, new values and changes of focus. Boundaries are also tried on tracks of up to 2^50 pixels, with values of any size.
 
-**Checked at run time,** with a panic: that coordinates are finite, that lengths and gaps aren't negative, and that a thumb given the focus exists.
+**Checked at run time,** with a panic: that coordinates are finite, that lengths are finite and not negative, that gaps and `page_steps` are from 0 to 2^56, and that an index given to `focus_thumb`, `focus_span` or `Stops.value_at` exists.
 
 **In a program that imports the package,** `stet add` reports 2 loops that may not terminate, because it doesn't run the proofs that they do. Your own functions can rely on the first rule above, and can prove `claim terminates` and `claim never panics except ["deep recursion"]`, where the recursion is `big`'s. `must not panic` isn't accepted there. slow/importer.sh checks this, so run it after you change a claim or a proof.
