@@ -76,7 +76,7 @@ pub type Slider {
   internal readonly drag: Drag? = none,
 }
   // Every thumb rests on an allowed stop, with all gaps respected.
-  claim @rules.allows(@values) and @rules.allows(@committed)
+  claim @rules.accepts(@values) and @rules.allows(@committed)
   claim @values.size == @committed.size
   // Only a drag has values that aren't committed.
   claim @drag is not none or @values == @committed
@@ -108,7 +108,8 @@ pub fn Slider.new(
 // drag, and gives no notices. If the number of thumbs changes, the first one gets the focus.
 pub fn Slider.set_values(edit self, values: [Int]) fails Problem {
   claim succeeds == @rules.accepts(values)
-  claim if succeeds {
+  claim if values == old @values { succeeds and identical(self, old self) }
+  claim if succeeds and values != old @values {
     @values == values and @committed == values and not @is_dragging()
   }
 

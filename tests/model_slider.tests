@@ -52,7 +52,7 @@ pub fn ModelSlider.apply(edit self, step: Step) -> Notices {
     :resize(screen) => @screen = screen
     :focus(one, other) => @focus = @span(one, other)
     :set(values) => {
-      if @screen.world.allows(values) { @set(values) }
+      if values != @values and @screen.world.allows(values) { @set(values) }
       return Notices {}
     }
   }
@@ -70,7 +70,7 @@ fn ModelSlider.set(edit self, values: [Int]) {
   if values.size != before.size {
     @layouts = World { ..@screen.world, thumbs: values.size }.layouts()
     @focus = [0]
-  } else if values != before {
+  } else {
     @refit_focus()
   }
 }
