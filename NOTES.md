@@ -4,7 +4,6 @@
 - Should a key or a grab pick from a stack by its direction, as a drag from a press does? Here they move only what has the focus. So with blocking thumbs at 10, 100 and 100 of 100, a click on the stack focuses a thumb that no key or grab can move. A drag or `focus_thumb` still separates them.
 - Should a held thumb stay under the pointer if `track.spacing` changes during a drag? Here it keeps its value, and follows at a distance until the release. Otherwise its value would jump.
 - Should a click change nothing even if the track moves or is resized before the release? Here that counts as a drag, so a page that shifts under a click commits a new value. Rule 7 is kept only on a track that stays still.
-- Should `set_values` with the values that are showing let a drag go on? Here it ends the drag with no commit, so a program mustn't pass previews back to it.
 
 ## Rules that must always hold
 1. Every thumb rests on an allowed stop, even in the middle of a drag.
@@ -17,6 +16,7 @@
 8. A pointer exactly on a boundary gets the answer that the rules in README.md give, wherever it is on the track and whichever way the track runs.
 9. A thumb that I drag or move by a key goes there whenever that place is free. Another thumb is pushed only when it has to be, and no farther.
 10. No event crashes or hangs.
+11. Passing back the values that are showing, at any moment, changes nothing that happens afterwards.
 
 ## Other rules
 - A dragged thumb goes to the allowed place that's nearest on the screen. A span follows by its lowest thumb.

@@ -57,7 +57,7 @@ demo/main.stet is a longer program, which draws a price filter as text.
 | `positions()`, `position_of(stop)` | Where to draw the thumbs, or a tick |
 | `focus`, `focus_thumb(i)`, `focus_span(i, j)` | The thumbs that keys move. A drag gives the focus to what it holds |
 | `is_dragging()` | Whether a drag is under way |
-| `set_values(values)` | Replaces, adds or removes thumbs, or fails and changes nothing. It ends any drag, and gives no notices |
+| `set_values(values)` | Replaces, adds or removes thumbs, or fails and changes nothing. It gives no notices. The values that are showing, in the same order, change nothing at all, so you can pass each preview back. Any others end a drag, even the committed ones |
 | `track`, `controls` | Assign to these at any time, as after a resize |
 
 A pointer that's exactly on a boundary gets the same answer all along the track, whichever way that runs. A press no farther than the radius from a thumb's center is on that thumb, a drag picks from a stack only once it's farther than the threshold, a press midway brings the lower thumb, and a tie goes to the shorter move. These are decided without rounding, for any size of track or of values. The only limit is in the F64s that you pass, which hold every half pixel within 2^52 of zero and every whole one within 2^53, but not a number such as 0.1. The positions that you get back for drawing are rounded.
@@ -69,6 +69,7 @@ These hold for any stops, gaps and number of thumbs, whether thumbs block, push 
 
 - **The rules.** After any events, every thumb is on a declared stop and every gap is respected. Thumbs change order only if they pass.
 - **Declaring.** Stops, a new slider and new values are refused exactly when they break a rule, and are never adjusted.
+- **Passing back** the values that are showing succeeds, and leaves the whole slider as it was, with any drag.
 - **A press** takes the thumb or the stack within the radius, or else the span around it if spans can be dragged, or else a nearest thumb. A grab takes what has the focus. A click on a thumb or a stack changes no value and gives no notice, if the track doesn't change before the release.
 - **A drag** takes what it holds to the nearest place that the rules allow, and a tie goes to the shorter move. So a thumb that's dragged to a stop where it fits goes there, and no other moves.
 - **A stack** stays still until the drag is longer than the threshold, in a direction in which one of its thumbs can move. The foremost such thumb is then held for the rest of the drag.

@@ -106,6 +106,7 @@ pub fn Slider.new(
 
 // Replaces the thumbs, as when someone types a price or adds a color to a gradient. This ends any
 // drag, and gives no notices. If the number of thumbs changes, the first one gets the focus.
+// Passing back the values that are showing changes nothing, so a drag goes on.
 pub fn Slider.set_values(edit self, values: [Int]) fails Problem {
   claim succeeds == @rules.accepts(values)
   claim if values == old @values { succeeds and identical(self, old self) }
@@ -115,13 +116,9 @@ pub fn Slider.set_values(edit self, values: [Int]) fails Problem {
 
   claim if fails { identical(self, old self) }
 
+  if values == @values { return }
   check_layout(@rules, values)
-  if values.size != @values.size {
-    @focus = [0]
-  } else if values != @values {
-    @focus = picking.refit_span(values, @focus)
-  }
-
+  @focus = if values.size == @values.size { picking.refit_span(values, @focus) } else { [0] }
   @values = values
   @committed = values
   @drag = none
