@@ -13,11 +13,11 @@ pub fn press_at(edit slider: Slider, point: Point) -> Notices {
 }
 
 // A grab takes hold of what has the focus.
-pub fn grab_at(edit slider: Slider, point: Point) {
+pub fn grab_at(edit slider: Slider, point: Point) -> Notices {
   require not slider.is_dragging()
   claim obeys_grab(old slider, point, slider)
 
-  _ = slider.handle(:grab(point))
+  slider.handle(:grab(point))
 }
 
 // Held thumbs go to the allowed place that's nearest to where they're dragged. On a stack, the

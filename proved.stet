@@ -191,25 +191,62 @@ spec fn drag_length(slider: Slider, point: Point) -> Ratio? {
   pointer.ratio().minus(drag.origin.ratio())
 }
 
-// A click on a thumb or a stack changes no value, and gives no notice.
-pub fn click_changes_nothing(edit slider: Slider, point: Point) -> Bool {
+// What can happen during a click: the track is moved, resized, turned or hidden, or a move is sent
+// from where the pointer already is.
+pub type Stir = shift(Track) | move
+
+// A click on a thumb, a stack or a handle changes no value, and gives no notice, whatever happens
+// to the track before the release.
+pub fn click_changes_nothing(
+  edit slider: Slider,
+  point: Point,
+  grabs: Bool,
+  stirs: [Stir],
+) -> Bool {
   require not slider.is_dragging()
-  claim if is_on_some_thumb(old slider, point) { result and slider.values == old slider.values }
+  claim if grabs or is_on_some_thumb(old slider, point) {
+    result and slider.values == old slider.values
+  }
 
   spec before = slider
-  pressed = press_at(edit slider, point)
-  spec held = slider
-  released = go_to(edit slider, point, true)
-  proof if is_on_some_thumb(before, point)
+  pressed = if grabs { grab_at(edit slider, point) } else { press_at(edit slider, point) }
+  proof if not grabs
+      and is_on_some_thumb(before, point)
       and fraction_at(slider.track, point) is some(pointer)
-      and held.drag is some(drag)
+      and slider.drag is some(drag)
       and drag.hold is :thumbs(thumbs) {
     length = pointer.ratio().minus(pointer.ratio())
-    stays_at_origin(before.motion(thumbs), slider.track, length, held.values)
     stays_at_origin(before.motion(thumbs), slider.track, length, slider.values)
   }
 
-  pressed == Notices {} and released == Notices {}
+  was_quiet = hold_still(edit slider, point, stirs)
+  released = go_to(edit slider, point, true)
+  pressed == Notices {} and was_quiet and released == Notices {}
+}
+
+// Any other click commits just what its press did. This returns the values after the press.
+pub fn click_commits_press(edit slider: Slider, point: Point, stirs: [Stir]) -> List<Int> {
+  require not slider.is_dragging()
+  claim slider.values == result and slider.committed == result
+
+  _ = press_at(edit slider, point)
+  pressed = copy slider.values
+  _ = hold_still(edit slider, point, stirs)
+  _ = go_to(edit slider, point, true)
+  pressed
+}
+
+// Returns whether there were no notices.
+fn hold_still(edit slider: Slider, point: Point, stirs: [Stir]) -> Bool {
+  var was_quiet = true
+  for stir in stirs {
+    match stir {
+      :shift(track) => slider.track = track
+      :move => if go_to(edit slider, point, false) != Notices {} { was_quiet = false }
+    }
+  }
+
+  was_quiet
 }
 
 spec fn is_on_some_thumb(slider: Slider, point: Point) -> Bool {
@@ -231,7 +268,7 @@ fn begin(edit slider: Slider, point: Point, grabs: Bool) {
       and has_begun(slider, drag, pointer.ratio().minus(drag.origin.ratio()))
   }
 
-  if grabs { grab_at(edit slider, point) } else { _ = press_at(edit slider, point) }
+  _ = if grabs { grab_at(edit slider, point) } else { press_at(edit slider, point) }
   proof if slider.drag is some(drag) and fraction_at(slider.track, point) is some(pointer) {
     length = pointer.ratio().minus(drag.origin.ratio())
     if not grabs and length.top == 0 and drag.hold is :thumbs(held) {

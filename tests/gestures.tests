@@ -91,13 +91,15 @@ fn random_step(model: ModelSlider, edit rng: random.Rng) -> Step {
     3 => :release(spot)
     4 => :cancel
     5 | 6 | 7 => :key(Keystroke.all[rng.below(Keystroke.all.size)])
-    8 => {
-      resized = Screen.random(edit rng, model.screen.world)
-      :resize(if rng.below(5) == 0 { Screen { ..resized, length: 0 } } else { resized })
-    }
+    8 => random_resize(model, edit rng)
     9 | 10 => :focus(rng.below(model.values.size), rng.below(model.values.size))
     else => :set(random_values(model, edit rng))
   }
+}
+
+fn random_resize(model: ModelSlider, edit rng: random.Rng) -> Step {
+  resized = Screen.random(edit rng, model.screen.world)
+  :resize(if rng.below(5) == 0 { Screen { ..resized, length: 0 } } else { resized })
 }
 
 // These are the values now, another allowed layout, or a guess with any number of thumbs.
@@ -119,6 +121,29 @@ test "so does any mix of drags, keys, cancels, resizes, new values and changes o
   on_pairs(edit seeded, meeting, 8, (edit slider, edit model, edit rng) => {
     for _ in 0..80 {
       expect_same_step(edit slider, edit model, random_step(model, edit rng))
+    }
+  })
+}
+
+test "so does a pointer that's mostly where it went down, while the track changes under it" {
+  var seeded = random.new(5)
+  on_pairs(edit seeded, each(Meeting.all), 300, (edit slider, edit model, edit rng) => {
+    for _ in 0..8 {
+      on_thumb = spot_of_some_thumb(model, edit rng)
+      spot = model.screen.random_spot(edit rng, on_thumb)
+      begin: Step = if rng.below(3) == 0 { :grab(spot) } else { :press(spot) }
+      expect_same_step(edit slider, edit model, begin)
+      for _ in 0..rng.below(8) {
+        step: Step = match rng.below(5) {
+          0 | 1 => random_resize(model, edit rng)
+          2 | 3 => :move(model.screen.spot(model.down))
+          else => random_step(model, edit rng)
+        }
+
+        expect_same_step(edit slider, edit model, step)
+      }
+
+      expect_same_step(edit slider, edit model, :release(model.screen.spot(model.down)))
     }
   })
 }

@@ -1,7 +1,7 @@
 // A plain model of a whole slider, written from README.md and NOTES.md. It chooses each layout from
 // the list of all that are allowed, and uses none of the package's logic.
 
-import multislider { Keystroke, Notices }
+import multislider { Keystroke, Notices, Point }
 
 import ./model { World }
 import ./screen { Screen }
@@ -25,6 +25,9 @@ pub data ModelSlider {
   committed: List<Int>,
   focus: List<Size> = [0],
   gesture: Gesture? = none,
+  // Where the pointer last went down, and whether it has left that place since.
+  down: Point = Point {},
+  has_left: Bool = false,
 }
 
 // A drag is measured from `part / whole` of the way along the track, which a resize doesn't change.
@@ -34,6 +37,10 @@ pub data Gesture { part: Int, whole: Int, held: List<Size> = [], stack: List<Siz
 pub fn ModelSlider.apply(edit self, step: Step) -> Notices {
   (shown, saved) = (copy @values, copy @committed)
   can_begin = @gesture is none and @screen.length > 0
+  if can_begin and step is :press(spot) | :grab(spot) {
+    (@down, @has_left) = (@screen.point(spot), false)
+  }
+
   match step {
     :press(spot) => if can_begin { @press(spot) }
     :grab(spot) => if can_begin {
@@ -95,7 +102,7 @@ fn ModelSlider.press(edit self, spot: Int) {
   }
 
   @gesture = gesture
-  @move(spot)
+  @drag(spot)
 }
 
 fn ModelSlider.grip(self, spot: Int) -> Gesture {
@@ -120,6 +127,12 @@ fn ModelSlider.grip(self, spot: Int) -> Gesture {
 
 fn ModelSlider.move(edit self, spot: Int) {
   if @screen.length == 0 { return }
+  gesture = @gesture else return
+  if spot != @screen.spot(@down) { @has_left = true }
+  if @has_left { @drag(spot) } else if not gesture.held.is_empty() { @focus = gesture.held }
+}
+
+fn ModelSlider.drag(edit self, spot: Int) {
   var gesture = @gesture else return
 
   // This is in half pixels times `whole`.

@@ -12,6 +12,8 @@ pub data Screen {
   world: World,
   start: Int,
   length: Int,
+  // The pointer's other coordinate, which counts only if the track is then turned.
+  across: Int,
   orientation: Orientation,
   spacing: Spacing,
   radius: Int,
@@ -27,6 +29,7 @@ pub fn Screen.random(edit rng: random.Rng, take world: World) -> Screen {
     world,
     start: rng.below(200) - 100,
     length: 1 + rng.below(200),
+    across: rng.below(200) - 100,
     orientation: Orientation.all[rng.below(4)],
     spacing: Spacing.all[rng.below(2)],
     radius: rng.below(6),
@@ -49,17 +52,28 @@ pub fn Screen.place(self, value: Int) -> Int { @offset(value) * @length }
 
 pub fn Screen.point(self, spot: Int) -> Point {
   match @orientation {
-    :left_to_right => Point { x: pixels(@start + spot) }
-    :right_to_left => Point { x: pixels(@start + @length - spot) }
-    :top_to_bottom => Point { y: pixels(@start + spot) }
-    :bottom_to_top => Point { y: pixels(@start + @length - spot) }
+    :left_to_right => Point { x: pixels(@start + spot), y: pixels(@across) }
+    :right_to_left => Point { x: pixels(@start + @length - spot), y: pixels(@across) }
+    :top_to_bottom => Point { x: pixels(@across), y: pixels(@start + spot) }
+    :bottom_to_top => Point { x: pixels(@across), y: pixels(@start + @length - spot) }
+  }
+}
+
+// The spot that's level with a point, which may be from an earlier screen.
+pub fn Screen.spot(self, point: Point) -> Int {
+  (x, y) = ((2.0 * point.x).to_int() else never, (2.0 * point.y).to_int() else never)
+  match @orientation {
+    :left_to_right => x - @start
+    :right_to_left => @start + @length - x
+    :top_to_bottom => y - @start
+    :bottom_to_top => @start + @length - y
   }
 }
 
 // A stop's x, or its y on a vertical track.
 pub fn Screen.position(self, value: Int) -> F64 {
   (low, high) = (@point(0), @point(@length))
-  (from, to) = (low.x + low.y, high.x + high.y)
+  (from, to) = (low.x + low.y - pixels(@across), high.x + high.y - pixels(@across))
   from + (to - from) * F64(@offset(value)) / F64(@extent())
 }
 
