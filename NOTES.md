@@ -3,7 +3,6 @@
 ## Open questions
 - Should a key or a grab pick from a stack by its direction, as a drag from a press does? Here they move only what has the focus. So with blocking thumbs at 10, 100 and 100 of 100, a click on the stack focuses a thumb that no key or grab can move. A drag or `focus_thumb` still separates them.
 - Should a held thumb stay under the pointer if `track.spacing` changes during a drag? Here it keeps its value, and follows at a distance until the release. Otherwise its value would jump.
-- Should a click change nothing even if the track moves or is resized before the release? Here that counts as a drag, so a page that shifts under a click commits a new value. Rule 7 is kept only on a track that stays still.
 
 ## Rules that must always hold
 1. Every thumb rests on an allowed stop, even in the middle of a drag.
@@ -12,7 +11,7 @@
 4. When thumbs are stacked, the first direction of my drag decides which one moves, so I can pull them apart.
 5. Thumbs that I pushed return to their old values if I drag back before I let go.
 6. I get a preview of every change, and a commit only when a change is finished. A canceled drag changes nothing.
-7. A click on a thumb, even on its very edge, changes no value.
+7. A click on a thumb, even on its very edge, changes no value, even if the track moves or is resized before I let go.
 8. A pointer exactly on a boundary gets the answer that the rules in README.md give, wherever it is on the track and whichever way the track runs.
 9. A thumb that I drag or move by a key goes there whenever that place is free. Another thumb is pushed only when it has to be, and no farther.
 10. No event crashes or hangs.
@@ -33,6 +32,6 @@
 - An arrow along the track moves the way that it points. Across the track, up and right increase. Home goes toward the lowest stop and End toward the highest.
 - A key that can't move within its own step jumps to the next place that's allowed, if there is one. With `page_steps` of 0, Page Up and Page Down do nothing.
 - During a drag, keys and further presses are ignored.
-- Each move and release gives the focus back to what the drag holds. A cancel doesn't restore the earlier focus.
-- While the track has no length, the pointer moves nothing.
+- Each move and release gives the focus back to what the drag holds, even if the pointer hasn't left its place. A cancel doesn't restore the earlier focus.
+- While the track has no length, the pointer moves nothing, and a move doesn't count as leaving the place where it went down.
 - The first thumb has the focus at the start, and whenever the number of thumbs changes.

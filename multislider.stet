@@ -16,7 +16,7 @@ import ./src/picking
 import ./src/problem
 import ./src/rules { check_layout }
 import ./src/stops
-import ./src/track { Scale, fraction_at, fraction_of }
+import ./src/track { Scale, are_level, fraction_at, fraction_of }
 
 pub type Coordinate = track.Coordinate
 pub type Keystroke = keyboard.Keystroke
@@ -191,9 +191,9 @@ pub fn Slider.handle(edit self, event: Event) -> Notices {
   match event {
     :press(point) => @press(point)
     :grab(point) => @grab(point)
-    :move(point) => @drag_to(point)
+    :move(point) => @move(point)
     :release(point) => {
-      @drag_to(point)
+      @move(point)
       @drag = none
     }
     :cancel => @cancel()
@@ -226,8 +226,8 @@ fn Slider.press(edit self, point: Point) {
     @focus = stack.last_items(1)
   }
 
-  @drag = drag
-  @drag_to(point)
+  @drag = Drag { ..drag, resting_at: point }
+  @drag_to(pointer)
 }
 
 fn Slider.drag_for_press(self, pointer: Fraction) -> Drag {
@@ -245,12 +245,25 @@ fn Slider.drag_for_press(self, pointer: Fraction) -> Drag {
 fn Slider.grab(edit self, point: Point) {
   if @is_dragging() { return }
   origin = fraction_at(@track, point) else return
-  @drag = Drag { origin, hold: :thumbs(@focus) }
+  @drag = Drag { origin, hold: :thumbs(@focus), resting_at: point }
 }
 
-fn Slider.drag_to(edit self, point: Point) {
+fn Slider.move(edit self, point: Point) {
   edit drag = @drag else return
   pointer = fraction_at(@track, point) else return
+  if drag.resting_at is some(place) and are_level(@track, place, point) {
+    if drag.hold is :thumbs(held) { @focus = held }
+    return
+  }
+
+  drag.resting_at = none
+  @drag_to(pointer)
+}
+
+fn Slider.drag_to(edit self, pointer: Fraction) {
+  require @track.length > 0.0
+
+  edit drag = @drag else return
   origin = drag.origin
   if drag.hold is :stack(stack) {
     direction = pull(@track, @controls, origin, pointer) else return

@@ -8,10 +8,16 @@ part proofs/drag
 import ./direction { Direction }
 import ./fraction { Fraction, Ratio }
 import ./motion { Motion, are_thumbs, is_between }
-import ./track { Scale, Track }
+import ./track { Point, Scale, Track }
 
 // The held thumbs are where they started when the pointer is at the fraction `origin`.
-pub data Drag { origin: Fraction, hold: Hold }
+pub data Drag {
+  origin: Fraction,
+  hold: Hold,
+  // Where the pointer went down, until it leaves that place. This is on the screen, since a still
+  // pointer's fraction changes with the track.
+  resting_at: Point? = none,
+}
 
 // Both lists are in the thumbs' order on the track.
 pub type Hold =

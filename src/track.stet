@@ -30,6 +30,11 @@ pub data Track {
   spacing: Spacing = :by_value,
 }
 
+// Whether two points are at exactly the same place along the track.
+pub fn are_level(track: Track, one: Point, other: Point) -> Bool {
+  if track.orientation.is_vertical { one.y == other.y } else { one.x == other.x }
+}
+
 // Returns the fraction that's level with a point, which is outside 0 to 1 beyond the track's ends.
 // A track with no length, such as a hidden one, has none.
 pub fn fraction_at(track: Track, point: Point) -> Fraction? {
