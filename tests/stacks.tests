@@ -67,3 +67,43 @@ test "a click on a stack gives the focus to its highest thumb, unless one of the
   _ = slider.handle(:release(at(500)))
   expect slider.handle(:key(:left)).commit == expected
 }
+
+fn click(edit slider: Slider, x: Int) {
+  expect slider.handle(:press(at(x))) == Notices {}
+  expect slider.handle(:release(at(x))) == Notices {}
+}
+
+test "a click on a stack passes over a thumb that can't move, even if it had the focus" {
+  var slider = percent(:block, [10, 100, 100])
+  slider.focus_thumb(each(0, 1, 2))
+  click(edit slider, 1000)
+  expect slider.focus == [1]
+  if each(false, true) {
+    _ = slider.handle(:grab(at(1000)))
+    expect slider.handle(:release(at(900))).commit == [10, 90, 100]
+  } else {
+    expect slider.handle(:key(:left)) == Notices { preview: [10, 99, 100], commit: [10, 99, 100] }
+  }
+}
+
+test "a click takes the focus from a thumb that's hemmed in by its stack" {
+  var slider = percent(:block, [50, 50, 50])
+  slider.focus_thumb(1)
+  click(edit slider, 500)
+  expect slider.focus == [2]
+}
+
+test "a thumb that can move one way keeps the focus, and keys don't move its neighbor" {
+  var slider = percent(:block, [50, 50, 50])
+  click(edit slider, 500)
+  expect slider.focus == [0]
+  expect slider.handle(:key(:right)) == Notices {}
+}
+
+test "if no thumb of a stack can move, the highest gets the focus, unless one of them has it" {
+  var slider = percent(:block, [50, 50, 50], max_gap: 0)
+  (last_focused, expected) = each((0, 0), (1, 2))
+  slider.focus_span(0, last_focused)
+  click(edit slider, 500)
+  expect slider.focus == [Size(expected)]
+}
