@@ -49,7 +49,8 @@ pub spec fn obeys_press(before: Slider, point: Point, after: Slider) -> Bool {
   is_drag_for_press(before, pointer, drag) and match drag.hold {
     :thumbs(_) =>
       drags_focus(before, drag.origin, pointer.ratio().minus(drag.origin.ratio()), after)
-    :stack(stack) => after.focus.size == 1 and stack.has(after.focus[0])
+    :stack(stack) => after.focus.size == 1
+      and picking.gets_focus(before.rules, before.values, stack, before.focus, after.focus[0])
   }
 }
 

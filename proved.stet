@@ -236,6 +236,34 @@ pub fn click_commits_press(edit slider: Slider, point: Point, stirs: [Stir]) -> 
   pressed
 }
 
+// If any thumb under a click can move, Left or Right then moves a thumb.
+pub fn click_leaves_a_live_arrow(edit slider: Slider, point: Point, stirs: [Stir]) -> Bool {
+  require not slider.is_dragging()
+  claim if is_on_free_thumb(old slider, point) { result }
+
+  _ = press_at(edit slider, point)
+  _ = hold_still(edit slider, point, stirs)
+  _ = go_to(edit slider, point, true)
+  moves_a_thumb(slider, :left) or moves_a_thumb(slider, :right)
+}
+
+fn moves_a_thumb(slider: Slider, key: Keystroke) -> Bool {
+  require not slider.is_dragging()
+
+  var struck = copy slider
+  strike(edit struck, key)
+  struck.values != slider.values
+}
+
+spec fn is_on_free_thumb(slider: Slider, point: Point) -> Bool {
+  pointer = fraction_at(slider.track, point) else return false
+  radius = fraction_of(slider.track, slider.controls.thumb_radius)
+  any thumb in 0..slider.values.size {
+    picking.is_under(slider.values[thumb], slider.scale(), pointer.ratio(), radius.ratio())
+      and picking.is_free(slider.rules, slider.values, thumb)
+  }
+}
+
 // Returns whether there were no notices.
 fn hold_still(edit slider: Slider, point: Point, stirs: [Stir]) -> Bool {
   var was_quiet = true

@@ -47,7 +47,7 @@ pub spec fn holds_all_under(
     }
 }
 
-spec fn is_under(stop: Int, scale: Scale, pointer: Ratio, radius: Ratio) -> Bool {
+pub spec fn is_under(stop: Int, scale: Scale, pointer: Ratio, radius: Ratio) -> Bool {
   scale.excess(stop, pointer.minus(radius)) >= 0 and scale.excess(stop, pointer.plus(radius)) <= 0
 }
 
@@ -105,6 +105,32 @@ pub spec fn can_move(rules: Rules, start: [Int], thumb: Size, direction: Directi
   any layout: List<Int> {
     motion.can_reach(layout) and motion.travel(layout, direction) > 0
   }
+}
+
+// Of the thumbs that may have the focus after a press on their stack, this is the one that already
+// had it alone, or else the highest.
+pub spec fn gets_focus(
+  rules: Rules,
+  values: [Int],
+  stack: [Size],
+  focus: [Size],
+  thumb: Size,
+) -> Bool {
+  may_have_focus(rules, values, stack, thumb) and every other in stack {
+    if other != thumb and may_have_focus(rules, values, stack, other) {
+      focus != [other] and (focus == [thumb] or is_below(values, other, thumb))
+    }
+  }
+}
+
+spec fn may_have_focus(rules: Rules, values: [Int], stack: [Size], thumb: Size) -> Bool {
+  stack.has(thumb)
+    and (is_free(rules, values, thumb)
+      or every other in stack { not is_free(rules, values, other) })
+}
+
+pub spec fn is_free(rules: Rules, values: [Int], thumb: Size) -> Bool {
+  can_move(rules, values, thumb, :up) or can_move(rules, values, thumb, :down)
 }
 
 // Starts a drag of the span that a press is in, if it has a thumb on each side. A stack at either

@@ -97,7 +97,9 @@ fn ModelSlider.span(self, one: Size, other: Size) -> List<Size> {
 
 fn ModelSlider.press(edit self, spot: Int) {
   gesture = @grip(spot)
-  if gesture.stack.last() is some(top) and not (@focus.size == 1 and gesture.stack.has(@focus[0])) {
+  free = gesture.stack.filter(i => @moves([i]).any((shift, _) => shift != 0))
+  choices = if free.is_empty() { copy gesture.stack } else { free }
+  if choices.last() is some(top) and not (@focus.size == 1 and choices.has(@focus[0])) {
     @focus = [top]
   }
 
