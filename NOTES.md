@@ -1,7 +1,6 @@
 # Notes
 
 ## Open questions
-- Should a key or a grab pick from a stack by its direction, as a drag from a press does? Here they move only what has the focus. So with blocking thumbs at 10, 100 and 100 of 100, a click on the stack focuses a thumb that no key or grab can move. A drag or `focus_thumb` still separates them.
 - Should a held thumb stay under the pointer if `track.spacing` changes during a drag? Here it keeps its value, and follows at a distance until the release. Otherwise its value would jump.
 
 ## Rules that must always hold
@@ -16,13 +15,15 @@
 9. A thumb that I drag or move by a key goes there whenever that place is free. Another thumb is pushed only when it has to be, and no farther.
 10. No event crashes or hangs.
 11. Passing back the values that are showing, at any moment, changes nothing that happens afterwards.
+12. After I click a stack in which some thumb can move, some arrow key moves a thumb.
 
 ## Other rules
 - A dragged thumb goes to the allowed place that's nearest on the screen. A span follows by its lowest thumb.
 - A thumb that's pressed off its center doesn't jump.
 - All the thumbs under a press are a stack, even if their values differ. The foremost one that can move leaves it. On one stop, a higher index counts as higher.
 - A direction in which no stacked thumb can move, as at the track's end, picks nothing, and the choice stays open.
-- A click on a stack gives the focus to its highest thumb, unless one of them already has it. Keys move only what has the focus, even in a stack.
+- A press on a stack gives the focus to the highest of its thumbs that can move, in either direction, unless one that can move already has it alone. If none can move, it goes to the highest, unless one of them has it alone.
+- Keys and grabs move only what has the focus, even in a stack, so that someone who holds an arrow down never starts moving the neighbor.
 - A span that's pressed takes along any thumbs that are stacked on its ends.
 - A focused span takes in the thumbs that new values put between its ends, and loses those that they put outside. If it got the focus during a drag, it also takes in those that a cancel puts there.
 - On uneven stops, a span keeps its count of stops, and not its width in value.

@@ -46,7 +46,7 @@ demo/main.stet is a longer program, which draws a price filter as text.
 | Event | What it does |
 |-|-|
 | `:press(point)` | Takes the thumb, stack or span there, or else brings the nearest thumb. Only the coordinate along the track counts, so send just the presses that hit your slider |
-| `:grab(point)` | Starts dragging whatever has the focus, for a handle of your own |
+| `:grab(point)` | Starts dragging whatever has the focus, for a handle of your own. Handles that can overlap should send `:press` instead, since a grab doesn't pick from a stack, and the thumb on top may be unable to move |
 | `:move(point)`, `:release(point)` | Continues or finishes the drag. Send only the pointer that started it |
 | `:cancel` | Abandons the drag. Send it for Escape, or if the pointer is lost |
 | `:key(key)` | Moves what has the focus, by `:left`, `:right`, `:up`, `:down`, `:page_up`, `:page_down`, `:home` or `:end` |
@@ -55,7 +55,7 @@ demo/main.stet is a longer program, which draws a price filter as text.
 |-|-|
 | `values`, `committed` | The values now, and at the last commit. A thumb keeps its index when it passes another |
 | `positions()`, `position_of(stop)` | Where to draw the thumbs, or a tick |
-| `focus`, `focus_thumb(i)`, `focus_span(i, j)` | The thumbs that keys move. A drag gives the focus to what it holds |
+| `focus`, `focus_thumb(i)`, `focus_span(i, j)` | The thumbs that keys move. A drag gives the focus to what it holds, and a press on a stack to one of its thumbs that can move |
 | `is_dragging()` | Whether a drag is under way |
 | `set_values(values)` | Replaces, adds or removes thumbs, or fails and changes nothing. It gives no notices. The values that are showing, in the same order, change nothing at all, so you can pass each preview back. Any others end a drag, even the committed ones |
 | `track`, `controls` | Assign to these at any time, as after a resize |
@@ -64,7 +64,7 @@ After a press or a grab, a move or a release changes no value and picks nothing 
 
 A pointer that's exactly on a boundary gets the same answer all along the track, whichever way that runs. A press no farther than the radius from a thumb's center is on that thumb, a drag picks from a stack only once it's farther than the threshold, a press midway brings the lower thumb, and a tie goes to the shorter move. These are decided without rounding, for any size of track or of values. The only limit is in the F64s that you pass, which hold every half pixel within 2^52 of zero and every whole one within 2^53, but not a number such as 0.1. The positions that you get back for drawing are rounded.
 
-With ten thumbs an event takes microseconds, however many even steps there are. On listed stops, it can take time in proportion to the stops where the gaps don't fit. Dragging a stack in a direction in which it can't move takes milliseconds with a hundred thumbs, and can take over a second with a thousand.
+With ten thumbs an event takes microseconds, however many even steps there are. On listed stops, it can take time in proportion to the stops where the gaps don't fit. Dragging a stack in a direction in which it can't move takes milliseconds with a hundred thumbs, and can take over a second with a thousand. A press on a stack that can't move either way takes about twice that.
 
 ## What's proved
 These hold for any stops, gaps and number of thumbs, whether thumbs block, push or pass. The claims are on `Slider`, and in events.stet and proved.stet.

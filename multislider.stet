@@ -222,8 +222,8 @@ fn Slider.press(edit self, point: Point) {
   drag = @drag_for_press(pointer)
 
   // A click may never pick a thumb from a stack, but the keys should still move one of them.
-  if drag.hold is :stack(stack) and not stack.any(thumb => @focus == [thumb]) {
-    @focus = stack.last_items(1)
+  if drag.hold is :stack(stack) {
+    @focus = [picking.focus_in_stack(@rules, @values, stack, @focus)]
   }
 
   @drag = Drag { ..drag, resting_at: point }

@@ -107,6 +107,25 @@ pub spec fn can_move(rules: Rules, start: [Int], thumb: Size, direction: Directi
   }
 }
 
+// Returns the thumb that a press on a stack gives the focus to. Keys and grabs move only that one,
+// so it's one that can move, if any can.
+pub fn focus_in_stack(rules: Rules, values: [Int], stack: [Size], focus: [Size]) -> Size {
+  proved require rules.allows(values) and stack.size > 0 and is_in_track_order(values, stack)
+  claim result < values.size and gets_focus(rules, values, stack, focus, result)
+
+  focused = stack.first_where(thumb => focus == [thumb])
+  if focused is some(thumb) and has_any_room(rules, values, thumb) { return thumb }
+  highest_free = stack.last_where(thumb => has_any_room(rules, values, thumb))
+  highest_free else focused else stack[stack.size - 1]
+}
+
+fn has_any_room(rules: Rules, values: [Int], thumb: Size) -> Bool {
+  proved require rules.allows(values) and thumb < values.size
+  claim result == is_free(rules, values, thumb)
+
+  has_room(rules, values, thumb, :up) or has_room(rules, values, thumb, :down)
+}
+
 // Of the thumbs that may have the focus after a press on their stack, this is the one that already
 // had it alone, or else the highest.
 pub spec fn gets_focus(
