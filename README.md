@@ -72,13 +72,15 @@ These hold for any stops, gaps and number of thumbs, whether thumbs block, push 
 - **The rules.** After any events, every thumb is on a declared stop and every gap is respected. Thumbs change order only if they pass.
 - **Declaring.** Stops, a new slider and new values are refused exactly when they break a rule, and are never adjusted.
 - **Passing back** the values that are showing succeeds, and leaves the whole slider as it was, with any drag.
-- **A press** takes the thumb or the stack within the radius, or else the span around it if spans can be dragged, or else a nearest thumb. A grab takes what has the focus. A click on a thumb or a stack changes no value and gives no notice, if the track doesn't change before the release.
-- **A drag** takes what it holds to the nearest place that the rules allow, and a tie goes to the shorter move. So a thumb that's dragged to a stop where it fits goes there, and no other moves.
+- **A press** takes the thumb or the stack within the radius, or else the span around it if spans can be dragged, or else a nearest thumb. A grab takes what has the focus.
+- **A click** on a thumb or a stack, or by a grab, changes no value and gives no notice, whatever happens to the track before the release. Any other click commits just what its press did. No move or release changes a value, or picks from a stack, until the pointer has left the place where it went down.
+- **A press on a stack** gives the focus to the highest of its thumbs that can move, unless one that can move has it alone. If any thumb under a click can move, Left or Right then moves a thumb, so long as you don't change the focus or the values meanwhile.
+- **A drag,** once the pointer has left that place, takes what it holds to the nearest place that the rules allow, and a tie goes to the shorter move. So a thumb that's dragged to a stop where it fits goes there, and no other moves.
 - **A stack** stays still until the drag is longer than the threshold, in a direction in which one of its thumbs can move. The foremost such thumb is then held for the rest of the drag.
 - **A key** moves what has the focus as far as it can go within the key's step, or else to the next place that's allowed. During a drag, keys and further presses change nothing.
 - **The focus.** `focus_thumb` and `focus_span` give it to just the thumbs that you asked for, and change nothing else.
 - **Pushing.** A thumb is pushed or pulled only if it has to be, and no farther. Unless thumbs push, only those that are held leave their committed values.
-- **A retreat,** by a move or by the release, after a press or a grab. Coming back to where the drag began puts every thumb back where the press or the grab left it. So does coming back to any later point, once the drag holds its thumbs. Coming part of the way back leaves each thumb between its old value and where the drag had taken it. These three suppose that the track hasn't changed meanwhile.
+- **A retreat,** by a move or by the release, after a press or a grab. Coming back to where the drag began puts every thumb back where the press or the grab left it. So does coming back to any later point, once the drag holds its thumbs. Coming part of the way back leaves each thumb between its old value and where the drag had taken it. These three suppose that the track hasn't changed meanwhile. The last two also leave out a point where the pointer has rested since it went down, if the track has changed under it.
 - **Notices.** An event gives a preview exactly when the values change, and a commit exactly when the committed values do. Nothing is committed during a drag, and canceling restores the committed values.
 - **Every call ends, and without a panic,** apart from the checks at run time below and running out of memory. That doesn't say how soon it ends.
 
@@ -87,7 +89,7 @@ These hold for any stops, gaps and number of thumbs, whether thumbs block, push 
 **Only tested:**
 - Turning a point or a length in pixels into a fraction of the track, and which way each key points. So the answers on a boundary are proved for the fractions, and tested for the pixels.
 - Positions for drawing, and the time that an event takes.
-- Which thumb of a stack a press beside it brings, and which one a click gives the focus to.
+- Which thumb of a stack a press beside it brings.
 - Which thumbs have the focus after `set_values` or a cancel. It's proved only that they exist.
 - That a grabbed span follows the pointer by its lowest thumb. It's proved to follow by the first in `focus`.
 - Which `Problem` a refusal names.

@@ -20,8 +20,9 @@ pub fn grab_at(edit slider: Slider, point: Point) -> Notices {
   slider.handle(:grab(point))
 }
 
-// Held thumbs go to the allowed place that's nearest to where they're dragged. On a stack, the
-// first direction decides which thumb is held, for the rest of the drag.
+// Nothing moves until the pointer has left the place where it went down. From then on, held thumbs
+// go to the allowed place that's nearest to where they're dragged. On a stack, the first direction
+// decides which thumb is held, for the rest of the drag.
 pub fn go_to(edit slider: Slider, point: Point, releases: Bool) -> Notices {
   claim obeys_pointer(old slider, point, slider)
 
@@ -46,7 +47,7 @@ pub fn strike(edit slider: Slider, key: Keystroke) {
 pub spec fn obeys_press(before: Slider, point: Point, after: Slider) -> Bool {
   pointer = fraction_at(before.track, point) else return identical(after, before)
   drag = after.drag else return false
-  is_drag_for_press(before, pointer, drag) and match drag.hold {
+  rests_at(drag, point) and is_drag_for_press(before, pointer, drag) and match drag.hold {
     :thumbs(_) =>
       drags_focus(before, drag.origin, pointer.ratio().minus(drag.origin.ratio()), after)
     :stack(stack) => after.focus.size == 1
@@ -72,17 +73,38 @@ pub spec fn obeys_grab(before: Slider, point: Point, after: Slider) -> Bool {
   pointer = fraction_at(before.track, point) else return identical(after, before)
   drag = after.drag else return false
   identical(drag.origin, pointer)
+    and rests_at(drag, point)
     and drag.hold == :thumbs(before.focus)
     and after.focus == before.focus
     and after.values == before.values
+}
+
+pub spec fn rests_at(drag: Drag, point: Point) -> Bool {
+  drag.resting_at is some(place) and identical(place, point)
+}
+
+// The pointer is where it went down, along the track as that now runs, and has never left.
+pub spec fn is_still(slider: Slider, point: Point) -> Bool {
+  drag = slider.drag else return false
+  place = drag.resting_at else return false
+  match slider.track.orientation {
+    :left_to_right | :right_to_left => point.x == place.x
+    :bottom_to_top | :top_to_bottom => point.y == place.y
+  }
 }
 
 // What a move or a release does.
 pub spec fn obeys_pointer(before: Slider, point: Point, after: Slider) -> Bool {
   drag = before.drag else return is_undisturbed(before, after)
   pointer = fraction_at(before.track, point) else return is_undisturbed(before, after)
+  if is_still(before, point) {
+    return after.values == before.values
+      and after.focus == (if drag.hold is :thumbs(held) { held } else { before.focus })
+      and (after.drag is none or identical(after.drag, before.drag))
+  }
+
   length = pointer.ratio().minus(drag.origin.ratio())
-  match drag.hold {
+  (if after.drag is some(later) { later.resting_at is none }) and match drag.hold {
     :thumbs(held) => after.focus == held and drags_focus(before, drag.origin, length, after)
     :stack(stack) => if pull_of(before.track, before.controls, length) is some(direction)
         and any thumb in stack {
@@ -92,7 +114,11 @@ pub spec fn obeys_pointer(before: Slider, point: Point, after: Slider) -> Bool {
         and picking.is_leaver(before.rules, before.committed, stack, after.focus[0], direction)
         and drags_focus(before, drag.origin, length, after)
     } else {
-      is_undisturbed(before, after)
+      after.values == before.values
+        and after.focus == before.focus
+        and if after.drag is some(later) {
+          identical(later.origin, drag.origin) and later.hold == drag.hold
+        }
     }
   }
 }

@@ -9,7 +9,7 @@ import ./src/fraction { Fraction, Ratio }
 import ./src/keyboard { direction_of, obeys_key }
 import ./src/motion { is_between }
 import ./src/picking { is_on_thumb }
-import ./src/track { fraction_at, fraction_of }
+import ./src/track { fraction_at, fraction_of, level_points_agree }
 
 // No two thumbs crowd each other, even if they aren't neighbors, and only those that pass can swap.
 pub proof fn thumbs_keep_clear(slider: Slider, a: Size, b: Size) {
@@ -62,6 +62,7 @@ pub fn drag_reaches_free_stop(
 // Of all the stops, this one is nearest to where the drag would put the thumb.
 spec fn is_dragged_to(slider: Slider, thumb: Size, stop: Int, point: Point) -> Bool {
   length = drag_length(slider, point) else return false
+  if has_slipped(slider, point) { return false }
   scale = slider.scale()
   from = slider.committed.get(thumb) else return false
   goal = scale.place(from).plus(length)
@@ -70,6 +71,15 @@ spec fn is_dragged_to(slider: Slider, thumb: Size, stop: Int, point: Point) -> B
       scale.excess(stop, goal).abs() < scale.excess(other, goal).abs()
     }
   }
+}
+
+// The track has changed under a pointer that's still where it went down, so what it holds isn't
+// where a drag to that point would put it.
+spec fn has_slipped(slider: Slider, point: Point) -> Bool {
+  drag = slider.drag else return false
+  :thumbs(held) = drag.hold else return false
+  length = drag_length(slider, point) else return false
+  is_still(slider, point) and not follows(slider.motion(held), slider.track, length, slider.values)
 }
 
 // An arrow likewise takes the focused thumb to the next stop, if it fits there.
@@ -114,7 +124,9 @@ pub fn retreat_restores(
   wander(edit slider, detour)
   spec turned = slider
   _ = go_to(edit slider, point, releases)
-  proof if begun.drag is some(drag) and fraction_at(slider.track, point) is some(pointer) {
+  proof if not is_still(turned, point)
+      and begun.drag is some(drag)
+      and fraction_at(slider.track, point) is some(pointer) {
     length = pointer.ratio().minus(drag.origin.ratio())
     motion = turned.motion(slider.focus)
     if length.top != 0 {
@@ -137,13 +149,18 @@ pub fn revisit_restores(
   releases: Bool,
 ) -> Bool {
   require holds_thumbs(slider), not detour.any(ends_drag)
-  claim result
+  claim result or has_slipped(old slider, point)
 
+  spec before = slider
   _ = go_to(edit slider, point, false)
   visited = copy slider
   wander(edit slider, detour)
+  spec turned = slider
   _ = go_to(edit slider, point, releases)
-  proof if visited.drag is some(drag) and fraction_at(slider.track, point) is some(pointer) {
+  proof if not has_slipped(before, point)
+      and not is_still(turned, point)
+      and visited.drag is some(drag)
+      and fraction_at(slider.track, point) is some(pointer) {
     length = pointer.ratio().minus(drag.origin.ratio())
     has_one_answer(
       visited.motion(visited.focus),
@@ -161,15 +178,18 @@ pub fn revisit_restores(
 // where the drag had taken it. This returns the values at `far`.
 pub fn partial_retreat(edit slider: Slider, far: Point, near: Point, releases: Bool) -> List<Int> {
   require holds_thumbs(slider)
-  claim if is_on_way(old slider, near, far) {
+  claim if is_on_way(old slider, near, far) and not has_slipped(old slider, far) {
     is_between(old slider.committed, slider.values, result)
   }
 
   spec before = slider
   _ = go_to(edit slider, far, false)
   reached = copy slider.values
+  spec turned = slider
   _ = go_to(edit slider, near, releases)
-  proof if drag_length(before, near) is some(short)
+  proof if not has_slipped(before, far)
+      and not is_still(turned, near)
+      and drag_length(before, near) is some(short)
       and drag_length(before, far) is some(long)
       and is_part_of(short, long) {
     comes_back(before.motion(slider.focus), slider.track, short, long, slider.values, reached)
@@ -189,6 +209,27 @@ spec fn drag_length(slider: Slider, point: Point) -> Ratio? {
   drag = slider.drag else return none
   pointer = fraction_at(slider.track, point) else return none
   pointer.ratio().minus(drag.origin.ratio())
+}
+
+// The laws above leave out a drag that has slipped, but none does while the track stays as it was.
+pub fn slips_only_if_track_changes(
+  edit slider: Slider,
+  point: Point,
+  grabs: Bool,
+  detour: [Event],
+  other: Point,
+) {
+  require not slider.is_dragging(), not detour.any(ends_drag)
+  claim not has_slipped(slider, other)
+
+  begin(edit slider, point, grabs)
+  if not slider.is_dragging() { return }
+  spec begun = slider
+  wander(edit slider, detour)
+  proof if is_still(slider, other) {
+    level_points_agree(slider.track, point, other)
+    prove not has_slipped(begun, point)
+  }
 }
 
 // What can happen during a click: the track is moved, resized, turned or hidden, or a move is sent
@@ -241,18 +282,51 @@ pub fn click_leaves_a_live_arrow(edit slider: Slider, point: Point, stirs: [Stir
   require not slider.is_dragging()
   claim if is_on_free_thumb(old slider, point) { result }
 
+  spec before = slider
   _ = press_at(edit slider, point)
+  spec pressed = slider
+  prove if is_on_free_thumb(before, point) { has_free_focus(before, pressed.focus) }
+  prove if is_on_free_thumb(before, point) { pressed.values == before.values } by {
+    if is_on_free_thumb(before, point)
+        and fraction_at(slider.track, point) is some(pointer)
+        and slider.drag is some(drag)
+        and drag.hold is :thumbs(thumbs) {
+      stays_at_origin(
+        before.motion(thumbs),
+        slider.track,
+        pointer.ratio().minus(pointer.ratio()),
+        slider.values,
+      )
+    }
+  }
+
   _ = hold_still(edit slider, point, stirs)
   _ = go_to(edit slider, point, true)
+  prove slider.values == pressed.values and slider.focus == pressed.focus
+  prove if is_on_free_thumb(before, point) { has_free_focus(slider, slider.focus) }
   moves_a_thumb(slider, :left) or moves_a_thumb(slider, :right)
 }
 
 fn moves_a_thumb(slider: Slider, key: Keystroke) -> Bool {
   require not slider.is_dragging()
+  claim if slider.focus.size == 1
+      and key is :left | :right
+      and picking.can_move(
+        slider.rules,
+        slider.values,
+        slider.focus[0],
+        direction_of(key, slider.track.orientation),
+      ) {
+    result
+  }
 
   var struck = copy slider
   strike(edit struck, key)
   struck.values != slider.values
+}
+
+spec fn has_free_focus(slider: Slider, focus: [Size]) -> Bool {
+  focus.size == 1 and picking.is_free(slider.rules, slider.values, focus[0])
 }
 
 spec fn is_on_free_thumb(slider: Slider, point: Point) -> Bool {
@@ -266,8 +340,13 @@ spec fn is_on_free_thumb(slider: Slider, point: Point) -> Bool {
 
 // Returns whether there were no notices.
 fn hold_still(edit slider: Slider, point: Point, stirs: [Stir]) -> Bool {
+  proved require is_at_rest(slider, point)
+  claim result and is_held_still(old slider, slider)
+
   var was_quiet = true
   for stir in stirs {
+    invariant was_quiet and is_held_still(old slider, slider)
+
     match stir {
       :shift(track) => slider.track = track
       :move => if go_to(edit slider, point, false) != Notices {} { was_quiet = false }
@@ -275,6 +354,21 @@ fn hold_still(edit slider: Slider, point: Point, stirs: [Stir]) -> Bool {
   }
 
   was_quiet
+}
+
+// A press on a track with no length begins no drag.
+spec fn is_at_rest(slider: Slider, point: Point) -> Bool {
+  if slider.drag is some(drag) {
+    rests_at(drag, point) and if drag.hold is :thumbs(held) { slider.focus == held }
+  }
+}
+
+spec fn is_held_still(earlier: Slider, later: Slider) -> Bool {
+  identical(later.rules, earlier.rules)
+    and identical(later.drag, earlier.drag)
+    and later.values == earlier.values
+    and later.committed == earlier.committed
+    and later.focus == earlier.focus
 }
 
 spec fn is_on_some_thumb(slider: Slider, point: Point) -> Bool {
@@ -293,6 +387,7 @@ fn begin(edit slider: Slider, point: Point, grabs: Bool) {
   require not slider.is_dragging()
   claim if slider.drag is some(drag) {
     fraction_at(slider.track, point) is some(pointer)
+      and rests_at(drag, point)
       and has_begun(slider, drag, pointer.ratio().minus(drag.origin.ratio()))
   }
 
@@ -335,4 +430,5 @@ spec fn continues_drag(earlier: Slider, later: Slider) -> Bool {
     and later.committed == earlier.committed
     and identical(drag.origin, first.origin)
     and (first.hold is :stack(_) or drag.hold == first.hold)
+    and (drag.resting_at is none or (identical(drag, first) and later.values == earlier.values))
 }

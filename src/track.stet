@@ -47,6 +47,11 @@ pub fn fraction_at(track: Track, point: Point) -> Fraction? {
   if track.orientation.grows_with_axis { share } else { Fraction(1, 1).minus(share) }
 }
 
+pub proof fn level_points_agree(track: Track, one: Point, other: Point) {
+  require are_level(track, one, other)
+  claim identical(fraction_at(track, one), fraction_at(track, other))
+}
+
 // Returns a distance on the screen as a fraction of the track.
 pub fn fraction_of(track: Track, distance: Length) -> Fraction {
   require track.length > 0.0
