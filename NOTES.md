@@ -1,8 +1,5 @@
 # Notes
 
-## Open questions
-- Should a held thumb stay under the pointer if `track.spacing` changes during a drag? Here it keeps its value, and follows at a distance until the release. Otherwise its value would jump.
-
 ## Rules that must always hold
 1. Every thumb rests on an allowed stop, even in the middle of a drag.
 2. Neighboring thumbs are never closer than the least gap, or farther apart than the greatest.
@@ -20,6 +17,7 @@
 ## Other rules
 - A dragged thumb goes to the allowed place that's nearest on the screen. A span follows by its lowest thumb.
 - A thumb that's pressed off its center doesn't jump.
+- When `track.spacing` changes during a drag, the held thumb keeps its value, and follows the pointer at a distance until the release. Its moves are measured from where its committed value now is.
 - All the thumbs under a press are a stack, even if their values differ. The foremost one that can move leaves it. On one stop, a higher index counts as higher.
 - A direction in which no stacked thumb can move, as at the track's end, picks nothing, and the choice stays open.
 - A press on a stack gives the focus to the highest of its thumbs that can move, in either direction, unless one that can move already has it alone. If none can move, it goes to the highest, unless one of them has it alone.

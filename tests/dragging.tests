@@ -88,3 +88,14 @@ test "a drag carries on through a resize, and waits while the track has no lengt
   slider.track.length = 500.0
   expect slider.handle(:release(at(300))).commit == [60]
 }
+
+test "when the spacing changes, the held thumb keeps its value and follows at a distance" {
+  var slider =
+    Slider(Rules { stops: Stops.listed([0, 10, 20, 30, 100]) }, [20], Track { length: 1000.0 })
+  expect drag_along(edit slider, [200, 201]) == [[20]]
+  slider.track.spacing = :even
+  expect slider.handle(:move(at(202))) == Notices {}
+  expect slider.positions() == [500.0]
+  expect slider.handle(:release(at(450))).commit == [30]
+  expect slider.positions() == [750.0]
+}
