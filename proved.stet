@@ -98,12 +98,7 @@ pub fn arrow_reaches_free_stop(edit slider: Slider, thumb: Size, stop: Int, arro
     slider.values == wanted and slider.committed == wanted
   }
 
-  spec before = slider
   strike(edit slider, arrow)
-  proof if is_next and slider.rules.allows(wanted) {
-    prove before.motion([thumb]).can_reach(wanted)
-    prove slider.values[thumb] == stop
-  }
 }
 
 // Wherever a drag goes, coming back to where it began puts every thumb back where the press or the

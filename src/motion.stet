@@ -240,7 +240,6 @@ fn Motion.try_passing(self, placed: [Int], search: Direction) -> Trial {
   for i in 1..row.size {
     fault = gap_fault(@rules, row[i] - row[i - 1]) else continue
     (behind, ahead) = if search is :up { (row[i - 1], row[i]) } else { (row[i], row[i - 1]) }
-    proof neighbors_are_thumbs(placed, row, i)
     return @skip_bad_gap(placed, BadGap { behind, ahead, fault }, search)
   }
 

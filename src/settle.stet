@@ -31,6 +31,7 @@ pub fn settle(rules: Rules, start: [Int], direction: Direction) -> List<Int>? {
         or rules.allows_gap(row[i] - row[i - 1])
     }
 
+    // No thumb has gone farther than every cure must take it.
     invariant every other: List<Int> {
       if is_cure(rules, start, direction, other) { is_ahead(other, row, direction) }
     }

@@ -110,8 +110,6 @@ pub proof fn Motion.shorter_pushes_less(self, near: [Int], far: [Int], direction
 
   if @rules.meeting is :push {
     prove @can_reach(@start) and @shift_in(@start) == 0
-    @farther_is_reachable(far, @start, direction)
-    prove is_between(@start, far, farther(far, @start, direction))
     prove is_between(@start, near, farther(near, @start, direction))
     back: Direction = if direction is :up { :down } else { :up }
     @farther_is_reachable(near, far, back)

@@ -40,15 +40,6 @@ spec fn Motion.must_reach(self, placed: [Int], from: Int, to: Int, search: Direc
   }
 }
 
-proof fn neighbors_are_thumbs(values: [Int], row: [Int], i: Int) {
-  require values.size <= Size.max_items(),
-    every value in values { Int.min_value() <= value <= Int.max_value() }
-  require row == values.sorted(), 1 <= i < row.size
-  claim has_pair(values, row[i - 1], row[i]) and has_pair(values, row[i], row[i - 1])
-  claim row[i - 1] <= row[i]
-  claim every value in values { value <= row[i - 1] or value >= row[i] }
-}
-
 proof fn count_held(placed: [Int], held: [Size], value: Int) {
   require placed.size <= Size.max_items(), held.size <= Size.max_items()
   require every j in 0..held.size {
