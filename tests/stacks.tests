@@ -59,7 +59,7 @@ test "a press beside a stack brings the thumb from that side" {
   expect slider.values == expected
 }
 
-test "a click on a stack gives the focus to its highest thumb, unless one of them has it" {
+test "if all of a stack can move, a click focuses its highest thumb, unless one has the focus" {
   var slider = percent(:pass, [10, 50, 50])
   (focused, expected) = each((0, [10, 50, 49]), (1, [10, 49, 50]))
   slider.focus_thumb(focused)
