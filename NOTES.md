@@ -3,7 +3,7 @@
 ## Rules that must always hold
 1. Every thumb rests on an allowed stop, even in the middle of a drag.
 2. Neighboring thumbs are never closer than the least gap, or farther apart than the greatest.
-3. A thumb that I'm not holding moves only if thumbs push, and thumbs change order only if they pass.
+3. A thumb that I'm not holding or typing for moves only if thumbs push, and thumbs change order only if they pass.
 4. When thumbs are stacked, the first direction of my drag decides which one moves, so I can pull them apart.
 5. Thumbs that I pushed return to their old values if I drag back before I let go.
 6. I get a preview of every change, and a commit only when a change is finished. A canceled drag changes nothing.
@@ -13,14 +13,18 @@
 10. No event crashes or hangs.
 11. Passing back the values that are showing, at any moment, changes nothing that happens afterwards.
 12. After I click a stack in which some thumb can move, some arrow key moves a thumb.
+13. If I insert and delete colors as the notices say, each color stays with its thumb, through any edits, drags and cancels.
+14. Adding or removing a thumb never moves another.
+15. If I type a stop where the thumb fits, it goes exactly there, and no other moves.
 
 ## Other rules
 - A dragged thumb goes to the allowed place that's nearest on the screen. A span follows by its lowest thumb.
 - A thumb that's pressed off its center doesn't jump.
-- When `track.spacing` changes during a drag, the held thumb keeps its value, and follows the pointer at a distance until the release. Its moves are measured from where its committed value now is.
+- When `track.spacing` changes during a drag, the held thumb keeps its value, and follows the pointer at a distance until the release. Its moves are measured from where its committed value now is, or the stop where it was added.
+- The first move after the track shifts, or its spacing changes, may jump.
 - All the thumbs under a press are a stack, even if their values differ. The foremost one that can move leaves it. On one stop, a higher index counts as higher.
 - A direction in which no stacked thumb can move, as at the track's end, picks nothing, and the choice stays open.
-- A press on a stack gives the focus to the highest of its thumbs that can move, in either direction, unless one that can move already has it alone. If none can move, it goes to the highest, unless one of them has it alone.
+- A press on a stack gives the focus to the highest of its thumbs that can move, in either direction, unless one that can move already has it alone. If none can move, it goes to the highest, unless one of them has it alone. Nothing else gives the focus by which thumbs can move.
 - Keys and grabs move only what has the focus, even in a stack, so that someone who holds an arrow down never starts moving the neighbor.
 - A span that's pressed takes along any thumbs that are stacked on its ends.
 - A focused span takes in the thumbs that new values put between its ends, and loses those that they put outside. If it got the focus during a drag, it also takes in those that a cancel puts there.
@@ -33,4 +37,8 @@
 - During a drag, keys and further presses are ignored.
 - Each move and release gives the focus back to what the drag holds, even if the pointer hasn't left its place. A cancel doesn't restore the earlier focus.
 - While the track has no length, the pointer moves nothing, and a move doesn't count as leaving the place where it went down.
-- The first thumb has the focus at the start, and whenever the number of thumbs changes.
+- The first thumb has the focus at the start, and whenever `set_values` changes the number of thumbs that are showing.
+- A number or a pointer beyond the track's end stays there when a thumb is added, so a thumb on the last stop lies between it and all the other stops. A thumb that's exactly at the number doesn't, so the new one may go on either side.
+- When an adding press is canceled, the next lower thumb is counted from where the new one is showing, and not from where it was added.
+- A thumb that an adding press puts on another's stop is held at once, and isn't picked from a stack by the drag's direction.
+- If several reasons refuse an edit, a drag is named first, and then a thumb that doesn't exist.
