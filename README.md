@@ -64,6 +64,14 @@ After a press or a grab, a move or a release changes no value and picks nothing 
 
 A pointer that's exactly on a boundary gets the same answer all along the track, whichever way that runs. A press no farther than the radius from a thumb's center is on that thumb, a drag picks from a stack only once it's farther than the threshold, a press midway brings the lower thumb, and a tie goes to the shorter move. These are decided without rounding, for any size of track or of values. The only limit is in the F64s that you pass, which hold every half pixel within 2^52 of zero and every whole one within 2^53, but not a number such as 0.1. The positions that you get back for drawing are rounded.
 
+## Edits
+Each edit returns notices as an event does. One that changes the values gives a preview and a commit at once. Edits are refused during a drag, and for a thumb that doesn't exist. A refusal is a `Problem` that says why, and changes nothing.
+
+| Edit | What it does |
+|-|-|
+| `type_value(thumb, number)` | Takes the thumb to the allowed place that's nearest to any whole number, in value, whatever the spacing. A tie goes to the shorter move. It blocks, pushes, pulls or passes as in a drag, and gets the focus alone, even if it doesn't move |
+
+## Speed
 With ten thumbs an event takes microseconds, however many even steps there are. On listed stops, it can take time in proportion to the stops where the gaps don't fit. Dragging a stack in a direction in which it can't move takes milliseconds with a hundred thumbs, and can take over a second with a thousand. A press on a stack that can't move either way takes about twice that.
 
 ## What's proved

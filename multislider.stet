@@ -9,6 +9,7 @@ must terminate
 
 import ./src/direction { Direction }
 import ./src/drag { Drag, follow, heading }
+import ./src/editing { after_typing }
 import ./src/fraction { Fraction }
 import ./src/keyboard { after_key }
 import ./src/motion { Motion, are_thumbs }
@@ -54,7 +55,7 @@ pub type Event =
   | cancel
   | key(Keystroke)
 
-// What an event changed. Each notice has all of the thumbs' values.
+// What an event or an edit changed. Each notice has all of the thumbs' values.
 pub data Notices {
   // The thumbs have moved, so show these values. They may not be final.
   preview: List<Int>? = none,
@@ -104,8 +105,8 @@ pub fn Slider.new(
   Slider { rules, track, controls, values, committed: values }
 }
 
-// Replaces the thumbs, as when someone types a price or adds a color to a gradient. This ends any
-// drag, and gives no notices. If the number of thumbs changes, the first one gets the focus.
+// Replaces the thumbs, as when a saved filter is loaded. This ends any drag, and gives no notices.
+// If the number of thumbs changes, the first one gets the focus.
 // Passing back the values that are showing changes nothing, so a drag goes on.
 pub fn Slider.set_values(edit self, values: [Int]) fails Problem {
   claim succeeds == @rules.accepts(values)
@@ -122,6 +123,31 @@ pub fn Slider.set_values(edit self, values: [Int]) fails Problem {
   @values = values
   @committed = values
   @drag = none
+}
+
+// Takes a thumb to the allowed place that's nearest in value to a number, as a drag would, and
+// gives it the focus. A tie goes to the shorter move.
+pub fn Slider.type_value(edit self, thumb: Int, number: Int) -> Notices fails Problem {
+  typed = @editable(thumb)
+  @finish_edit(after_typing(@motion([typed]), number), [typed])
+}
+
+// Returns the thumb that an edit names, or fails if it can't be edited.
+fn Slider.editable(self, thumb: Int) -> Size fails Problem {
+  if @is_dragging() { fail :dragging }
+  if thumb < 0 or thumb >= @values.size { fail :no_such_thumb(thumb) }
+  thumb
+}
+
+// An edit is previewed and committed at once.
+fn Slider.finish_edit(edit self, values: [Int], focus: [Size]) -> Notices {
+  proved require @drag is none and @rules.accepts(values) and are_thumbs(focus, values.size)
+
+  @focus = focus
+  if values == @values { return Notices {} }
+  @values = values
+  @committed = values
+  Notices { preview: @values, commit: @values }
 }
 
 // Returns where to draw the center of each thumb: its x, or its y on a vertical track.

@@ -1,4 +1,4 @@
-// Why a slider's declaration was refused.
+// Why a slider's declaration, its new values or an edit was refused.
 pub type Problem =
   | no_stops
   | stop_out_of_range(Int)
@@ -9,6 +9,8 @@ pub type Problem =
   | out_of_order(Int, Int)
   | too_close(Int, Int)
   | too_far(Int, Int)
+  | dragging
+  | no_such_thumb(Int)
 
 pub Problem is Shown {
   fn text(self) -> Text {
@@ -22,6 +24,8 @@ pub Problem is Shown {
       :out_of_order(a, b) => "{a} is listed before {b}, but these thumbs can't pass each other"
       :too_close(a, b) => "the thumbs at {a} and {b} are closer than min_gap"
       :too_far(a, b) => "the thumbs at {a} and {b} are farther apart than max_gap"
+      :dragging => "a drag is under way"
+      :no_such_thumb(thumb) => "there is no thumb {thumb}"
     }
   }
 }

@@ -59,6 +59,15 @@ pub fn fraction_of(track: Track, distance: Length) -> Fraction {
   Fraction.from_float(distance).over(Fraction.from_float(track.length))
 }
 
+// What's nearest on this track is nearest in value, so a typed number can be treated as a pointer.
+pub const value_track = Track { length: 1.0, spacing: :by_value }
+
+// Returns where any whole number is on that track, which may be beyond its ends.
+pub fn fraction_of_value(stops: Stops, number: Int) -> Fraction {
+  units = Scale { track: value_track, stops }.units()
+  Fraction(number, units).minus(Fraction(stops.first, units))
+}
+
 // A track with its stops laid out on it.
 pub data Scale { track: Track, stops: read Stops }
 

@@ -11,7 +11,7 @@ import ./screen { Screen }
 // Takes a step on both sliders, and compares all that a caller can see.
 fn expect_same_step(edit slider: Slider, edit model: ModelSlider, step: Step) {
   screen = copy model.screen
-  var notices = Notices {}
+  var notices: Notices? = Notices {}
   match step {
     :press(spot) => notices = slider.handle(:press(screen.point(spot)))
     :grab(spot) => notices = slider.handle(:grab(screen.point(spot)))
@@ -24,6 +24,7 @@ fn expect_same_step(edit slider: Slider, edit model: ModelSlider, step: Step) {
     :focus(one, other) => slider.focus_span(one, other)
     :set(values) if screen.world.allows(values) => slider.set_values(values)
     :set(values) => expect slider.set_values(values) fails _
+    :type_value(thumb, number) => notices = slider.type_value(thumb, number) catch _ { none }
   }
 
   expect notices == model.apply(step)
@@ -125,6 +126,26 @@ test "so does any mix of drags, keys, cancels, resizes, new values and changes o
   })
 }
 
+// The thumb may not exist, and the number may be off the track.
+fn random_edit(model: ModelSlider, edit rng: random.Rng) -> Step {
+  stops = model.screen.world.stops
+  thumb = rng.below(model.values.size + 2) - 1
+  number = stops[rng.below(stops.size)] + rng.below(7) - 3
+  :type_value(thumb, number)
+}
+
+test "so do edits among those steps" {
+  var seeded = random.new(6)
+  on_pairs(edit seeded, each(Meeting.all), 300, (edit slider, edit model, edit rng) => {
+    for _ in 0..60 {
+      is_edit = rng.below(if model.gesture is none { 2 } else { 6 }) == 0
+      step = if is_edit { random_edit(model, edit rng) } else { random_step(model, edit rng) }
+      expect_same_step(edit slider, edit model, step)
+      if rng.below(6) == 0 { expect_same_step(edit slider, edit model, :cancel) }
+    }
+  })
+}
+
 test "so does a pointer that's mostly where it went down, while the track changes under it" {
   var seeded = random.new(5)
   on_pairs(edit seeded, each(Meeting.all), 300, (edit slider, edit model, edit rng) => {
@@ -191,7 +212,7 @@ test "any mix of those steps is quick on a quadrillion stops" (seed: u32, meetin
   }
 }
 
-type Action = event(Event) | resize(Track) | focus(u8, u8) | set(List<i8>)
+type Action = event(Event) | resize(Track) | focus(u8, u8) | set(List<i8>) | type_value(i8, Int)
 
 test "no order of events, and no size of track or place of pointer, breaks the rules" (
   seed: u8,
@@ -211,6 +232,7 @@ test "no order of events, and no size of track or place of pointer, breaks the r
       :resize(resized) => slider.track = resized
       :focus(a, b) => slider.focus_span(Int(a) % slider.values.size, Int(b) % slider.values.size)
       :set(values) => slider.set_values(values.map(value => Int(value))) catch _ {}
+      :type_value(thumb, number) => _ = slider.type_value(thumb % 5, number) catch _ {}
     }
 
     expect world.allows(slider.values)

@@ -1,4 +1,4 @@
-import multislider { Meeting, Point, Rules, Slider, Stops, Track }
+import multislider { Meeting, Notices, Point, Rules, Slider, Stops, Track }
 
 // A slider from 0 to 100, with 10 pixels from each stop to the next.
 pub fn percent(
@@ -24,3 +24,6 @@ pub fn drag_along(edit slider: Slider, path: [Int]) -> List<List<Int>> {
     copy slider.values
   })
 }
+
+// What an edit gives when it changes the values.
+pub fn edited(values: [Int]) -> Notices { Notices { preview: copy values, commit: copy values } }

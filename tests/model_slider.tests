@@ -17,6 +17,7 @@ pub type Step =
   | resize(Screen)
   | focus(Size, Size)
   | set(List<Int>)
+  | type_value(Int, Int)
 
 pub data ModelSlider {
   screen: Screen,
@@ -34,7 +35,8 @@ pub data ModelSlider {
 // On a stack it holds nothing yet.
 pub data Gesture { part: Int, whole: Int, held: List<Size> = [], stack: List<Size> = [] }
 
-pub fn ModelSlider.apply(edit self, step: Step) -> Notices {
+// Returns none if an edit is refused.
+pub fn ModelSlider.apply(edit self, step: Step) -> Notices? {
   (shown, saved) = (copy @values, copy @committed)
   can_begin = @gesture is none and @screen.length > 0
   if can_begin and step is :press(spot) | :grab(spot) {
@@ -62,6 +64,10 @@ pub fn ModelSlider.apply(edit self, step: Step) -> Notices {
       if values != @values and @screen.world.allows(values) { @set(values) }
       return Notices {}
     }
+    :type_value(thumb, number) => {
+      if @gesture is not none or @values.get(thumb) is none { return none }
+      @type_value(thumb, number)
+    }
   }
 
   if @gesture is none { @committed = @values }
@@ -80,6 +86,15 @@ fn ModelSlider.set(edit self, values: [Int]) {
   } else {
     @refit_focus()
   }
+}
+
+fn ModelSlider.type_value(edit self, thumb: Size, number: Int) {
+  @focus = [thumb]
+  @values = @moves([thumb])
+    .values()
+    .sorted_by(
+      layout => ((layout[thumb] - number).abs(), (layout[thumb] - @values[thumb]).abs())
+    )[0]
 }
 
 fn ModelSlider.refit_focus(edit self) { @focus = @span(@focus[0], @focus[@focus.size - 1]) }
