@@ -9,7 +9,7 @@ must terminate
 
 import ./src/direction { Direction }
 import ./src/drag { Drag, follow, heading }
-import ./src/editing { after_typing }
+import ./src/editing { add_near, after_typing }
 import ./src/fraction { Fraction }
 import ./src/keyboard { after_key }
 import ./src/motion { Motion, are_thumbs }
@@ -17,7 +17,7 @@ import ./src/picking
 import ./src/problem
 import ./src/rules { check_layout }
 import ./src/stops
-import ./src/track { Scale, are_level, fraction_at, fraction_of }
+import ./src/track { Scale, are_level, fraction_at, fraction_of, fraction_of_value, value_track }
 
 pub type Coordinate = track.Coordinate
 pub type Keystroke = keyboard.Keystroke
@@ -55,12 +55,14 @@ pub type Event =
   | cancel
   | key(Keystroke)
 
-// What an event or an edit changed. Each notice has all of the thumbs' values.
+// What an event or an edit changed. A preview or a commit has all of the thumbs' values.
 pub data Notices {
   // The thumbs have moved, so show these values. They may not be final.
   preview: List<Int>? = none,
   // A change is finished, so save these values or act on them.
   commit: List<Int>? = none,
+  // The preview has a new thumb at this index, so insert its color or label there.
+  added: Size? = none,
 }
 
 pub type Slider {
@@ -130,6 +132,15 @@ pub fn Slider.set_values(edit self, values: [Int]) fails Problem {
 pub fn Slider.type_value(edit self, thumb: Int, number: Int) -> Notices fails Problem {
   typed = @editable(thumb)
   @finish_edit(after_typing(@motion([typed]), number), [typed])
+}
+
+// Adds a thumb on the stop that's nearest in value to a number, and gives it the focus. That stop
+// has to keep all gaps, with no thumb between it and the number. A tie goes to the lower stop.
+pub fn Slider.add_thumb(edit self, number: Int) -> Notices fails Problem {
+  if @is_dragging() { fail :dragging }
+  pointer = fraction_of_value(@rules.stops, number)
+  addition = add_near(@rules, @values, value_track, pointer) else fail :no_room(number)
+  Notices { ..@finish_edit(addition.layout, [addition.thumb]), added: addition.thumb }
 }
 
 // Returns the thumb that an edit names, or fails if it can't be edited.

@@ -11,6 +11,7 @@ pub type Problem =
   | too_far(Int, Int)
   | dragging
   | no_such_thumb(Int)
+  | no_room(Int)
 
 pub Problem is Shown {
   fn text(self) -> Text {
@@ -26,6 +27,7 @@ pub Problem is Shown {
       :too_far(a, b) => "the thumbs at {a} and {b} are farther apart than max_gap"
       :dragging => "a drag is under way"
       :no_such_thumb(thumb) => "there is no thumb {thumb}"
+      :no_room(number) => "there is no room for a thumb near {number}"
     }
   }
 }

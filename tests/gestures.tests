@@ -25,6 +25,7 @@ fn expect_same_step(edit slider: Slider, edit model: ModelSlider, step: Step) {
     :set(values) if screen.world.allows(values) => slider.set_values(values)
     :set(values) => expect slider.set_values(values) fails _
     :type_value(thumb, number) => notices = slider.type_value(thumb, number) catch _ { none }
+    :add(number) => notices = slider.add_thumb(number) catch _ { none }
   }
 
   expect notices == model.apply(step)
@@ -126,12 +127,19 @@ test "so does any mix of drags, keys, cancels, resizes, new values and changes o
   })
 }
 
+// The model would take too long to list the layouts of more.
+const max_thumbs = 4
+
 // The thumb may not exist, and the number may be off the track.
 fn random_edit(model: ModelSlider, edit rng: random.Rng) -> Step {
   stops = model.screen.world.stops
   thumb = rng.below(model.values.size + 2) - 1
   number = stops[rng.below(stops.size)] + rng.below(7) - 3
-  :type_value(thumb, number)
+  if rng.below(2) == 0 and model.values.size < max_thumbs {
+    :add(number)
+  } else {
+    :type_value(thumb, number)
+  }
 }
 
 test "so do edits among those steps" {
@@ -212,7 +220,13 @@ test "any mix of those steps is quick on a quadrillion stops" (seed: u32, meetin
   }
 }
 
-type Action = event(Event) | resize(Track) | focus(u8, u8) | set(List<i8>) | type_value(i8, Int)
+type Action =
+  | event(Event)
+  | resize(Track)
+  | focus(u8, u8)
+  | set(List<i8>)
+  | type_value(i8, Int)
+  | add(Int)
 
 test "no order of events, and no size of track or place of pointer, breaks the rules" (
   seed: u8,
@@ -233,6 +247,7 @@ test "no order of events, and no size of track or place of pointer, breaks the r
       :focus(a, b) => slider.focus_span(Int(a) % slider.values.size, Int(b) % slider.values.size)
       :set(values) => slider.set_values(values.map(value => Int(value))) catch _ {}
       :type_value(thumb, number) => _ = slider.type_value(thumb % 5, number) catch _ {}
+      :add(number) => _ = slider.add_thumb(number) catch _ {}
     }
 
     expect world.allows(slider.values)

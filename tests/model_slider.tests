@@ -18,6 +18,7 @@ pub type Step =
   | focus(Size, Size)
   | set(List<Int>)
   | type_value(Int, Int)
+  | add(Int)
 
 pub data ModelSlider {
   screen: Screen,
@@ -38,6 +39,7 @@ pub data Gesture { part: Int, whole: Int, held: List<Size> = [], stack: List<Siz
 // Returns none if an edit is refused.
 pub fn ModelSlider.apply(edit self, step: Step) -> Notices? {
   (shown, saved) = (copy @values, copy @committed)
+  var added: Size? = none
   can_begin = @gesture is none and @screen.length > 0
   if can_begin and step is :press(spot) | :grab(spot) {
     (@down, @has_left) = (@screen.point(spot), false)
@@ -68,12 +70,17 @@ pub fn ModelSlider.apply(edit self, step: Step) -> Notices? {
       if @gesture is not none or @values.get(thumb) is none { return none }
       @type_value(thumb, number)
     }
+    :add(number) => {
+      if @gesture is not none { return none }
+      added = try @add(stop => stop - number)
+    }
   }
 
   if @gesture is none { @committed = @values }
   Notices {
     preview: if @values != shown { some(copy @values) } else { none },
     commit: if @committed != saved { some(copy @committed) } else { none },
+    added,
   }
 }
 
@@ -81,7 +88,7 @@ fn ModelSlider.set(edit self, values: [Int]) {
   before = replace(edit @values, values)
   (@committed, @gesture) = (values, none)
   if values.size != before.size {
-    @layouts = World { ..@screen.world, thumbs: values.size }.layouts()
+    @list_layouts()
     @focus = [0]
   } else {
     @refit_focus()
@@ -95,6 +102,27 @@ fn ModelSlider.type_value(edit self, thumb: Size, number: Int) {
     .sorted_by(
       layout => ((layout[thumb] - number).abs(), (layout[thumb] - @values[thumb]).abs())
     )[0]
+}
+
+// `offset` says how far a stop is above the number or the pointer. This returns the new index.
+fn ModelSlider.add(edit self, offset: fn(Int) -> Int) -> Size? {
+  world = copy @screen.world
+  free = world.stops.filter(stop => {
+    (low, high) = (min(offset(stop), 0), max(offset(stop), 0))
+    world.allows((@values + [stop]).sorted())
+      and not @values.any(value => low < offset(value) < high)
+  })
+
+  stop = try free.sorted_by(other => (offset(other).abs(), other)).first()
+  thumb: Size = @values.count(value => world.meeting is :pass or value <= stop)
+  @values.insert(thumb, stop)
+  @focus = [thumb]
+  @list_layouts()
+  thumb
+}
+
+fn ModelSlider.list_layouts(edit self) {
+  @layouts = World { ..@screen.world, thumbs: @values.size }.layouts()
 }
 
 fn ModelSlider.refit_focus(edit self) { @focus = @span(@focus[0], @focus[@focus.size - 1]) }
