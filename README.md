@@ -71,6 +71,7 @@ Each edit returns notices as an event does. One that changes the values gives a 
 |-|-|
 | `type_value(thumb, number)` | Takes the thumb to the allowed place that's nearest to any whole number, in value, whatever the spacing. A tie goes to the shorter move. It blocks, pushes, pulls or passes as in a drag, and gets the focus alone, even if it doesn't move |
 | `add_thumb(number)` | Adds a thumb on the nearest stop, in value, that keeps all gaps and has no thumb strictly between it and the number, or is refused if there's none. A tie goes to the lower stop. No other thumb moves. If thumbs pass, it takes the last index. Otherwise it takes its place in order, after any on its stop, and later indexes go up by one. It gets the focus alone |
+| `remove_thumb(thumb)` | Removes the thumb, or is refused if it's the only one or that would leave too wide a gap. The others keep their values, and later indexes go down by one. Any others that have the focus keep it. If none does, the next lower thumb on the track gets it, or else the next higher |
 
 ## Speed
 With ten thumbs an event takes microseconds, however many even steps there are. On listed stops, it can take time in proportion to the stops where the gaps don't fit. Dragging a stack in a direction in which it can't move takes milliseconds with a hundred thumbs, and can take over a second with a thousand. A press on a stack that can't move either way takes about twice that.

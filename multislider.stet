@@ -63,6 +63,8 @@ pub data Notices {
   commit: List<Int>? = none,
   // The preview has a new thumb at this index, so insert its color or label there.
   added: Size? = none,
+  // The thumb that had this index is gone from the preview, so delete its color or label.
+  removed: Size? = none,
 }
 
 pub type Slider {
@@ -141,6 +143,17 @@ pub fn Slider.add_thumb(edit self, number: Int) -> Notices fails Problem {
   pointer = fraction_of_value(@rules.stops, number)
   addition = add_near(@rules, @values, value_track, pointer) else fail :no_room(number)
   Notices { ..@finish_edit(addition.layout, [addition.thumb]), added: addition.thumb }
+}
+
+// Removes a thumb, unless it's the only one or that would leave too wide a gap. If no other has the
+// focus, the next lower thumb on the track gets it, or else the next higher.
+pub fn Slider.remove_thumb(edit self, thumb: Int) -> Notices fails Problem {
+  removed = @editable(thumb)
+  if @values.size == 1 { fail :only_thumb }
+  var rest = copy @values
+  rest.remove(removed)
+  check_layout(@rules, rest)
+  Notices { ..@finish_edit(rest, picking.focus_without(@values, @focus, removed)), removed }
 }
 
 // Returns the thumb that an edit names, or fails if it can't be edited.

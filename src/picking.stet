@@ -247,6 +247,24 @@ pub fn refit_span(values: [Int], span: [Size]) -> List<Size> {
   span_between(values, span[0], span[span.size - 1])
 }
 
+// Returns the focus once a thumb has been removed, in the indexes that the others then have.
+pub fn focus_without(values: [Int], focus: [Size], removed: Size) -> List<Size> {
+  proved require values.size > 1 and removed < values.size and are_thumbs(focus, values.size)
+
+  var kept = focus.filter(thumb => thumb != removed)
+  if kept.is_empty() { kept = [neighbor_of(values, removed)] }
+  kept.map(thumb => if thumb > removed { Size(thumb - 1) } else { thumb })
+}
+
+// Returns the next lower thumb on the track, or else the next higher.
+fn neighbor_of(values: [Int], thumb: Size) -> Size {
+  proved require values.size > 1 and thumb < values.size
+
+  order = in_track_order(values)
+  at = order.find(thumb) else never
+  order[if at > 0 { at - 1 } else { 1 }]
+}
+
 fn thumbs_within(values: [Int], low: Int, high: Int) -> List<Size> {
   claim is_in_track_order(values, result)
   claim every thumb in 0..values.size { result.has(thumb) == (low <= values[thumb] <= high) }

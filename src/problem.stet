@@ -12,6 +12,7 @@ pub type Problem =
   | dragging
   | no_such_thumb(Int)
   | no_room(Int)
+  | only_thumb
 
 pub Problem is Shown {
   fn text(self) -> Text {
@@ -28,6 +29,7 @@ pub Problem is Shown {
       :dragging => "a drag is under way"
       :no_such_thumb(thumb) => "there is no thumb {thumb}"
       :no_room(number) => "there is no room for a thumb near {number}"
+      :only_thumb => "the only thumb can't be removed"
     }
   }
 }

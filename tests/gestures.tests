@@ -26,6 +26,7 @@ fn expect_same_step(edit slider: Slider, edit model: ModelSlider, step: Step) {
     :set(values) => expect slider.set_values(values) fails _
     :type_value(thumb, number) => notices = slider.type_value(thumb, number) catch _ { none }
     :add(number) => notices = slider.add_thumb(number) catch _ { none }
+    :remove(thumb) => notices = slider.remove_thumb(thumb) catch _ { none }
   }
 
   expect notices == model.apply(step)
@@ -135,10 +136,10 @@ fn random_edit(model: ModelSlider, edit rng: random.Rng) -> Step {
   stops = model.screen.world.stops
   thumb = rng.below(model.values.size + 2) - 1
   number = stops[rng.below(stops.size)] + rng.below(7) - 3
-  if rng.below(2) == 0 and model.values.size < max_thumbs {
-    :add(number)
-  } else {
-    :type_value(thumb, number)
+  match rng.below(3) {
+    0 => :type_value(thumb, number)
+    1 if model.values.size < max_thumbs => :add(number)
+    else => :remove(thumb)
   }
 }
 
@@ -227,6 +228,7 @@ type Action =
   | set(List<i8>)
   | type_value(i8, Int)
   | add(Int)
+  | remove(i8)
 
 test "no order of events, and no size of track or place of pointer, breaks the rules" (
   seed: u8,
@@ -248,6 +250,7 @@ test "no order of events, and no size of track or place of pointer, breaks the r
       :set(values) => slider.set_values(values.map(value => Int(value))) catch _ {}
       :type_value(thumb, number) => _ = slider.type_value(thumb % 5, number) catch _ {}
       :add(number) => _ = slider.add_thumb(number) catch _ {}
+      :remove(thumb) => _ = slider.remove_thumb(thumb % 5) catch _ {}
     }
 
     expect world.allows(slider.values)

@@ -19,6 +19,7 @@ pub type Step =
   | set(List<Int>)
   | type_value(Int, Int)
   | add(Int)
+  | remove(Int)
 
 pub data ModelSlider {
   screen: Screen,
@@ -39,7 +40,7 @@ pub data Gesture { part: Int, whole: Int, held: List<Size> = [], stack: List<Siz
 // Returns none if an edit is refused.
 pub fn ModelSlider.apply(edit self, step: Step) -> Notices? {
   (shown, saved) = (copy @values, copy @committed)
-  var added: Size? = none
+  var added: Size? = none, removed: Size? = none
   can_begin = @gesture is none and @screen.length > 0
   if can_begin and step is :press(spot) | :grab(spot) {
     (@down, @has_left) = (@screen.point(spot), false)
@@ -74,6 +75,12 @@ pub fn ModelSlider.apply(edit self, step: Step) -> Notices? {
       if @gesture is not none { return none }
       added = try @add(stop => stop - number)
     }
+    :remove(thumb) => {
+      if @gesture is not none or @values.get(thumb) is none { return none }
+      if not @screen.world.allows(@values[..thumb] + @values[thumb + 1..]) { return none }
+      @remove(thumb)
+      removed = thumb
+    }
   }
 
   if @gesture is none { @committed = @values }
@@ -81,6 +88,7 @@ pub fn ModelSlider.apply(edit self, step: Step) -> Notices? {
     preview: if @values != shown { some(copy @values) } else { none },
     commit: if @committed != saved { some(copy @committed) } else { none },
     added,
+    removed,
   }
 }
 
@@ -119,6 +127,19 @@ fn ModelSlider.add(edit self, offset: fn(Int) -> Int) -> Size? {
   @focus = [thumb]
   @list_layouts()
   thumb
+}
+
+fn ModelSlider.remove(edit self, thumb: Size) {
+  if @focus == [thumb] {
+    thumbs = @thumbs()
+    at = thumbs.find(thumb) else never
+    @focus = [thumbs[..at].last() else thumbs[at + 1]]
+  }
+
+  survivors = List.filled_by(@values.size, i => Size(i)).filter(i => i != thumb)
+  @focus = @focus.filter_map(i => survivors.find(i))
+  @values = survivors.map(i => @values[i])
+  @list_layouts()
 }
 
 fn ModelSlider.list_layouts(edit self) {
