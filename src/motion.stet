@@ -280,6 +280,12 @@ fn Motion.skip_bad_gap(self, placed: [Int], gap: BadGap, search: Direction) -> T
       proof @must_close(placed, gap, search)
       (behind, ahead - search.signed(most))
     }
+    // Both ends are held, and equal steps never narrow the gap, so it has to get around a still
+    // thumb. A span has such a gap if a thumb was removed from it.
+    :wide(_) if @rules.stops.is_stepped() => {
+      still = @nearest_still_ahead(placed, ahead, search) else return :dead_end
+      (ahead, still + search.signed(1))
+    }
     // Both ends are held, so an uneven step spoiled the gap, and the next one may mend it.
     else => {
       proof @must_move(placed, gap, search)
@@ -306,6 +312,18 @@ fn Motion.nearest_behind(self, placed: [Int], limit: Int, search: Direction) -> 
   match search {
     :up => moving.filter(value => value <= limit).max()
     :down => moving.filter(value => value >= limit).min()
+  }
+}
+
+// Of the thumbs that aren't held and are beyond a value, returns where the nearest one is.
+fn Motion.nearest_still_ahead(self, placed: [Int], limit: Int, search: Direction) -> Int? {
+  proved require are_thumbs(@held, placed.size)
+
+  thumbs = List.filled_by(placed.size, thumb => Size(thumb))
+  still = thumbs.filter(thumb => not @held.has(thumb)).map(thumb => placed[thumb])
+  match search {
+    :up => still.filter(value => value > limit).min()
+    :down => still.filter(value => value < limit).max()
   }
 }
 

@@ -95,6 +95,8 @@ pub proof fn numbers_rise(stops: Stops, a: Int, b: Int) {
   }
 }
 
+internal fn Stops.is_stepped(self) -> Bool { @spread is :stepped(_) }
+
 pub fn Stops.count(self) -> Size {
   claim @includes(@first)
     and @includes(@last)

@@ -1,4 +1,4 @@
-import multislider { Meeting, Notices }
+import multislider { Meeting, Notices, Rules, Slider, Stops, Track }
 
 import ./helpers { at, drag_along, edited, percent }
 
@@ -45,4 +45,19 @@ test "removing is refused for a thumb that doesn't exist or during a drag, and c
   _ = drag_along(edit slider, [200, 300])
   expect slider.remove_thumb(each(0, 1)) fails :dragging
   expect slider.handle(:release(at(300))) == Notices { commit: [30, 80] }
+}
+
+// The two thumbs that keep the focus are farther apart than the greatest gap, so they fit only
+// around another. A search that tried each stop in turn would never finish.
+test "what's left of a passing span is quick to move on a quadrillion stops" {
+  unit = 10_000_000_000_000
+  rules = Rules { stops: Stops.stepped(0, 100 * unit), max_gap: 20 * unit, meeting: :pass }
+  var slider = Slider(rules, [40, 50, 65, 80].map(value => value * unit), Track { length: 100.0 })
+  slider.focus_span(1, 3)
+  _ = slider.handle(:grab(at(50)))
+  _ = slider.handle(:release(at(25)))
+  expect slider.remove_thumb(2) == removed(2, [40, 25, 55].map(value => value * unit))
+  expect slider.focus == [1, 2]
+  expect slider.handle(:key(:end)) == edited([40, 30, 60].map(value => value * unit))
+  expect slider.handle(:key(:home)) == edited([40, 20, 50].map(value => value * unit))
 }
