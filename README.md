@@ -41,11 +41,12 @@ demo/main.stet is a longer program, which draws a price filter as text.
 | `Controls.page_steps` | 10 | How many stops Page Up and Page Down move |
 
 ## Events
-`slider.handle(event)` returns two optional notices, each with all the values. `preview` comes whenever thumbs move, and `commit` when a change is finished. A key gives both at once.
+`slider.handle(event)` returns optional notices. `preview` has all the values whenever they change, and `commit` has them when a change is finished. A key gives both at once. When a thumb comes or goes, `added` or `removed` has its index, with the preview and only then.
 
 | Event | What it does |
 |-|-|
 | `:press(point)` | Takes the thumb, stack or span there, or else brings the nearest thumb. Only the coordinate along the track counts, so send just the presses that hit your slider |
+| `:adding_press(point)` | Send it in place of a press. Away from any thumb, it adds one as `add_thumb` does, but nearest to the pointer on the screen, and holds it. If there's no room, nothing changes and no drag begins. The release commits the new thumb, and a cancel takes it away and moves the focus as `remove_thumb` does. On a thumb or a stack, during a drag or on a track with no length, it's an ordinary press |
 | `:grab(point)` | Starts dragging whatever has the focus, for a handle of your own. Handles that can overlap should send `:press` instead, since a grab doesn't pick from a stack, and the thumb on top may be unable to move |
 | `:move(point)`, `:release(point)` | Continues or finishes the drag. Send only the pointer that started it |
 | `:cancel` | Abandons the drag. Send it for Escape, or if the pointer is lost |
@@ -53,7 +54,7 @@ demo/main.stet is a longer program, which draws a price filter as text.
 
 | On a slider | What it is |
 |-|-|
-| `values`, `committed` | The values now, and at the last commit. A thumb keeps its index when it passes another |
+| `values`, `committed` | The values now, and at the last commit, which lacks a thumb that a drag is still adding. A thumb keeps its index when it passes another |
 | `positions()`, `position_of(stop)` | Where to draw the thumbs, or a tick |
 | `focus`, `focus_thumb(i)`, `focus_span(i, j)` | The thumbs that keys move. A drag gives the focus to what it holds, and a press on a stack to one of its thumbs that can move |
 | `is_dragging()` | Whether a drag is under way |

@@ -47,6 +47,8 @@ pub data Controls {
 pub type Event =
   // The pointer went down on the slider.
   | press(Point)
+  // The same, but where there's no thumb it adds one and drags that.
+  | adding_press(Point)
   // The pointer went down on a handle of your own, and drags whatever has the focus.
   | grab(Point)
   | move(Point)
@@ -82,12 +84,22 @@ pub type Slider {
 }
   // Every thumb rests on an allowed stop, with all gaps respected.
   claim @rules.accepts(@values) and @rules.allows(@committed)
-  claim @values.size == @committed.size
+  // Only a thumb that a drag has added is missing from the committed values, and the drag holds it.
+  claim if @drag is some(drag) and drag.addition is some(new) {
+    new.extends(@committed)
+      and @committed.size > 0
+      and @rules.allows(new.layout)
+      and @values.size == new.layout.size
+      and drag.hold == :thumbs([new.thumb])
+  } else {
+    @values.size == @committed.size
+  }
+
   // Only a drag has values that aren't committed.
   claim @drag is not none or @values == @committed
   // The thumbs that have the focus or are held always exist.
   claim are_thumbs(@focus, @values.size)
-  claim if @drag is some(drag) { drag.hold.is_valid(@committed) }
+  claim if @drag is some(drag) { drag.hold.is_valid(drag.start(@committed)) }
   // Nothing moves until a thumb has been picked from a stack.
   claim if @drag is some(drag) and drag.hold is :stack(_) { @values == @committed }
   // The rules are always those that the author declared.
@@ -220,15 +232,17 @@ pub fn Slider.handle(edit self, event: Event) -> Notices {
   claim if event is :move(_) { @is_dragging() == (old self).is_dragging() }
   claim if event is :release(_) | :cancel { not @is_dragging() }
 
-  // Unless thumbs push, only those that are held leave their committed values.
-  claim if @rules.meeting is not :push and @values != old @values {
+  // Unless thumbs push, only those that are held leave the values that they started with.
+  claim if @rules.meeting is not :push
+      and @values != old @values
+      and @values.size == old @values.size {
     every thumb in 0..@values.size {
-      @values[thumb] == (old @committed)[thumb] or @focus.has(thumb)
+      @values[thumb] == (old self).start()[thumb] or @focus.has(thumb)
     }
   }
 
   // A drag ignores keys and further presses.
-  claim if event is :key(_) | :press(_) | :grab(_) and (old self).is_dragging() {
+  claim if event is :key(_) | :press(_) | :adding_press(_) | :grab(_) and (old self).is_dragging() {
     identical(self, old self)
   }
 
@@ -238,21 +252,22 @@ pub fn Slider.handle(edit self, event: Event) -> Notices {
   claim if event is :cancel { @values == old @committed and result.commit is none }
 
   before = copy @values
+  var notices = Notices {}
   match event {
     :press(point) => @press(point)
+    :adding_press(point) => notices.added = @adding_press(point)
     :grab(point) => @grab(point)
     :move(point) => @move(point)
     :release(point) => {
       @move(point)
       @drag = none
     }
-    :cancel => @cancel()
+    :cancel => notices.removed = @cancel()
     :key(key) => if not @is_dragging() {
       @values = after_key(@motion(@focus), key, @track.orientation, @controls.page_steps)
     }
   }
 
-  var notices = Notices {}
   if @values != before { notices.preview = @values }
   if @drag is none and @values != @committed {
     @committed = @values
@@ -292,6 +307,23 @@ fn Slider.drag_for_press(self, pointer: Fraction) -> Drag {
   picking.press_on_track(@values, @scale(), pointer)
 }
 
+// Returns the index of the thumb that it added, if any.
+fn Slider.adding_press(edit self, point: Point) -> Size? {
+  if @is_dragging() { return none }
+  origin = try fraction_at(@track, point)
+  radius = fraction_of(@track, @controls.thumb_radius)
+  if picking.press_on_thumb(@values, @scale(), origin, radius) is not none {
+    @press(point)
+    return none
+  }
+
+  addition = try add_near(@rules, @values, @track, origin)
+  @values = addition.layout
+  @focus = [addition.thumb]
+  @drag = Drag { origin, hold: :thumbs(@focus), resting_at: point, addition }
+  addition.thumb
+}
+
 fn Slider.grab(edit self, point: Point) {
   if @is_dragging() { return }
   origin = fraction_at(@track, point) else return
@@ -326,9 +358,10 @@ fn Slider.drag_to(edit self, pointer: Fraction) {
   }
 
   :thumbs(held) = drag.hold else return
-  prove are_thumbs(held, @committed.size)  // So does this one.
+  start = drag.start(@committed)
+  prove are_thumbs(held, start.size)  // So does this one.
   @focus = held
-  @values = follow(Motion { rules: @rules, start: @committed, held }, @track, origin, pointer)
+  @values = follow(Motion { rules: @rules, start, held }, @track, origin, pointer)
 }
 
 // Returns the way that a drag has gone, once that's far enough to pick a thumb from a stack.
@@ -339,20 +372,29 @@ fn pull(track: Track, controls: Controls, origin: Fraction, pointer: Fraction) -
   if pointer.minus(origin).abs().compare(threshold) > 0 { heading(origin, pointer) } else { none }
 }
 
-fn Slider.cancel(edit self) {
-  drag = @drag else return
-
-  // The focus may have been given during the drag, to a span of the layout that's being abandoned.
-  if @values != @committed and drag.hold != :thumbs(@focus) {
+// Returns the index of the thumb that it took away, if the drag had added one.
+fn Slider.cancel(edit self) -> Size? {
+  drag = try @drag
+  removed = drag.addition?.thumb
+  if removed is some(thumb) {
+    @focus = picking.focus_without(@values, @focus, thumb)
+  } else if @values != @committed and drag.hold != :thumbs(@focus) {
+    // The focus was given during the drag, to a span of the layout that's being abandoned.
     @focus = picking.refit_span(@committed, @focus)
   }
 
   @values = @committed
   @drag = none
+  removed
 }
 
 internal fn Slider.scale(self) -> Scale { Scale { track: @track, stops: @rules.stops } }
 
+// The layout that the next move is worked out from.
+internal fn Slider.start(self) -> [Int] {
+  if @drag is some(drag) { drag.start(@committed) } else { @committed }
+}
+
 internal fn Slider.motion(self, held: [Size]) -> Motion {
-  Motion { rules: @rules, start: @committed, held }
+  Motion { rules: @rules, start: @start(), held }
 }

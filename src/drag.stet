@@ -17,6 +17,21 @@ pub data Drag {
   // Where the pointer went down, until it leaves that place. This is on the screen, since a still
   // pointer's fraction changes with the track.
   resting_at: Point? = none,
+  // What an adding press did. The drag starts from that layout, which isn't committed.
+  addition: Addition? = none,
+}
+
+// A layout that has gained a thumb, and that thumb's index.
+pub data Addition { thumb: Size, layout: List<Int> }
+
+// Apart from the new thumb, the layout is this one.
+pub spec fn Addition.extends(self, before: [Int]) -> Bool {
+  @thumb < @layout.size and @layout.without(@thumb) == before
+}
+
+// Returns the layout that the drag started from.
+pub fn Drag.start(self, committed: [Int]) -> [Int] {
+  if @addition is some(addition) { addition.layout } else { committed }
 }
 
 // Both lists are in the thumbs' order on the track.

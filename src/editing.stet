@@ -1,14 +1,11 @@
 // Where a thumb goes when it's typed or added.
 
 import ./direction { Direction }
-import ./drag { follow }
+import ./drag { Addition, follow }
 import ./fraction { Fraction }
 import ./motion { Motion }
 import ./rules { Rules, gap_fault }
 import ./track { Scale, Track, fraction_of_value, value_track }
-
-// A layout that has gained a thumb, and that thumb's index.
-pub data Addition { thumb: Size, layout: List<Int> }
 
 // Returns the layout in which the first held thumb is nearest in value to a number. A tie goes to
 // the shorter move.

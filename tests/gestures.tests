@@ -14,6 +14,7 @@ fn expect_same_step(edit slider: Slider, edit model: ModelSlider, step: Step) {
   var notices: Notices? = Notices {}
   match step {
     :press(spot) => notices = slider.handle(:press(screen.point(spot)))
+    :adding_press(spot) => notices = slider.handle(:adding_press(screen.point(spot)))
     :grab(spot) => notices = slider.handle(:grab(screen.point(spot)))
     :move(spot) => notices = slider.handle(:move(screen.point(spot)))
     :release(spot) => notices = slider.handle(:release(screen.point(spot)))
@@ -51,7 +52,7 @@ fn on_pairs(
     layouts = world.layouts()
     start = copy rng.choice(layouts) else continue
     var slider = Slider(world.rules(), start, screen.track(), screen.controls())
-    var model = ModelSlider { screen, layouts, values: start, committed: start }
+    var model = ModelSlider { screen, layouts, values: start, committed: start, start }
     play(edit slider, edit model, edit rng)
   }
 }
@@ -136,14 +137,17 @@ fn random_edit(model: ModelSlider, edit rng: random.Rng) -> Step {
   stops = model.screen.world.stops
   thumb = rng.below(model.values.size + 2) - 1
   number = stops[rng.below(stops.size)] + rng.below(7) - 3
-  match rng.below(3) {
+  on_thumb = spot_of_some_thumb(model, edit rng)
+  match rng.below(5) {
     0 => :type_value(thumb, number)
     1 if model.values.size < max_thumbs => :add(number)
+    2 | 3 if model.values.size < max_thumbs =>
+      :adding_press(model.screen.random_spot(edit rng, on_thumb))
     else => :remove(thumb)
   }
 }
 
-test "so do edits among those steps" {
+test "so do edits and adding presses among those steps" {
   var seeded = random.new(6)
   on_pairs(edit seeded, each(Meeting.all), 300, (edit slider, edit model, edit rng) => {
     for _ in 0..60 {

@@ -9,6 +9,7 @@ import ./screen { Screen }
 // All that a caller can do to a slider. The pointer is given as a spot.
 pub type Step =
   | press(Int)
+  | adding_press(Int)
   | grab(Int)
   | move(Int)
   | release(Int)
@@ -26,6 +27,8 @@ pub data ModelSlider {
   layouts: List<List<Int>>,
   values: List<Int>,
   committed: List<Int>,
+  // The committed values, and any thumb that the drag has added.
+  start: List<Int>,
   focus: List<Size> = [0],
   gesture: Gesture? = none,
   // Where the pointer last went down, and whether it has left that place since.
@@ -35,19 +38,26 @@ pub data ModelSlider {
 
 // A drag is measured from `part / whole` of the way along the track, which a resize doesn't change.
 // On a stack it holds nothing yet.
-pub data Gesture { part: Int, whole: Int, held: List<Size> = [], stack: List<Size> = [] }
+pub data Gesture {
+  part: Int,
+  whole: Int,
+  held: List<Size> = [],
+  stack: List<Size> = [],
+  has_added: Bool = false,
+}
 
 // Returns none if an edit is refused.
 pub fn ModelSlider.apply(edit self, step: Step) -> Notices? {
   (shown, saved) = (copy @values, copy @committed)
   var added: Size? = none, removed: Size? = none
   can_begin = @gesture is none and @screen.length > 0
-  if can_begin and step is :press(spot) | :grab(spot) {
+  if can_begin and step is :press(spot) | :adding_press(spot) | :grab(spot) {
     (@down, @has_left) = (@screen.point(spot), false)
   }
 
   match step {
     :press(spot) => if can_begin { @press(spot) }
+    :adding_press(spot) => if can_begin { added = @adding_press(spot) }
     :grab(spot) => if can_begin {
       @gesture = Gesture { part: spot, whole: @screen.length, held: @focus }
     }
@@ -57,8 +67,13 @@ pub fn ModelSlider.apply(edit self, step: Step) -> Notices? {
       @gesture = none
     }
     :cancel => if @gesture.take() is some(gesture) {
+      if gesture.has_added {
+        @remove(gesture.held[0])
+        removed = gesture.held[0]
+      }
+
       @values = @committed
-      if @values != shown and @focus != gesture.held { @refit_focus() }
+      if not gesture.has_added and @values != shown and @focus != gesture.held { @refit_focus() }
     }
     :key(key) => if @gesture is none { @values = @after_key(key) }
     :resize(screen) => @screen = screen
@@ -83,7 +98,7 @@ pub fn ModelSlider.apply(edit self, step: Step) -> Notices? {
     }
   }
 
-  if @gesture is none { @committed = @values }
+  if @gesture is none { (@committed, @start) = (@values, @values) }
   Notices {
     preview: if @values != shown { some(copy @values) } else { none },
     commit: if @committed != saved { some(copy @committed) } else { none },
@@ -94,7 +109,7 @@ pub fn ModelSlider.apply(edit self, step: Step) -> Notices? {
 
 fn ModelSlider.set(edit self, values: [Int]) {
   before = replace(edit @values, values)
-  (@committed, @gesture) = (values, none)
+  (@committed, @start, @gesture) = (values, values, none)
   if values.size != before.size {
     @list_layouts()
     @focus = [0]
@@ -171,6 +186,20 @@ fn ModelSlider.press(edit self, spot: Int) {
   @drag(spot)
 }
 
+fn ModelSlider.adding_press(edit self, spot: Int) -> Size? {
+  screen = copy @screen
+  extent = screen.extent()
+  if @values.any(value => (screen.place(value) - spot * extent).abs() <= screen.radius * extent) {
+    @press(spot)
+    return none
+  }
+
+  thumb = try @add(stop => screen.place(stop) - spot * extent)
+  @start = @values
+  @gesture = Gesture { part: spot, whole: screen.length, held: [thumb], has_added: true }
+  thumb
+}
+
 fn ModelSlider.grip(self, spot: Int) -> Gesture {
   (thumbs, extent) = (@thumbs(), @screen.extent())
   ahead = @values.map(value => @screen.place(value) - spot * extent)
@@ -211,11 +240,11 @@ fn ModelSlider.drag(edit self, spot: Int) {
   }
 
   // The lowest held thumb goes to the nearest place, and a tie goes to the shorter move.
-  lowest = gesture.held.min_by(i => @committed[i]) else never
+  lowest = gesture.held.min_by(i => @start[i]) else never
   @values = @moves(gesture.held)
     .values()
     .sorted_by(layout => {
-      moved = @screen.place(layout[lowest]) - @screen.place(@committed[lowest])
+      moved = @screen.place(layout[lowest]) - @screen.place(@start[lowest])
       ((moved * gesture.whole - travel * @screen.extent()).abs(), moved.abs())
     })[0]
 
@@ -224,7 +253,7 @@ fn ModelSlider.drag(edit self, spot: Int) {
 }
 
 fn ModelSlider.moves(self, held: [Size]) -> Map<Int, List<Int>> {
-  @screen.world.moves(@layouts, @committed, held)
+  @screen.world.moves(@layouts, @start, held)
 }
 
 fn ModelSlider.after_key(self, key: Keystroke) -> List<Int> {
