@@ -74,6 +74,38 @@ Each edit returns notices as an event does. One that changes the values gives a 
 | `add_thumb(number)` | Adds a thumb on the nearest stop, in value, that keeps all gaps and has no thumb strictly between it and the number, or is refused if there's none. A tie goes to the lower stop. No other thumb moves. If thumbs pass, it takes the last index. Otherwise it takes its place in order, after any on its stop, and later indexes go up by one. It gets the focus alone |
 | `remove_thumb(thumb)` | Removes the thumb, or is refused if it's the only one or that would leave too wide a gap. The others keep their values, and later indexes go down by one. Any others that have the focus keep it. If none does, the next lower thumb on the track gets it, or else the next higher |
 
+## A gradient bar
+Keep the colors in a list, by their thumbs' indexes, and insert and delete them as the notices say. The list then always lines up with `values` and `positions()`, and with each commit. `set_values` gives no notices, so when you pass it other values, set the colors too.
+
+```stet
+import ui/multislider { Notices, Point, Rules, Slider, Stops, Track }
+
+type Gradient { slider: Slider, colors: List<Text> }
+
+// Pass this the notices of every event and edit. A new thumb gets the brush's color.
+fn Gradient.update(edit self, notices: Notices, brush: Str) {
+  if notices.added is some(thumb) { @colors.insert(thumb, brush) }
+  if notices.removed is some(thumb) { @colors.remove(thumb) }
+  if notices.commit is some(values) { Console.print("save {@colors.join(" ")} at {values}") }
+}
+
+fn main() {
+  slider = Slider(Rules { stops: Stops.stepped(0, 100) }, [0, 100], Track { length: 400.0 })
+  var bar = Gradient { slider, colors: ["red", "blue"] }
+
+  // A click on the bar saves red green blue at [0, 25, 100].
+  bar.update(bar.slider.handle(:adding_press(Point { x: 100.0 })), "green")
+  bar.update(bar.slider.handle(:release(Point { x: 100.0 })), "green")
+
+  // Escape takes a new thumb back, and its color goes with it.
+  bar.update(bar.slider.handle(:adding_press(Point { x: 40.0 })), "pink")
+  bar.update(bar.slider.handle(:cancel), "pink")
+
+  // Deleting the first thumb saves green blue at [25, 100].
+  bar.update(bar.slider.remove_thumb(0), "pink")
+}
+```
+
 ## Speed
 With ten thumbs an event takes microseconds, however many even steps there are. On listed stops, it can take time in proportion to the stops where the gaps don't fit. Dragging a stack in a direction in which it can't move takes milliseconds with a hundred thumbs, and can take over a second with a thousand. A press on a stack that can't move either way takes about twice that.
 
