@@ -9,6 +9,7 @@ part proofs/motion, proofs/passing
 import ./direction { Direction }
 import ./rules { Fault, Rules, gap_fault }
 import ./settle { is_ahead, is_cure, settle }
+import ./stops { equal_shifts_keep_gap }
 
 // A move of one thumb or of a span, from a layout that the rules allow. All the held thumbs move by
 // the same number of stops, which is called their shift, and is negative if they move down.
@@ -283,7 +284,9 @@ fn Motion.skip_bad_gap(self, placed: [Int], gap: BadGap, search: Direction) -> T
     // Both ends are held, and equal steps never narrow the gap, so it has to get around a still
     // thumb. A span has such a gap if a thumb was removed from it.
     :wide(_) if @rules.stops.is_stepped() => {
+      proof @must_straddle(placed, gap, search)
       still = @nearest_still_ahead(placed, ahead, search) else return :dead_end
+      proof @must_pass(placed, ahead, still, search)
       (ahead, still + search.signed(1))
     }
     // Both ends are held, so an uneven step spoiled the gap, and the next one may mend it.
@@ -318,6 +321,12 @@ fn Motion.nearest_behind(self, placed: [Int], limit: Int, search: Direction) -> 
 // Of the thumbs that aren't held and are beyond a value, returns where the nearest one is.
 fn Motion.nearest_still_ahead(self, placed: [Int], limit: Int, search: Direction) -> Int? {
   proved require are_thumbs(@held, placed.size)
+  claim if result is some(nearest) { search.lead(limit, nearest) > 0 }
+  claim every thumb in 0..placed.size {
+    if not @held.has(thumb) and search.lead(limit, placed[thumb]) > 0 {
+      result is some(nearest) and search.lead(nearest, placed[thumb]) >= 0
+    }
+  }
 
   thumbs = List.filled_by(placed.size, thumb => Size(thumb))
   still = thumbs.filter(thumb => not @held.has(thumb)).map(thumb => placed[thumb])

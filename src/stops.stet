@@ -97,6 +97,16 @@ pub proof fn numbers_rise(stops: Stops, a: Int, b: Int) {
 
 internal fn Stops.is_stepped(self) -> Bool { @spread is :stepped(_) }
 
+pub proof fn equal_shifts_keep_gap(stops: Stops, a: Int, b: Int, new_a: Int, new_b: Int) {
+  require stops.is_stepped(),
+    stops.includes(a),
+    stops.includes(b),
+    stops.includes(new_a),
+    stops.includes(new_b)
+  require stops.number_of(new_a) - stops.number_of(a) == stops.number_of(new_b) - stops.number_of(b)
+  claim new_b - new_a == b - a
+}
+
 pub fn Stops.count(self) -> Size {
   claim @includes(@first)
     and @includes(@last)

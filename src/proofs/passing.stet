@@ -198,6 +198,93 @@ proof fn Motion.nothing_overtakes(
   }
 }
 
+// On equal steps, a wide gap between held thumbs stays until its front has passed a still one.
+proof fn Motion.must_straddle(self, placed: [Int], gap: BadGap, search: Direction) {
+  require @is_valid(), @is_placed(placed), @rules.meeting is :pass, @rules.stops.is_stepped()
+  require @is_bad_gap(placed, gap, search), gap.fault is :wide(_)
+  require not @has_still_thumb(placed, gap.behind), not @has_still_thumb(placed, gap.ahead)
+  claim @must_pass_one(placed, gap.ahead, search)
+
+  if placed.find_where(value => value == gap.behind) is some(a)
+      and placed.find_where(value => value == gap.ahead) is some(b) {
+    prove @held.has(a) and @held.has(b)
+    prove every other: List<Int> {
+      if @is_in_search(other, @shift_in(placed), search) {
+        @has_passed_one(placed, gap.ahead, other, search)
+      }
+    } by {
+      @straddles(placed, gap, a, b, other, search)
+    }
+  }
+}
+
+proof fn Motion.straddles(
+  self,
+  placed: [Int],
+  gap: BadGap,
+  a: Int,
+  b: Int,
+  other: [Int],
+  search: Direction,
+) {
+  require @is_valid(), @is_placed(placed), @rules.meeting is :pass, @rules.stops.is_stepped()
+  require @is_bad_gap(placed, gap, search),
+    gap.fault is :wide(_),
+    not @has_still_thumb(placed, gap.ahead)
+  require 0 <= a < placed.size, placed[a] == gap.behind, @held.has(a)
+  require 0 <= b < placed.size, placed[b] == gap.ahead, @held.has(b)
+  require @is_in_search(other, @shift_in(placed), search)
+  claim @has_passed_one(placed, gap.ahead, other, search)
+
+  equal_shifts_keep_gap(@rules.stops, placed[a], placed[b], other[a], other[b])
+  @has_no_hole(other, other[a], other[b], search)
+  if other.find_where(
+    value => search.lead(other[a], value) > 0 and search.lead(value, other[b]) > 0
+  ) is some(inside) {
+    prove not @held.has(inside)
+    prove other[inside] == placed[inside] and search.lead(placed[a], other[a]) >= 0
+    prove search.lead(gap.ahead, placed[inside]) > 0
+  }
+}
+
+// Nothing fits until the held thumb at `from` has passed a still one that's ahead of it.
+spec fn Motion.must_pass_one(self, placed: [Int], from: Int, search: Direction) -> Bool {
+  every other: List<Int> {
+    if @is_in_search(other, @shift_in(placed), search) {
+      @has_passed_one(placed, from, other, search)
+    }
+  }
+}
+
+spec fn Motion.has_passed_one(
+  self,
+  placed: [Int],
+  from: Int,
+  other: [Int],
+  search: Direction,
+) -> Bool {
+  other.size == placed.size and any thumb in 0..placed.size {
+    @held.has(thumb) and placed[thumb] == from and any still in 0..placed.size {
+      not @held.has(still)
+        and search.lead(from, placed[still]) > 0
+        and search.lead(placed[still], other[thumb]) > 0
+    }
+  }
+}
+
+// The first still thumb that it passes is the nearest.
+proof fn Motion.must_pass(self, placed: [Int], from: Int, nearest: Int, search: Direction) {
+  require @is_valid(), @is_placed(placed), @must_pass_one(placed, from, search)
+  require @rules.stops.includes(from), search.lead(from, nearest) > 0
+  require every thumb in 0..placed.size {
+    @held.has(thumb)
+      or search.lead(from, placed[thumb]) <= 0
+      or search.lead(nearest, placed[thumb]) >= 0
+  }
+
+  claim @must_reach(placed, from, nearest + search.lead(0, 1), search)
+}
+
 // Any bad gap stays until the held thumbs move.
 proof fn Motion.must_move(self, placed: [Int], gap: BadGap, search: Direction) {
   require @is_valid(), @is_placed(placed), @rules.meeting is :pass
