@@ -9,7 +9,53 @@ pub fn press_at(edit slider: Slider, point: Point) -> Notices {
   require not slider.is_dragging()
   claim obeys_press(old slider, point, slider)
 
-  slider.handle(:press(point))
+  spec before = slider
+  notices = slider.handle(:press(point))
+  proof if fraction_at(slider.track, point) is some(pointer) {
+    prove slider.drag is not none
+    if slider.drag is some(drag) {
+      prove drag.addition is none and rests_at(drag, point)
+      prove is_drag_for_press(before, pointer, drag)
+      prove before.start() == before.committed
+      prove if drag.hold is :thumbs(_) {
+        drags_focus(before, drag.origin, pointer.ratio().minus(drag.origin.ratio()), slider)
+      }
+    }
+  }
+
+  notices
+}
+
+// Away from any thumb, an adding press adds one at the nearest stop with room, and holds it.
+pub fn adding_press_at(edit slider: Slider, point: Point) -> Notices {
+  require not slider.is_dragging()
+  claim if slider.track.length == 0.0 or is_on_some_thumb(old slider, point) {
+    obeys_press(old slider, point, slider)
+  } else {
+    obeys_adding_press(old slider, point, slider)
+  }
+
+  claim result.added == slider.added_thumb()
+
+  spec before = slider
+  notices = slider.handle(:adding_press(point))
+  proof if fraction_at(slider.track, point) is some(pointer) {
+    if is_on_some_thumb(before, point) {
+      prove slider.drag is not none
+      if slider.drag is some(drag) {
+        prove drag.addition is none and rests_at(drag, point)
+        prove is_drag_for_press(before, pointer, drag)
+        prove before.start() == before.committed
+        prove if drag.hold is :thumbs(_) {
+          drags_focus(before, drag.origin, pointer.ratio().minus(drag.origin.ratio()), slider)
+        }
+      }
+    } else {
+      prove obeys_adding_press(before, point, slider)
+    }
+  }
+
+  notices
 }
 
 // A grab takes hold of what has the focus.
@@ -25,6 +71,7 @@ pub fn grab_at(edit slider: Slider, point: Point) -> Notices {
 // decides which thumb is held, for the rest of the drag.
 pub fn go_to(edit slider: Slider, point: Point, releases: Bool) -> Notices {
   claim obeys_pointer(old slider, point, slider)
+  claim if slider.is_dragging() { has_same_start(old slider, slider) }
 
   slider.handle(if releases { :release(point) } else { :move(point) })
 }
@@ -47,12 +94,15 @@ pub fn strike(edit slider: Slider, key: Keystroke) {
 pub spec fn obeys_press(before: Slider, point: Point, after: Slider) -> Bool {
   pointer = fraction_at(before.track, point) else return identical(after, before)
   drag = after.drag else return false
-  rests_at(drag, point) and is_drag_for_press(before, pointer, drag) and match drag.hold {
-    :thumbs(_) =>
-      drags_focus(before, drag.origin, pointer.ratio().minus(drag.origin.ratio()), after)
-    :stack(stack) => after.focus.size == 1
-      and picking.gets_focus(before.rules, before.values, stack, before.focus, after.focus[0])
-  }
+  drag.addition is none
+    and rests_at(drag, point)
+    and is_drag_for_press(before, pointer, drag)
+    and match drag.hold {
+      :thumbs(_) =>
+        drags_focus(before, drag.origin, pointer.ratio().minus(drag.origin.ratio()), after)
+      :stack(stack) => after.focus.size == 1
+        and picking.gets_focus(before.rules, before.values, stack, before.focus, after.focus[0])
+    }
 }
 
 pub spec fn is_drag_for_press(slider: Slider, pointer: Fraction, drag: Drag) -> Bool {
@@ -69,11 +119,30 @@ pub spec fn is_drag_for_press(slider: Slider, pointer: Fraction, drag: Drag) -> 
   }
 }
 
+pub spec fn obeys_adding_press(before: Slider, point: Point, after: Slider) -> Bool {
+  pointer = fraction_at(before.track, point) else return false
+  (rules, values, scale) = (before.rules, before.values, before.scale())
+  drag = after.drag else return identical(after, before)
+    and editing.has_no_room(rules, values, scale, pointer.ratio())
+  new = drag.addition else return false
+  editing.is_placed(rules, values, new)
+    and editing.is_nearest_room(rules, values, scale, pointer.ratio(), new.layout[new.thumb])
+    and after.values == new.layout
+    and after.focus == [new.thumb]
+    and identical(drag.origin, pointer)
+    and rests_at(drag, point)
+}
+
+pub spec fn has_same_start(earlier: Slider, later: Slider) -> Bool {
+  later.start() == earlier.start() and later.added_thumb() == earlier.added_thumb()
+}
+
 pub spec fn obeys_grab(before: Slider, point: Point, after: Slider) -> Bool {
   pointer = fraction_at(before.track, point) else return identical(after, before)
   drag = after.drag else return false
   identical(drag.origin, pointer)
     and rests_at(drag, point)
+    and drag.addition is none
     and drag.hold == :thumbs(before.focus)
     and after.focus == before.focus
     and after.values == before.values

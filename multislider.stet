@@ -241,6 +241,14 @@ pub fn Slider.handle(edit self, event: Event) -> Notices {
     }
   }
 
+  // A thumb comes or goes only with a notice of its index, and one that comes moves no other.
+  claim if result.added is some(thumb) {
+    event is :adding_press(_) and thumb < @values.size and @values.without(thumb) == old @values
+  }
+
+  claim result.removed == if event is :cancel { (old self).added_thumb() } else { none }
+  claim (result.added is none and result.removed is none) == (@values.size == old @values.size)
+
   // A drag ignores keys and further presses.
   claim if event is :key(_) | :press(_) | :adding_press(_) | :grab(_) and (old self).is_dragging() {
     identical(self, old self)
@@ -254,8 +262,8 @@ pub fn Slider.handle(edit self, event: Event) -> Notices {
   before = copy @values
   var notices = Notices {}
   match event {
-    :press(point) => @press(point)
-    :adding_press(point) => notices.added = @adding_press(point)
+    :adding_press(point) if @is_on_bare_track(point) => notices.added = @add_at(point)
+    :press(point) | :adding_press(point) => @press(point)
     :grab(point) => @grab(point)
     :move(point) => @move(point)
     :release(point) => {
@@ -282,6 +290,14 @@ spec fn notice_tells(notice: List<Int>?, before: [Int], after: [Int]) -> Bool {
 }
 
 fn Slider.press(edit self, point: Point) {
+  claim if (old self).is_dragging() { identical(self, old self) }
+  claim @added_thumb() == (old self).added_thumb()
+  claim if @rules.meeting is not :push and @values != old @values {
+    every thumb in 0..@values.size {
+      @values[thumb] == (old self).start()[thumb] or @focus.has(thumb)
+    }
+  }
+
   if @is_dragging() { return }
   pointer = fraction_at(@track, point) else return
   drag = @drag_for_press(pointer)
@@ -307,16 +323,16 @@ fn Slider.drag_for_press(self, pointer: Fraction) -> Drag {
   picking.press_on_track(@values, @scale(), pointer)
 }
 
-// Returns the index of the thumb that it added, if any.
-fn Slider.adding_press(edit self, point: Point) -> Size? {
+fn Slider.is_on_bare_track(self, point: Point) -> Bool {
+  pointer = fraction_at(@track, point) else return false
+  radius = fraction_of(@track, @controls.thumb_radius)
+  picking.press_on_thumb(@values, @scale(), pointer, radius) is none
+}
+
+// Adds a thumb and holds it, if there's room, and returns its index.
+fn Slider.add_at(edit self, point: Point) -> Size? {
   if @is_dragging() { return none }
   origin = try fraction_at(@track, point)
-  radius = fraction_of(@track, @controls.thumb_radius)
-  if picking.press_on_thumb(@values, @scale(), origin, radius) is not none {
-    @press(point)
-    return none
-  }
-
   addition = try add_near(@rules, @values, @track, origin)
   @values = addition.layout
   @focus = [addition.thumb]
@@ -389,6 +405,9 @@ fn Slider.cancel(edit self) -> Size? {
 }
 
 internal fn Slider.scale(self) -> Scale { Scale { track: @track, stops: @rules.stops } }
+
+// The thumb that the drag has added, which isn't committed.
+internal spec fn Slider.added_thumb(self) -> Size? { (try (try @drag).addition).thumb }
 
 // The layout that the next move is worked out from.
 internal fn Slider.start(self) -> [Int] {

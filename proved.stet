@@ -4,7 +4,11 @@ part events
 
 import ./multislider { Controls, Event, Keystroke, Notices, Point, Rules, Slider, Track }
 import ./src/direction { Direction }
-import ./src/drag { Drag, comes_back, follows, has_one_answer, is_part_of, miss, stays_at_origin }
+import ./src/drag {
+  Drag, comes_back, follows, has_one_answer, is_part_of, miss, start_follows_no_drag,
+  stays_at_origin,
+}
+import ./src/editing
 import ./src/fraction { Fraction, Ratio }
 import ./src/keyboard { direction_of, obeys_key }
 import ./src/motion { is_between }
@@ -38,7 +42,7 @@ pub fn drag_reaches_free_stop(
 ) {
   require thumb < slider.values.size
   require slider.drag is some(drag) and drag.hold == :thumbs([thumb])
-  spec wanted = (old slider).committed.with_item_at(thumb, stop)
+  spec wanted = (old slider).start().with_item_at(thumb, stop)
 
   claim if slider.rules.allows(wanted) and is_dragged_to(old slider, thumb, stop, point) {
     slider.values == wanted
@@ -55,7 +59,7 @@ pub fn drag_reaches_free_stop(
     prove miss(motion, before.track, length, slider.values)
       <= miss(motion, before.track, length, wanted)
     prove slider.rules.stops.includes(slider.values[thumb])
-    prove is_between(before.committed, slider.values, wanted)
+    prove is_between(before.start(), slider.values, wanted)
   }
 }
 
@@ -64,7 +68,7 @@ spec fn is_dragged_to(slider: Slider, thumb: Size, stop: Int, point: Point) -> B
   length = drag_length(slider, point) else return false
   if has_slipped(slider, point) { return false }
   scale = slider.scale()
-  from = slider.committed.get(thumb) else return false
+  from = slider.start().get(thumb) else return false
   goal = scale.place(from).plus(length)
   every other: Int {
     if other != stop and slider.rules.stops.includes(other) {
@@ -129,7 +133,7 @@ pub fn retreat_restores(
     } else if follows(motion, slider.track, length, slider.values) {
       stays_at_origin(motion, slider.track, length, slider.values)
     } else {
-      prove slider.values == turned.committed
+      prove slider.values == turned.start()
     }
   }
 
@@ -174,7 +178,7 @@ pub fn revisit_restores(
 pub fn partial_retreat(edit slider: Slider, far: Point, near: Point, releases: Bool) -> List<Int> {
   require holds_thumbs(slider)
   claim if is_on_way(old slider, near, far) and not has_slipped(old slider, far) {
-    is_between(old slider.committed, slider.values, result)
+    is_between((old slider).start(), slider.values, result)
   }
 
   spec before = slider
@@ -223,7 +227,15 @@ pub fn slips_only_if_track_changes(
   wander(edit slider, detour)
   proof if is_still(slider, other) {
     level_points_agree(slider.track, point, other)
-    prove not has_slipped(begun, point)
+    if begun.drag is some(drag)
+        and drag.hold is :thumbs(held)
+        and drag_length(begun, point) is some(length) {
+      if length.top == 0 {
+        start_follows_no_drag(begun.motion(held), begun.track, length)
+      }
+
+      prove follows(begun.motion(held), begun.track, length, begun.values)
+    }
   }
 }
 
@@ -397,7 +409,7 @@ fn begin(edit slider: Slider, point: Point, grabs: Bool) {
 
 // Only a press on the track begins with a drag of some length, which brings a thumb to it.
 spec fn has_begun(slider: Slider, drag: Drag, length: Ratio) -> Bool {
-  if length.top == 0 { return slider.values == slider.committed }
+  if length.top == 0 { return slider.values == slider.start() }
   drag.hold is :thumbs(held) and follows(slider.motion(held), slider.track, length, slider.values)
 }
 
@@ -423,6 +435,7 @@ spec fn continues_drag(earlier: Slider, later: Slider) -> Bool {
   identical(later.rules, earlier.rules)
     and identical(later.track, earlier.track)
     and later.committed == earlier.committed
+    and has_same_start(earlier, later)
     and identical(drag.origin, first.origin)
     and (first.hold is :stack(_) or drag.hold == first.hold)
     and (drag.resting_at is none or (identical(drag, first) and later.values == earlier.values))

@@ -64,8 +64,15 @@ pub const value_track = Track { length: 1.0, spacing: :by_value }
 
 // Returns where any whole number is on that track, which may be beyond its ends.
 pub fn fraction_of_value(stops: Stops, number: Int) -> Fraction {
+  claim result.ratio() == place_of_value(stops, number)
+
   units = Scale { track: value_track, stops }.units()
   Fraction(number, units).minus(Fraction(stops.first, units))
+}
+
+pub spec fn place_of_value(stops: Stops, number: Int) -> Ratio {
+  units = max(stops.last - stops.first, 1)
+  Ratio { top: (number - stops.first) * units, bottom: units * units }
 }
 
 // A track with its stops laid out on it.

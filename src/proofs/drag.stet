@@ -20,6 +20,18 @@ pub proof fn stays_at_origin(motion: Motion, track: Track, length: Ratio, layout
   )
 }
 
+// And that's a layout that such a drag may give.
+pub proof fn start_follows_no_drag(motion: Motion, track: Track, length: Ratio) {
+  require length.top == 0, length.bottom > 0, motion.is_valid()
+  claim follows(motion, track, length, motion.start)
+
+  start_is_behind_goal(
+    Scale { track, stops: motion.rules.stops },
+    motion.start[motion.held[0]],
+    length,
+  )
+}
+
 // The held thumbs never move against the drag.
 proof fn goes_with_drag(motion: Motion, track: Track, length: Ratio, layout: [Int]) {
   require length.bottom > 0, follows(motion, track, length, layout)
