@@ -76,6 +76,18 @@ pub fn go_to(edit slider: Slider, point: Point, releases: Bool) -> Notices {
   slider.handle(if releases { :release(point) } else { :move(point) })
 }
 
+// A cancel takes away the thumb that the drag added, and moves the focus as a removal does.
+pub fn cancel_drag(edit slider: Slider) -> Notices {
+  claim slider.values == old slider.committed and result.commit is none
+  claim result.removed == (old slider).added_thumb()
+  claim if result.removed is some(thumb) {
+    slider.values == (old slider).start().without(thumb)
+      and picking.is_focus_without(old slider.values, old slider.focus, thumb, slider.focus)
+  }
+
+  slider.handle(:cancel)
+}
+
 // A key moves the thumbs that have the focus, whenever they have room.
 pub fn strike(edit slider: Slider, key: Keystroke) {
   require not slider.is_dragging()

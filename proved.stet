@@ -1,11 +1,11 @@
 // Laws about the slider as its users see it. This file is only here for its proofs.
 
-part events
+part edits, events
 
 import ./multislider { Controls, Event, Keystroke, Notices, Point, Rules, Slider, Track }
 import ./src/direction { Direction }
 import ./src/drag {
-  Drag, comes_back, follows, has_one_answer, is_part_of, miss, start_follows_no_drag,
+  Addition, Drag, comes_back, follows, has_one_answer, is_part_of, miss, start_follows_no_drag,
   stays_at_origin,
 }
 import ./src/editing
@@ -13,7 +13,9 @@ import ./src/fraction { Fraction, Ratio }
 import ./src/keyboard { direction_of, obeys_key }
 import ./src/motion { is_between }
 import ./src/picking { is_on_thumb }
-import ./src/track { fraction_at, fraction_of, level_points_agree }
+import ./src/track {
+  Scale, fraction_at, fraction_of, level_points_agree, place_of_value, value_track,
+}
 
 // No two thumbs crowd each other, even if they aren't neighbors, and only those that pass can swap.
 pub proof fn thumbs_keep_clear(slider: Slider, a: Size, b: Size) {
@@ -105,19 +107,22 @@ pub fn arrow_reaches_free_stop(edit slider: Slider, thumb: Size, stop: Int, arro
   strike(edit slider, arrow)
 }
 
+// How the pointer goes down.
+pub type Opening = press | adding_press | grab
+
 // Wherever a drag goes, coming back to where it began puts every thumb back where the press or the
 // grab left it. The pointer may come back by a move or by its release.
 pub fn retreat_restores(
   edit slider: Slider,
   point: Point,
-  grabs: Bool,
+  opening: Opening,
   detour: [Event],
   releases: Bool,
 ) -> Bool {
   require not slider.is_dragging(), not detour.any(ends_drag)
   claim result
 
-  begin(edit slider, point, grabs)
+  begin(edit slider, point, opening)
   if not slider.is_dragging() { return true }
   begun = copy slider
   wander(edit slider, detour)
@@ -214,14 +219,14 @@ spec fn drag_length(slider: Slider, point: Point) -> Ratio? {
 pub fn slips_only_if_track_changes(
   edit slider: Slider,
   point: Point,
-  grabs: Bool,
+  opening: Opening,
   detour: [Event],
   other: Point,
 ) {
   require not slider.is_dragging(), not detour.any(ends_drag)
   claim not has_slipped(slider, other)
 
-  begin(edit slider, point, grabs)
+  begin(edit slider, point, opening)
   if not slider.is_dragging() { return }
   spec begun = slider
   wander(edit slider, detour)
@@ -248,17 +253,17 @@ pub type Stir = shift(Track) | move
 pub fn click_changes_nothing(
   edit slider: Slider,
   point: Point,
-  grabs: Bool,
+  opening: Opening,
   stirs: [Stir],
 ) -> Bool {
   require not slider.is_dragging()
-  claim if grabs or is_on_some_thumb(old slider, point) {
+  claim if opening is :grab or is_on_some_thumb(old slider, point) {
     result and slider.values == old slider.values
   }
 
   spec before = slider
-  pressed = if grabs { grab_at(edit slider, point) } else { press_at(edit slider, point) }
-  proof if not grabs
+  pressed = go_down(edit slider, point, opening)
+  proof if opening is not :grab
       and is_on_some_thumb(before, point)
       and fraction_at(slider.track, point) is some(pointer)
       and slider.drag is some(drag)
@@ -273,11 +278,16 @@ pub fn click_changes_nothing(
 }
 
 // Any other click commits just what its press did. This returns the values after the press.
-pub fn click_commits_press(edit slider: Slider, point: Point, stirs: [Stir]) -> List<Int> {
+pub fn click_commits_press(
+  edit slider: Slider,
+  point: Point,
+  opening: Opening,
+  stirs: [Stir],
+) -> List<Int> {
   require not slider.is_dragging()
   claim slider.values == result and slider.committed == result
 
-  _ = press_at(edit slider, point)
+  _ = go_down(edit slider, point, opening)
   pressed = copy slider.values
   _ = hold_still(edit slider, point, stirs)
   _ = go_to(edit slider, point, true)
@@ -390,7 +400,27 @@ fn holds_thumbs(slider: Slider) -> Bool {
 
 fn ends_drag(event: Event) -> Bool { event is :release(_) | :cancel }
 
-fn begin(edit slider: Slider, point: Point, grabs: Bool) {
+fn go_down(edit slider: Slider, point: Point, opening: Opening) -> Notices {
+  require not slider.is_dragging()
+  claim match opening {
+    :grab => obeys_grab(old slider, point, slider)
+    :adding_press if slider.track.length > 0.0 and not is_on_some_thumb(old slider, point) =>
+      obeys_adding_press(old slider, point, slider)
+    else => obeys_press(old slider, point, slider)
+  }
+
+  claim identical(slider.track, old slider.track) and identical(slider.rules, old slider.rules)
+  claim slider.committed == old slider.committed
+  claim if slider.values == old slider.values { result == Notices {} }
+
+  match opening {
+    :press => press_at(edit slider, point)
+    :adding_press => adding_press_at(edit slider, point)
+    :grab => grab_at(edit slider, point)
+  }
+}
+
+fn begin(edit slider: Slider, point: Point, opening: Opening) {
   require not slider.is_dragging()
   claim if slider.drag is some(drag) {
     fraction_at(slider.track, point) is some(pointer)
@@ -398,10 +428,13 @@ fn begin(edit slider: Slider, point: Point, grabs: Bool) {
       and has_begun(slider, drag, pointer.ratio().minus(drag.origin.ratio()))
   }
 
-  _ = if grabs { grab_at(edit slider, point) } else { press_at(edit slider, point) }
+  _ = go_down(edit slider, point, opening)
   proof if slider.drag is some(drag) and fraction_at(slider.track, point) is some(pointer) {
     length = pointer.ratio().minus(drag.origin.ratio())
-    if not grabs and length.top == 0 and drag.hold is :thumbs(held) {
+    if opening is not :grab
+        and drag.addition is none
+        and length.top == 0
+        and drag.hold is :thumbs(held) {
       stays_at_origin(slider.motion(held), slider.track, length, slider.values)
     }
   }

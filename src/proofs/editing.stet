@@ -27,7 +27,7 @@ proof fn following_obeys_number(motion: Motion, number: Int, length: Ratio, layo
   }
 }
 
-proof fn scaling_keeps_nearness(a: Int, b: Int, factor: Int) {
+pub proof fn scaling_keeps_nearness(a: Int, b: Int, factor: Int) {
   require factor > 0
   claim ((a * factor).abs() - (b * factor).abs()).sign() == (a.abs() - b.abs()).sign()
 }

@@ -1,0 +1,233 @@
+// What each edit does, and what the notices say about thumbs that come and go.
+
+part of proved
+
+// A typed thumb goes to the allowed place that's nearest to the number, and gets the focus.
+pub fn type_for(edit slider: Slider, thumb: Int, number: Int) -> Notices {
+  claim succeeds == is_editable(old slider, thumb)
+  claim if fails { identical(slider, old slider) }
+  claim if succeeds {
+    finishes_edit(old slider, result, slider)
+      and result.added is none
+      and result.removed is none
+      and slider.focus.size == 1
+      and slider.focus[0] == thumb
+      and editing.obeys_number((old slider).motion(slider.focus), number, slider.values)
+  }
+
+  slider.type_value(thumb, number)
+}
+
+// If the thumb fits on the stop that's typed, it goes exactly there, and no other moves.
+pub fn typing_reaches_free_stop(edit slider: Slider, thumb: Size, stop: Int) {
+  require not slider.is_dragging(), thumb < slider.values.size
+  spec wanted = (old slider).values.with_item_at(thumb, stop)
+
+  claim succeeds
+  claim if slider.rules.allows(wanted) { slider.values == wanted and slider.committed == wanted }
+
+  spec before = slider
+  _ = type_for(edit slider, thumb, stop)
+  proof if slider.rules.allows(wanted) {
+    prove before.motion(slider.focus).can_reach(wanted)
+    prove slider.values[thumb] == stop
+    prove is_between(before.values, slider.values, wanted)
+  }
+}
+
+// A new thumb goes on the nearest stop that's open to it, moves no other, and gets the focus.
+pub fn add_near_number(edit slider: Slider, number: Int) -> Notices {
+  spec rules = (old slider).rules
+  spec values = old slider.values
+
+  claim fails
+    == ((old slider).is_dragging()
+      or every stop: Int { not is_open_to(rules, values, number, stop) })
+  claim if fails { identical(slider, old slider) }
+  claim if succeeds {
+    finishes_edit(old slider, result, slider)
+      and result.removed is none
+      and result.added is some(thumb)
+      and slider.focus == [thumb]
+      and editing.is_placed(rules, values, Addition { thumb, layout: slider.values })
+      and is_nearest_open(rules, values, number, slider.values[thumb])
+  }
+
+  proof {
+    prove every stop: Int {
+      editing.is_open(rules, values, value_scale(rules), place_of_value(rules.stops, number), stop)
+        == is_open_to(rules, values, number, stop)
+    } by {
+      excess_is_in_value(rules, number)
+    }
+
+    excess_is_in_value(rules, number)
+  }
+
+  notices = slider.add_thumb(number)
+  proof if notices.added is some(thumb) {
+    prove thumb < slider.values.size and slider.values.without(thumb) == values
+    prove editing.is_placed(rules, values, Addition { thumb, layout: slider.values })
+    prove editing.is_nearest_room(
+      rules,
+      values,
+      value_scale(rules),
+      place_of_value(rules.stops, number),
+      slider.values[thumb],
+    )
+    prove is_nearest_open(rules, values, number, slider.values[thumb])
+  }
+
+  notices
+}
+
+// The stop has room, and no thumb is strictly between it and the number.
+spec fn is_open_to(rules: Rules, values: [Int], number: Int, stop: Int) -> Bool {
+  editing.has_room(rules, values, stop)
+    and every value in values { not (number < value < stop or stop < value < number) }
+}
+
+spec fn is_nearest_open(rules: Rules, values: [Int], number: Int, stop: Int) -> Bool {
+  is_open_to(rules, values, number, stop) and every other: Int {
+    if is_open_to(rules, values, number, other) {
+      (ours, theirs) = ((stop - number).abs(), (other - number).abs())
+      ours < theirs or (ours == theirs and stop <= other)
+    }
+  }
+}
+
+spec fn value_scale(rules: Rules) -> Scale { Scale { track: value_track, stops: rules.stops } }
+
+proof fn excess_is_in_value(rules: Rules, number: Int) {
+  spec scale = value_scale(rules)
+  spec place = place_of_value(rules.stops, number)
+
+  claim every a: Int { scale.excess(a, place).sign() == (a - number).sign() }
+  claim every a: Int {
+    every b: Int {
+      (scale.excess(a, place).abs() - scale.excess(b, place).abs()).sign()
+        == ((a - number).abs() - (b - number).abs()).sign()
+    }
+  }
+
+  factor = place.bottom
+  prove factor > 0
+  prove every a: Int { scale.excess(a, place) == (a - number) * factor }
+  prove every a: Int {
+    every b: Int {
+      (scale.excess(a, place).abs() - scale.excess(b, place).abs()).sign()
+        == ((a - number).abs() - (b - number).abs()).sign()
+    }
+  } by {
+    editing.scaling_keeps_nearness(a - number, b - number, factor)
+  }
+}
+
+// A thumb can be removed whenever the others keep the rules without it, and none of them moves.
+pub fn remove_at(edit slider: Slider, thumb: Int) -> Notices {
+  spec values = old slider.values
+
+  claim succeeds == (is_editable(old slider, thumb) and slider.rules.accepts(values.without(thumb)))
+  claim if fails { identical(slider, old slider) }
+  claim if succeeds {
+    finishes_edit(old slider, result, slider)
+      and result.added is none
+      and result.removed is some(removed)
+      and removed == thumb
+      and slider.values == values.without(thumb)
+      and picking.is_focus_without(values, old slider.focus, thumb, slider.focus)
+  }
+
+  slider.remove_thumb(thumb)
+}
+
+spec fn is_editable(slider: Slider, thumb: Int) -> Bool {
+  not slider.is_dragging() and 0 <= thumb < slider.values.size
+}
+
+// An edit that changes the values gives a preview and a commit of them, and any other gives
+// neither.
+spec fn finishes_edit(before: Slider, notices: Notices, after: Slider) -> Bool {
+  not after.is_dragging()
+    and identical(after.track, before.track)
+    and identical(after.controls, before.controls)
+    and notices.commit == notices.preview
+    and if notices.preview is some(values) {
+      values == after.values and values != before.values
+    } else {
+      after.values == before.values
+    }
+}
+
+// Wherever a new thumb is dragged, a cancel removes the index that the press added, puts the others
+// back, and commits nothing.
+pub fn cancel_takes_back_addition(edit slider: Slider, point: Point, detour: [Event]) -> Bool {
+  require not slider.is_dragging(), not detour.any(ends_drag)
+  claim result and slider.values == old slider.values
+
+  pressed = adding_press_at(edit slider, point)
+  if slider.is_dragging() { wander(edit slider, detour) }
+  canceled = cancel_drag(edit slider)
+  canceled.removed == pressed.added and pressed.commit is none and canceled.commit is none
+}
+
+pub type Change = event(Event) | type_value(Int, Int) | add(Int) | remove(Int)
+
+// Colors that are inserted and deleted as the notices say stay with their thumbs. So that a mix-up
+// would show, each color here is the value at which its thumb was added or last committed.
+pub fn colors_stay_with_thumbs(edit slider: Slider, changes: [Change]) -> Bool {
+  require not slider.is_dragging()
+  claim result
+
+  var colors = copy slider.values
+  for change in changes {
+    invariant colors == slider.start()
+
+    notices = make_change(edit slider, change)
+    if notices.added is some(thumb) {
+      if thumb > colors.size or thumb >= slider.values.size { return false }
+      colors.insert(thumb, slider.values[thumb])
+    } else if notices.removed is some(thumb) {
+      if thumb >= colors.size { return false }
+      colors.remove(thumb)
+    } else if notices.commit is some(values) {
+      if values.size != colors.size { return false }
+      colors = copy values
+    }
+  }
+
+  colors.size == slider.values.size and (slider.is_dragging() or colors == slider.values)
+}
+
+fn make_change(edit slider: Slider, change: Change) -> Notices {
+  claim accounts_for_thumbs(old slider, result, slider)
+
+  match change {
+    :event(event) => send(edit slider, event)
+    :type_value(thumb, number) => type_for(edit slider, thumb, number) catch _ { Notices {} }
+    :add(number) => add_near_number(edit slider, number) catch _ { Notices {} }
+    :remove(thumb) => remove_at(edit slider, thumb) catch _ { Notices {} }
+  }
+}
+
+fn send(edit slider: Slider, event: Event) -> Notices {
+  claim accounts_for_thumbs(old slider, result, slider)
+
+  slider.handle(event)
+}
+
+spec fn accounts_for_thumbs(before: Slider, notices: Notices, after: Slider) -> Bool {
+  (earlier, later) = (before.start(), after.start())
+  if notices.added is some(thumb) {
+    notices.removed is none
+      and after.values == later
+      and thumb < later.size
+      and later.without(thumb) == earlier
+  } else if notices.removed is some(thumb) {
+    thumb < earlier.size and later == earlier.without(thumb)
+  } else if notices.commit is some(values) {
+    later == values and values.size == earlier.size
+  } else {
+    later == earlier
+  }
+}
