@@ -263,7 +263,9 @@ pub fn Slider.handle(edit self, event: Event) -> Notices {
   var notices = Notices {}
   match event {
     :adding_press(point) if @is_on_bare_track(point) => notices.added = @add_at(point)
-    :press(point) | :adding_press(point) => @press(point)
+    :press(point) | :adding_press(point) => {
+      if @take_hold(point) is some(pointer) { @drag_to(pointer) }
+    }
     :grab(point) => @grab(point)
     :move(point) => @move(point)
     :release(point) => {
@@ -289,17 +291,11 @@ spec fn notice_tells(notice: List<Int>?, before: [Int], after: [Int]) -> Bool {
   if notice is some(values) { values == after and after != before } else { after == before }
 }
 
-fn Slider.press(edit self, point: Point) {
-  claim if (old self).is_dragging() { identical(self, old self) }
-  claim @added_thumb() == (old self).added_thumb()
-  claim if @rules.meeting is not :push and @values != old @values {
-    every thumb in 0..@values.size {
-      @values[thumb] == (old self).start()[thumb] or @focus.has(thumb)
-    }
-  }
-
-  if @is_dragging() { return }
-  pointer = fraction_at(@track, point) else return
+// Begins a drag of what's at a press, and returns where the pointer is, unless the press is
+// ignored.
+fn Slider.take_hold(edit self, point: Point) -> Fraction? {
+  if @is_dragging() { return none }
+  pointer = try fraction_at(@track, point)
   drag = @drag_for_press(pointer)
 
   // A click may never pick a thumb from a stack, but the keys should still move one of them.
@@ -308,7 +304,7 @@ fn Slider.press(edit self, point: Point) {
   }
 
   @drag = Drag { ..drag, resting_at: point }
-  @drag_to(pointer)
+  pointer
 }
 
 fn Slider.drag_for_press(self, pointer: Fraction) -> Drag {
@@ -360,6 +356,14 @@ fn Slider.move(edit self, point: Point) {
 
 fn Slider.drag_to(edit self, pointer: Fraction) {
   require @track.length > 0.0
+
+  // An importer's proof needs these claims. See slow/importer.sh.
+  claim @added_thumb() == (old self).added_thumb()
+  claim if @rules.meeting is not :push and @values != old @values {
+    every thumb in 0..@values.size {
+      @values[thumb] == (old self).start()[thumb] or @focus.has(thumb)
+    }
+  }
 
   edit drag = @drag else return
   origin = drag.origin

@@ -295,13 +295,19 @@ pub fn click_commits_press(
 }
 
 // If any thumb under a click can move, Left or Right then moves a thumb.
-pub fn click_leaves_a_live_arrow(edit slider: Slider, point: Point, stirs: [Stir]) -> Bool {
-  require not slider.is_dragging()
+pub fn click_leaves_a_live_arrow(
+  edit slider: Slider,
+  point: Point,
+  opening: Opening,
+  stirs: [Stir],
+) -> Bool {
+  require not slider.is_dragging(), opening is not :grab
   claim if is_on_free_thumb(old slider, point) { result }
 
   spec before = slider
-  _ = press_at(edit slider, point)
+  _ = go_down(edit slider, point, opening)
   spec pressed = slider
+  prove if is_on_free_thumb(before, point) { is_on_some_thumb(before, point) }
   prove if is_on_free_thumb(before, point) { has_free_focus(before, pressed.focus) }
   prove if is_on_free_thumb(before, point) { pressed.values == before.values } by {
     if is_on_free_thumb(before, point)

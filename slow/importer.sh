@@ -29,6 +29,9 @@ fn main() {
   slider.focus_span(0, 1)
   slider.focus_thumb(1)
   slider.set_values([10])
+  _ = slider.add_thumb(90)
+  _ = slider.type_value(0, 20)
+  _ = slider.remove_thumb(1)
   _ = slider.positions()
 }
 END
