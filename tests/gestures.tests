@@ -225,6 +225,42 @@ test "any mix of those steps is quick on a quadrillion stops" (seed: u32, meetin
   }
 }
 
+test "so are edits and adding presses among them" (seed: u32, meeting: Meeting) {
+  var rng = random.new(seed)
+  unit = 10_000_000_000_000
+  rules = Rules {
+    stops: Stops.stepped(0, 100 * unit),
+    min_gap: rng.below(3) * unit,
+    max_gap: 20 * unit,
+    meeting,
+  }
+
+  var slider = Slider(
+    rules,
+    [0, 20 * unit, 40 * unit],
+    Track { length: 100.0 },
+    Controls { thumb_radius: 1.0 },
+  )
+  for _ in 0..300 {
+    (point, number) = (at(rng.below(100)), rng.below(100 * unit))
+    (thumb, other) = (rng.below(slider.values.size), rng.below(slider.values.size))
+    match rng.below(10) {
+      0 => _ = slider.handle(:adding_press(point))
+      1 => _ = slider.handle(:grab(point))
+      2 => _ = slider.handle(:release(point))
+      3 => _ = slider.handle(:cancel)
+      4 => _ = slider.handle(:key(Keystroke.all[rng.below(Keystroke.all.size)]))
+      5 => slider.focus_span(thumb, other)
+      6 => _ = slider.type_value(thumb, number) catch :dragging {}
+      7 => _ = slider.add_thumb(number) catch _ {}
+      else => _ = slider.remove_thumb(thumb) catch _ {}
+    }
+
+    row = slider.values.sorted()
+    expect every i in 1..row.size { rules.min_gap <= row[i] - row[i - 1] <= 20 * unit }
+  }
+}
+
 type Action =
   | event(Event)
   | resize(Track)

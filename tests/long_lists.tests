@@ -41,3 +41,20 @@ test "every call is quick on a million listed stops, and tells a stop from its n
     expect slider.values.all(is_stop) and slider.positions().all(x => 0.0 <= x <= 1000.0)
   }
 }
+
+test "every edit is quick on a million listed stops" {
+  var rng = random.new(7)
+  stops = Stops.listed(List.filled_by(stop_count, i => i * i))
+  var slider = Slider(Rules { stops, meeting: each(Meeting.all) }, [0], Track { length: 1000.0 })
+  for _ in 0..5000 {
+    slider.track.spacing = Spacing.all[rng.below(Spacing.all.size)]
+    stop = any_stop(edit rng)
+    _ = slider.type_value(0, stop)
+    _ = slider.add_thumb(stop - 1)
+    _ = slider.remove_thumb(0)
+    _ = slider.handle(:adding_press(at(rng.below(1000))))
+    _ = slider.handle(:move(at(rng.below(1000))))
+    _ = slider.handle(:cancel)
+    expect slider.values == [stop]
+  }
+}

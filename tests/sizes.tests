@@ -121,6 +121,18 @@ test "a press midway brings the lower thumb" {
   })
 }
 
+test "an adding press adds at the nearest stop, and a tie goes to the lower" {
+  on_rulers((ruler, cell, _, _) => {
+    var slider = ruler.slider([0])
+    (spot, half) = (cell * ruler.cell_width, ruler.cell_width / 2)
+    for travel in [half, half + 1] {
+      expect slider.handle(:adding_press(ruler.point(spot + travel))).preview
+        == [ruler.value(0), ruler.moved(cell, travel)]
+      _ = slider.handle(:cancel)
+    }
+  })
+}
+
 // The middle of a cell is a tie whenever the cell has an odd number of steps.
 test "a thumb goes to the nearest stop, and a tie to the shorter move, even after a resize" {
   on_rulers((ruler, cell, sign, edit rng) => {
