@@ -1,6 +1,6 @@
 # multislider
 
-The logic of a slider with several thumbs on one stepped track, for price filters, threshold editors and gradient bars. It's a Stet package that draws nothing: you pass it pointer and key events, and it gives you each thumb's value and position.
+The logic of a slider with several thumbs on one stepped track, for price filters, threshold editors and gradient bars. It's a Stet package that draws nothing: you pass it pointer and key events and edits, and it gives you each thumb's value and position.
 
 Add it with `stet add PATH/TO/THIS/FOLDER ui/multislider`.
 
@@ -63,7 +63,7 @@ demo/main.stet is a longer program, which draws a price filter as text.
 
 After a press or a grab, a move or a release changes no value and picks nothing from a stack until the pointer has left the place where it went down, whatever happens to the track. Only the coordinate along the track counts, as the track now runs, and it's compared exactly. A thumb that the press brought stays there, and the release commits it. Once the pointer has left, it drags on the track as that now is, even if it comes back.
 
-A pointer that's exactly on a boundary gets the same answer all along the track, whichever way that runs. A press no farther than the radius from a thumb's center is on that thumb, a drag picks from a stack only once it's farther than the threshold, a press midway brings the lower thumb, and a tie goes to the shorter move. These are decided without rounding, for any size of track or of values. The only limit is in the F64s that you pass, which hold every half pixel within 2^52 of zero and every whole one within 2^53, but not a number such as 0.1. The positions that you get back for drawing are rounded.
+A pointer that's exactly on a boundary gets the same answer all along the track, whichever way that runs. A press no farther than the radius from a thumb's center is on that thumb, a drag picks from a stack only once it's farther than the threshold, a press midway brings the lower thumb, an adding press midway takes the lower stop, and a tie in a drag goes to the shorter move. These are decided without rounding, for any size of track or of values. The only limit is in the F64s that you pass, which hold every half pixel within 2^52 of zero and every whole one within 2^53, but not a number such as 0.1. The positions that you get back for drawing are rounded.
 
 ## Edits
 Each edit returns notices as an event does. One that changes the values gives a preview and a commit at once. Edits are refused during a drag, and for a thumb that doesn't exist. A refusal is a `Problem` that says why, and changes nothing.
@@ -107,24 +107,30 @@ fn main() {
 ```
 
 ## Speed
-With ten thumbs an event takes microseconds, however many even steps there are. On listed stops, it can take time in proportion to the stops where the gaps don't fit. Dragging a stack in a direction in which it can't move takes milliseconds with a hundred thumbs, and can take over a second with a thousand. A press on a stack that can't move either way takes about twice that.
+With ten thumbs an event or an edit takes microseconds, however many even steps there are. On listed stops, it can take time in proportion to the stops where the gaps don't fit. Dragging a stack in a direction in which it can't move takes milliseconds with a hundred thumbs, and can take over a second with a thousand. A press on a stack that can't move either way takes about twice that.
 
 ## What's proved
-These hold for any stops, gaps and number of thumbs, whether thumbs block, push or pass. The claims are on `Slider`, and in events.stet and proved.stet.
+These hold for any stops, gaps and number of thumbs, whether thumbs block, push or pass. The claims are on `Slider`, and in events.stet, edits.stet and proved.stet.
 
-- **The rules.** After any events, every thumb is on a declared stop and every gap is respected. Thumbs change order only if they pass.
+- **The rules.** After any events and edits, every thumb is on a declared stop and every gap is respected. Thumbs change order only if they pass.
 - **Declaring.** Stops, a new slider and new values are refused exactly when they break a rule, and are never adjusted.
 - **Passing back** the values that are showing succeeds, and leaves the whole slider as it was, with any drag.
 - **A press** takes the thumb or the stack within the radius, or else the span around it if spans can be dragged, or else a nearest thumb. A grab takes what has the focus.
+- **An adding press** on a thumb or a stack, or on a track with no length, is an ordinary press. Elsewhere it adds and holds a thumb as adding does, but nearest on the screen, or changes nothing if there's no room. Wherever that thumb is then dragged, a cancel removes the index that was added, puts the others back, and moves the focus as removing does.
 - **A click** on a thumb or a stack, or by a grab, changes no value and gives no notice, whatever happens to the track before the release. Any other click commits just what its press did. No move or release changes a value, or picks from a stack, until the pointer has left the place where it went down.
 - **A press on a stack** gives the focus to the highest of its thumbs that can move, unless one that can move has it alone. If any thumb under a click can move, Left or Right then moves a thumb, so long as you don't change the focus or the values meanwhile.
 - **A drag,** once the pointer has left that place, takes what it holds to the nearest place that the rules allow, and a tie goes to the shorter move. So a thumb that's dragged to a stop where it fits goes there, and no other moves.
 - **A stack** stays still until the drag is longer than the threshold, in a direction in which one of its thumbs can move. The foremost such thumb is then held for the rest of the drag.
 - **A key** moves what has the focus as far as it can go within the key's step, or else to the next place that's allowed. During a drag, keys and further presses change nothing.
+- **Typing** takes the thumb to the allowed place that's nearest in value, and a tie goes to the shorter move. So a thumb that's typed to a stop where it fits goes there, and no other moves. It gets the focus alone.
+- **Adding** uses the nearest stop that keeps the gaps and has no thumb between it and the number, and a tie goes to the lower. The new thumb gets the index that's described above, and the focus alone. No other thumb moves.
+- **Removing** moves no other thumb. The others keep the focus, or else it goes to the next lower thumb, or the next higher.
+- **Refusals.** An edit is refused in just the cases that are listed above, and then changes nothing.
 - **The focus.** `focus_thumb` and `focus_span` give it to just the thumbs that you asked for, and change nothing else.
-- **Pushing.** A thumb is pushed or pulled only if it has to be, and no farther. Unless thumbs push, only those that are held leave their committed values.
-- **A retreat,** by a move or by the release, after a press or a grab. Coming back to where the drag began puts every thumb back where the press or the grab left it. So does coming back to any later point, once the drag holds its thumbs. Coming part of the way back leaves each thumb between its old value and where the drag had taken it. These three suppose that the track hasn't changed meanwhile. The last two also leave out a point where the pointer has rested since it went down, if the track has changed under it.
-- **Notices.** An event gives a preview exactly when the values change, and a commit exactly when the committed values do. Nothing is committed during a drag, and canceling restores the committed values.
+- **Pushing.** A thumb is pushed or pulled only if it has to be, and no farther. Unless thumbs push, only those that are held or typed leave the values that they started with.
+- **A retreat,** by a move or by the release, after a press, an adding press or a grab. Coming back to where the drag began puts every thumb back where the press or the grab left it. So does coming back to any later point, once the drag holds its thumbs. Coming part of the way back leaves each thumb between its old value and where the drag had taken it. These three suppose that the track hasn't changed meanwhile. The last two also leave out a point where the pointer has rested since it went down, if the track has changed under it.
+- **Notices.** An event or an edit gives a preview exactly when the values change, and a commit exactly when the committed values do. Nothing is committed during a drag, and canceling restores the committed values.
+- **Colors.** An index comes exactly when a thumb is added or removed, and it's that thumb's. So through any events and edits, a list in which you insert and delete as the notices say lines up with the thumbs.
 - **Every call ends, and without a panic,** apart from the checks at run time below and running out of memory. That doesn't say how soon it ends.
 
 **Where the proofs stop.** They begin once the pointer, the radius and the threshold are exact fractions of the track, and once a key is a direction. They take the standard library and `big` on trust.
@@ -133,11 +139,11 @@ These hold for any stops, gaps and number of thumbs, whether thumbs block, push 
 - Turning a point or a length in pixels into a fraction of the track, and which way each key points. So the answers on a boundary are proved for the fractions, and tested for the pixels.
 - Positions for drawing, and the time that an event takes.
 - Which thumb of a stack a press beside it brings.
-- Which thumbs have the focus after `set_values` or a cancel. It's proved only that they exist.
+- Which thumbs have the focus after `set_values`, or a cancel that removes no thumb. It's proved only that they exist.
 - That a grabbed span follows the pointer by its lowest thumb. It's proved to follow by the first in `focus`.
 - Which `Problem` a refusal names.
 
-Small sliders are compared with a model that lists every layout, through any mix of drags, grabs, keys, cancels, resizes, new values and changes of focus. Boundaries are also tried on tracks of up to 2^50 pixels, with values of any size.
+Small sliders are compared with a model that lists every layout, through any mix of drags, grabs, adding presses, edits, keys, cancels, resizes, new values and changes of focus. Boundaries are also tried on tracks of up to 2^50 pixels, with values of any size.
 
 **Checked at run time,** with a panic: that coordinates are finite, that lengths are finite and not negative, that gaps and `page_steps` are from 0 to 2^56, and that an index given to `focus_thumb`, `focus_span` or `Stops.value_at` exists.
 
