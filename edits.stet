@@ -30,7 +30,6 @@ pub fn typing_reaches_free_stop(edit slider: Slider, thumb: Size, stop: Int) {
   _ = type_for(edit slider, thumb, stop)
   proof if slider.rules.allows(wanted) {
     prove before.motion(slider.focus).can_reach(wanted)
-    prove slider.values[thumb] == stop
     prove is_between(before.values, slider.values, wanted)
   }
 }
@@ -60,14 +59,10 @@ pub fn add_near_number(edit slider: Slider, number: Int) -> Notices {
     } by {
       excess_is_in_value(rules, number)
     }
-
-    excess_is_in_value(rules, number)
   }
 
   notices = slider.add_thumb(number)
   proof if notices.added is some(thumb) {
-    prove thumb < slider.values.size and slider.values.without(thumb) == values
-    prove editing.is_placed(rules, values, Addition { thumb, layout: slider.values })
     prove editing.is_nearest_room(
       rules,
       values,
@@ -111,15 +106,12 @@ proof fn excess_is_in_value(rules: Rules, number: Int) {
   }
 
   factor = place.bottom
-  prove factor > 0
   prove every a: Int { scale.excess(a, place) == (a - number) * factor }
   prove every a: Int {
     every b: Int {
       (scale.excess(a, place).abs() - scale.excess(b, place).abs()).sign()
         == ((a - number).abs() - (b - number).abs()).sign()
     }
-  } by {
-    editing.scaling_keeps_nearness(a - number, b - number, factor)
   }
 }
 

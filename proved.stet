@@ -137,8 +137,6 @@ pub fn retreat_restores(
       has_one_answer(motion, slider.track, length, begun.values, slider.values)
     } else if follows(motion, slider.track, length, slider.values) {
       stays_at_origin(motion, slider.track, length, slider.values)
-    } else {
-      prove slider.values == turned.start()
     }
   }
 
@@ -238,8 +236,6 @@ pub fn slips_only_if_track_changes(
       if length.top == 0 {
         start_follows_no_drag(begun.motion(held), begun.track, length)
       }
-
-      prove follows(begun.motion(held), begun.track, length, begun.values)
     }
   }
 }
@@ -457,7 +453,7 @@ fn wander(edit slider: Slider, detour: [Event]) {
   claim continues_drag(old slider, slider)
 
   for event in detour {
-    invariant continues_drag(old slider, slider)
+    invariant continues_drag(old slider, slider)  // Only a release or a cancel ends it.
 
     if event is :move(point) {
       _ = go_to(edit slider, point, false)

@@ -27,7 +27,7 @@ proof fn following_obeys_number(motion: Motion, number: Int, length: Ratio, layo
   }
 }
 
-pub proof fn scaling_keeps_nearness(a: Int, b: Int, factor: Int) {
+proof fn scaling_keeps_nearness(a: Int, b: Int, factor: Int) {
   require factor > 0
   claim ((a * factor).abs() - (b * factor).abs()).sign() == (a.abs() - b.abs()).sign()
 }
@@ -76,8 +76,6 @@ proof fn allowed_is_spread(rules: Rules, values: [Int]) {
 
   row = if rules.meeting is :pass { values.sorted() } else { values }
   row_rises(rules, row)
-  prove are_apart(rules, row)
-  prove are_apart(rules, values)
   prove every low in values {
     every high in values {
       if low < high { has_next(rules, values, low) }
@@ -108,18 +106,6 @@ proof fn spread_is_allowed(rules: Rules, values: [Int]) {
   require rules.allows_gap(rules.min_gap), rules.are_stops(values), is_spread(rules, values)
   require rules.meeting is :pass or is_rising(values)
   claim rules.allows(values)
-
-  row = if rules.meeting is :pass { values.sorted() } else { values }
-  prove is_rising(row)
-  prove are_apart(rules, row)
-  prove every i in 1..row.size { rules.allows_gap(row[i] - row[i - 1]) } by {
-    prove values.has(row[i - 1]) and values.has(row[i])
-    if values.first_where(next => row[i - 1] < next and rules.allows_gap(next - row[i - 1]))
-        is some(next) {
-      prove row.has(next)
-      prove row[i] <= next
-    }
-  }
 }
 
 proof fn neighbors_are_near(rules: Rules, values: [Int], one: Int, other: Int) {
@@ -128,7 +114,6 @@ proof fn neighbors_are_near(rules: Rules, values: [Int], one: Int, other: Int) {
   claim rules.allows_gap((one - other).abs())
 
   allowed_is_spread(rules, values)
-  prove has_next(rules, values, min(one, other))
 }
 
 proof fn room_is_allowed(rules: Rules, values: [Int], layout: [Int], thumb: Int) {
@@ -156,7 +141,6 @@ proof fn room_is_allowed(rules: Rules, values: [Int], layout: [Int], thumb: Int)
     }
   } by {
     if values.filter(value => value < stop).max() is some(below) {
-      prove values.has(below)
       prove if any value in values { value > below } { has_next(rules, values, below) }
     }
   }
@@ -173,14 +157,5 @@ pub proof fn has_room_if_allowed(rules: Rules, layout: [Int], thumb: Int) {
   (stop, others) = (layout[thumb], layout.without(thumb))
   prove every value in layout { value == stop or others.has(value) }
   prove every value in others { layout.has(value) and (value - stop).abs() >= rules.min_gap }
-  if others.max() is some(top) {
-    if top > stop {
-      prove has_next(rules, layout, stop)
-    } else if top < stop {
-      prove has_next(rules, layout, top)
-      prove rules.allows_gap((top - stop).abs())
-    } else {
-      prove rules.allows_gap(layout[0] - layout[0])
-    }
-  }
+  if others.max() is some(top) and top > stop { prove has_next(rules, layout, stop) }
 }

@@ -207,7 +207,6 @@ proof fn Motion.must_straddle(self, placed: [Int], gap: BadGap, search: Directio
 
   if placed.find_where(value => value == gap.behind) is some(a)
       and placed.find_where(value => value == gap.ahead) is some(b) {
-    prove @held.has(a) and @held.has(b)
     prove every other: List<Int> {
       if @is_in_search(other, @shift_in(placed), search) {
         @has_passed_one(placed, gap.ahead, other, search)
@@ -243,7 +242,6 @@ proof fn Motion.straddles(
   ) is some(inside) {
     prove not @held.has(inside)
     prove other[inside] == placed[inside] and search.lead(placed[a], other[a]) >= 0
-    prove search.lead(gap.ahead, placed[inside]) > 0
   }
 }
 
