@@ -1,9 +1,12 @@
 # Notes
 
+## Open question
+On uneven stops, the stops that are nearest to a spread's cuts can break the least or the greatest gap. With stops 0, 10, 25, 50 and 100, evenly spaced, and a least gap of 30, thumbs [0, 50, 100] would go to [0, 25, 100]. The ticket doesn't mention gaps, so rule 2 wins and that spread is refused. Should it instead go to the most even layout that keeps the gaps?
+
 ## Rules that must always hold
 1. Every thumb rests on an allowed stop, even in the middle of a drag.
 2. Neighboring thumbs are never closer than the least gap, or farther apart than the greatest.
-3. A thumb that I'm not holding or typing for moves only if thumbs push, and thumbs change order only if they pass.
+3. A thumb that I'm not holding or typing for moves only if thumbs push or I spread them, and thumbs change order only if they pass.
 4. When thumbs are stacked, the first direction of my drag decides which one moves, so I can pull them apart.
 5. Thumbs that I pushed return to their old values if I drag back before I let go.
 6. I get a preview of every change, and a commit only when a change is finished. A canceled drag changes nothing.
@@ -16,6 +19,8 @@
 13. If I insert and delete colors as the notices say, each color stays with its thumb, through any edits, drags and cancels.
 14. Adding or removing a thumb never moves another.
 15. If I type a stop where the thumb fits, it goes exactly there, and no other moves.
+16. Spreading never moves the lowest or the highest thumb.
+17. Spreading again straight away changes nothing.
 
 ## Other rules
 - A dragged thumb goes to the allowed place that's nearest on the screen. A span follows by its lowest thumb.
@@ -42,3 +47,5 @@
 - When an adding press is canceled, the next lower thumb is counted from where the new one is showing, and not from where it was added.
 - A thumb that an adding press puts on another's stop is held at once, and isn't picked from a stack by the drag's direction.
 - If several reasons refuse an edit, a drag is named first, and then a thumb that doesn't exist.
+- If a spread would break several gaps, the refusal names the lowest, by the values that its thumbs would have had.
+- Passing thumbs that a spread puts on one stop then count as higher by their indexes, whatever their order was before.
