@@ -45,7 +45,6 @@ On uneven stops, the stops that are nearest to a spread's cuts can break the lea
 - The first thumb has the focus at the start, and whenever `set_values` changes the number of thumbs that are showing.
 - A number or a pointer beyond the track's end stays there when a thumb is added, so a thumb on the last stop lies between it and all the other stops. A thumb that's exactly at the number doesn't, so the new one may go on either side.
 - When an adding press is canceled, the next lower thumb is counted from where the new one is showing, and not from where it was added.
-- A thumb that an adding press puts on another's stop is held at once, and isn't picked from a stack by the drag's direction.
 - If several reasons refuse an edit, a drag is named first, and then a thumb that doesn't exist.
 - If a spread would break several gaps, the refusal names the lowest, by the values that its thumbs would have had.
 - Passing thumbs that a spread puts on one stop then count as higher by their indexes, whatever their order was before.

@@ -61,6 +61,8 @@ demo/main.stet is a longer program, which draws a price filter as text.
 | `set_values(values)` | Replaces, adds or removes thumbs, or fails and changes nothing. It gives no notices. The values that are showing, in the same order, change nothing at all, so you can pass each preview back. Any others end a drag, even the committed ones |
 | `track`, `controls` | Assign to these at any time, as after a resize |
 
+An adding press may put its thumb on another's stop. It holds the new thumb at once, and doesn't pick from the stack, so a blocking thumb then can't be dragged down until it's released. A `min_gap` of 1 avoids this.
+
 After a press or a grab, a move or a release changes no value and picks nothing from a stack until the pointer has left the place where it went down, whatever happens to the track. Only the coordinate along the track counts, as the track now runs, and it's compared exactly. A thumb that the press brought stays there, and the release commits it. Once the pointer has left, it drags on the track as that now is, even if it comes back.
 
 A pointer that's exactly on a boundary gets the same answer all along the track, whichever way that runs. A press no farther than the radius from a thumb's center is on that thumb, a drag picks from a stack only once it's farther than the threshold, a press midway brings the lower thumb, an adding press midway takes the lower stop, and a tie in a drag goes to the shorter move. These are decided without rounding, for any size of track or of values. The only limit is in the F64s that you pass, which hold every half pixel within 2^52 of zero and every whole one within 2^53, but not a number such as 0.1. The positions that you get back for drawing are rounded.

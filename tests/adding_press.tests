@@ -101,3 +101,15 @@ test "a click adds the thumb where it was pressed, even if the track then moves"
   slider.track.start = 30.0
   expect slider.handle(:release(at(500))) == Notices { commit: [20, 50, 80] }
 }
+
+test "a blocking thumb that's added on another's stop can't be dragged down, which a gap avoids" {
+  rules = Rules { stops: Stops.stepped(0, 100, 10) }
+  var slider = Slider(rules, [50], Track { length: 1000.0 })
+  expect slider.handle(:adding_press(at(480))) == Notices { preview: [50, 50], added: 1 }
+  expect slider.handle(:release(at(280))) == Notices { commit: [50, 50] }
+  expect drag_along(edit slider, [500, 300]) == [[30, 50]]
+
+  slider = Slider(Rules { ..rules, min_gap: 1 }, [50], Track { length: 1000.0 })
+  expect slider.handle(:adding_press(at(480))) == Notices { preview: [40, 50], added: 0 }
+  expect slider.handle(:release(at(280))) == edited([20, 50])
+}
