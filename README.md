@@ -75,6 +75,7 @@ Each edit returns notices as an event does. One that changes the values gives a 
 | `type_value(thumb, number)` | Takes the thumb to the allowed place that's nearest to any whole number, in value, whatever the spacing. A tie goes to the shorter move. It blocks, pushes, pulls or passes as in a drag, and gets the focus alone, even if it doesn't move |
 | `add_thumb(number)` | Adds a thumb on the nearest stop, in value, that keeps all gaps and has no thumb strictly between it and the number, or is refused if there's none. A tie goes to the lower stop. No other thumb moves. If thumbs pass, it takes the last index. Otherwise it takes its place in order, after any on its stop, and later indexes go up by one. It gets the focus alone |
 | `remove_thumb(thumb)` | Removes the thumb, or is refused if it's the only one or that would leave too wide a gap. The others keep their values, and later indexes go down by one. Any others that have the focus keep it. If none does, the next lower thumb on the track gets it, or else the next higher |
+| `spread_thumbs()` | For a "Distribute" button. The lowest and the highest thumb stay, the way between them is cut into equal parts on the screen, and the others go to the cuts in their order along the track. On one stop, a higher index counts as higher. Each takes the stop that's nearest on the screen, decided exactly, and a tie goes to the lower stop. So of the track only `spacing` counts, and it needs no length. It's the same whether thumbs block, push or pass. Each keeps its index, and the focus stays as it is. It's refused with `:too_close` or `:too_far` if it would break a gap, which can happen only on uneven stops |
 
 ## A gradient bar
 Keep the colors in a list, by their thumbs' indexes, and insert and delete them as the notices say. The list then always lines up with `values` and `positions()`, and with each commit. `set_values` gives no notices, so when you pass it other values, set the colors too.

@@ -16,6 +16,7 @@ import ./src/motion { Motion, are_thumbs }
 import ./src/picking
 import ./src/problem
 import ./src/rules { check_layout }
+import ./src/spreading { after_spreading }
 import ./src/stops
 import ./src/track { Scale, are_level, fraction_at, fraction_of, fraction_of_value, value_track }
 
@@ -166,6 +167,15 @@ pub fn Slider.remove_thumb(edit self, thumb: Int) -> Notices fails Problem {
   rest.remove(removed)
   check_layout(@rules, rest)
   Notices { ..@finish_edit(rest, picking.focus_without(@values, @focus, removed)), removed }
+}
+
+// Spaces the thumbs evenly on the screen between the lowest and the highest, unless that would
+// break a gap. Each takes the nearest stop, and a tie goes to the lower. The focus stays as it is.
+pub fn Slider.spread_thumbs(edit self) -> Notices fails Problem {
+  if @is_dragging() { fail :dragging }
+  layout = after_spreading(@values, @scale())
+  check_layout(@rules, layout)
+  @finish_edit(layout, @focus)
 }
 
 // Returns the thumb that an edit names, or fails if it can't be edited.

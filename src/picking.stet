@@ -300,7 +300,7 @@ fn thumbs_within(values: [Int], low: Int, high: Int) -> List<Size> {
   in_track_order(values).filter(thumb => low <= values[thumb] <= high)
 }
 
-fn in_track_order(values: [Int]) -> List<Size> {
+pub fn in_track_order(values: [Int]) -> List<Size> {
   claim result.size == values.size and is_in_track_order(values, result)
   claim every thumb in 0..values.size { result.has(thumb) }
 

@@ -152,8 +152,27 @@ pub fn Scale.at_or_beyond(self, fraction: Fraction, direction: Direction) -> Int
   last = @offset(@stops.last)
   offset = if direction is :up { max(rounded, 0) } else { min(rounded, last) }
   if offset < 0 or offset > last { return none }
+  @stop_from(offset, direction)
+}
+
+// Returns the stop that's nearest to a cut, when the way between two stops is cut into equal parts.
+// `low` is at cut 0. A tie goes to the lower stop.
+pub fn Scale.nearest_to_cut(self, low: Int, high: Int, cut: Size, parts: Size) -> Int {
+  proved require @stops.includes(low) and @stops.includes(high) and 0 < cut < parts
+
+  // This is the cut's offset times `parts`, so that it's whole.
+  goal = i128(@offset(low)) * (parts - cut) + i128(@offset(high)) * cut
+  below = @stop_from(Int(goal / parts), :down)
+  above = @stop_from(Int((goal + parts - 1) / parts), :up)
+  if 2 * goal <= i128(@offset(below) + @offset(above)) * parts { below } else { above }
+}
+
+// Returns the nearest stop that's at an offset or beyond it.
+fn Scale.stop_from(self, offset: Int, direction: Direction) -> Int {
+  proved require 0 <= offset <= @place(@stops.last).top
+
   match @track.spacing {
-    :by_value => @stops.at_or_beyond(@stops.first + offset, direction)
+    :by_value => @stops.at_or_beyond(@stops.first + offset, direction) else never
     :even => @stops.value_at(offset)
   }
 }
