@@ -28,6 +28,7 @@ fn expect_same_step(edit slider: Slider, edit model: ModelSlider, step: Step) {
     :type_value(thumb, number) => notices = slider.type_value(thumb, number) catch _ { none }
     :add(number) => notices = slider.add_thumb(number) catch _ { none }
     :remove(thumb) => notices = slider.remove_thumb(thumb) catch _ { none }
+    :spread => notices = slider.spread_thumbs() catch _ { none }
   }
 
   expect notices == model.apply(step)
@@ -159,6 +160,22 @@ test "so do edits and adding presses among those steps" {
   })
 }
 
+test "so do spreads among them all" {
+  var seeded = random.new(8)
+  on_pairs(edit seeded, each(Meeting.all), 300, (edit slider, edit model, edit rng) => {
+    for _ in 0..60 {
+      step: Step = match rng.below(5) {
+        0 => :spread
+        1 => random_edit(model, edit rng)
+        2 if model.gesture is not none => :release(spot_of_some_thumb(model, edit rng))
+        else => random_step(model, edit rng)
+      }
+
+      expect_same_step(edit slider, edit model, step)
+    }
+  })
+}
+
 test "so does a pointer that's mostly where it went down, while the track changes under it" {
   var seeded = random.new(5)
   on_pairs(edit seeded, each(Meeting.all), 300, (edit slider, edit model, edit rng) => {
@@ -180,6 +197,30 @@ test "so does a pointer that's mostly where it went down, while the track change
       expect_same_step(edit slider, edit model, :release(model.screen.spot(model.down)))
     }
   })
+}
+
+// A spread needs no list of layouts, so the model can have more thumbs here.
+test "a spread of many thumbs is the model's, keeps its ends, and changes nothing when repeated" {
+  var rng = random.new(9)
+  meeting = each(Meeting.all)
+  for _ in 0..20_000 {
+    world = World.random(edit rng, meeting)
+    screen = Screen.random(edit rng, world)
+    var start = List.filled_by(1 + rng.below(9), _ => world.stops[rng.below(world.stops.size)])
+    if meeting is not :pass { start.sort() }
+    if not world.allows(start) { continue }
+    var slider = Slider(world.rules(), start, screen.track(), screen.controls())
+    var model = ModelSlider { screen, layouts: [], values: start, committed: start, start }
+    expect_same_step(edit slider, edit model, :spread)
+
+    lowest = start.find(start.min() else never) else never
+    highest = start.find_last_where(value => value == start.max()) else never
+    expect slider.values[lowest] == start[lowest] and slider.values[highest] == start[highest]
+
+    spread = copy slider.values
+    expect_same_step(edit slider, edit model, :spread)
+    expect slider.values == spread
+  }
 }
 
 // The model can't list these layouts. A search that tried each stop in turn would never finish.
@@ -269,6 +310,7 @@ type Action =
   | type_value(i8, Int)
   | add(Int)
   | remove(i8)
+  | spread
 
 test "no order of events, and no size of track or place of pointer, breaks the rules" (
   seed: u8,
@@ -291,6 +333,7 @@ test "no order of events, and no size of track or place of pointer, breaks the r
       :type_value(thumb, number) => _ = slider.type_value(thumb % 5, number) catch _ {}
       :add(number) => _ = slider.add_thumb(number) catch _ {}
       :remove(thumb) => _ = slider.remove_thumb(thumb % 5) catch _ {}
+      :spread => _ = slider.spread_thumbs() catch _ {}
     }
 
     expect world.allows(slider.values)

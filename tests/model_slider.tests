@@ -21,6 +21,7 @@ pub type Step =
   | type_value(Int, Int)
   | add(Int)
   | remove(Int)
+  | spread
 
 pub data ModelSlider {
   screen: Screen,
@@ -96,6 +97,10 @@ pub fn ModelSlider.apply(edit self, step: Step) -> Notices? {
       @remove(thumb)
       removed = thumb
     }
+    :spread => {
+      if @gesture is not none or not @screen.world.allows(@spread_values()) { return none }
+      @values = @spread_values()
+    }
   }
 
   if @gesture is none { (@committed, @start) = (@values, @values) }
@@ -155,6 +160,20 @@ fn ModelSlider.remove(edit self, thumb: Size) {
   @focus = @focus.filter_map(i => survivors.find(i))
   @values = survivors.map(i => @values[i])
   @list_layouts()
+}
+
+fn ModelSlider.spread_values(self) -> List<Int> {
+  (thumbs, parts) = (@thumbs(), @values.size - 1)
+  (low, high) = (@screen.offset(@values[thumbs[0]]), @screen.offset(@values[thumbs[parts]]))
+  var values = copy @values
+  for cut, thumb in thumbs {
+    if cut == 0 or cut == parts { continue }
+    values[thumb] = @screen.world.stops.sorted_by(
+      stop => (((@screen.offset(stop) - low) * parts - (high - low) * cut).abs(), stop)
+    )[0]
+  }
+
+  values
 }
 
 fn ModelSlider.list_layouts(edit self) {
