@@ -285,7 +285,7 @@ test "so are edits and adding presses among them" (seed: u32, meeting: Meeting) 
   for _ in 0..300 {
     (point, number) = (at(rng.below(100)), rng.below(100 * unit))
     (thumb, other) = (rng.below(slider.values.size), rng.below(slider.values.size))
-    match rng.below(10) {
+    match rng.below(11) {
       0 => _ = slider.handle(:adding_press(point))
       1 => _ = slider.handle(:grab(point))
       2 => _ = slider.handle(:release(point))
@@ -294,6 +294,7 @@ test "so are edits and adding presses among them" (seed: u32, meeting: Meeting) 
       5 => slider.focus_span(thumb, other)
       6 => _ = slider.type_value(thumb, number) catch :dragging {}
       7 => _ = slider.add_thumb(number) catch _ {}
+      8 => _ = slider.spread_thumbs() catch :dragging {}
       else => _ = slider.remove_thumb(thumb) catch _ {}
     }
 

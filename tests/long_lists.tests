@@ -58,3 +58,17 @@ test "every edit is quick on a million listed stops" {
     expect slider.values == [stop]
   }
 }
+
+test "so is a spread" {
+  var rng = random.new(10)
+  stops = Stops.listed(List.filled_by(stop_count, i => i * i))
+  var slider = Slider(Rules { stops, meeting: each(Meeting.all) }, [0], Track { length: 1000.0 })
+  for _ in 0..5000 {
+    slider.track.spacing = Spacing.all[rng.below(Spacing.all.size)]
+    values = List.filled_by(5, _ => any_stop(edit rng)).sorted()
+    slider.set_values(values)
+    _ = slider.spread_thumbs()
+    expect slider.values.all(is_stop)
+    expect slider.values[0] == values[0] and slider.values[4] == values[4]
+  }
+}

@@ -1,7 +1,7 @@
 // The rules for a boundary, on sliders of every size, where the model can't list the layouts. Each
 // is tried on the boundary and half a pixel beyond it. All lengths here are in half pixels.
 
-import multislider { Controls, Orientation, Point, Rules, Slider, Spacing, Stops, Track }
+import multislider { Controls, Meeting, Orientation, Point, Rules, Slider, Spacing, Stops, Track }
 import random
 
 import ./helpers { pixels }
@@ -150,4 +150,26 @@ test "a thumb goes to the nearest stop, and a tie to the shorter move, even afte
       }
     }
   })
+}
+
+test "a spread takes the nearest stops, and a tie goes to the lower" {
+  on_rulers((ruler, high, _, edit rng) => {
+    (low, parts) = (rng.below(high), 2 + rng.below(7))
+    var slider = ruler.slider(List.filled(parts, low) + [high])
+    _ = slider.spread_thumbs()
+    for cut, value in slider.values {
+      way = i128(high - low) * ruler.steps_per_cell
+      steps = (way * cut).div_round(parts, :half_down) else never
+      expect value == ruler.value(low) + steps * ruler.step
+    }
+  })
+}
+
+// A cut's number times the track's count of stops is far beyond an Int here.
+test "a spread of many thumbs over the widest track is exact" {
+  parts = 1 << 16
+  rules = Rules { stops: Stops.stepped(lowest, -lowest), meeting: each(Meeting.all) }
+  track = Track { length: 1.0, spacing: each(Spacing.all) }
+  var slider = Slider(rules, List.filled(parts, lowest) + [-lowest], track)
+  expect slider.spread_thumbs().commit == List.filled_by(parts + 1, cut => lowest + (cut << 38))
 }

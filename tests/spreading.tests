@@ -87,3 +87,17 @@ test "passing thumbs that land on one stop stay there, though their order then g
   expect slider.focus == [2, 1]
   expect slider.spread_thumbs() == Notices {}
 }
+
+test "on even steps a spread keeps any gaps that the thumbs kept" (
+  steps: List<u8>,
+  step: u8,
+  spacing: Spacing,
+) {
+  gaps = steps.map(count => Size(count) * (Size(step) + 1))
+  var values: List<Int> = [-7]
+  for gap in gaps { values.push(values[values.size - 1] + gap) }
+  stops = Stops.stepped(-7, values[values.size - 1], Int(step) + 1)
+  rules = Rules { stops, min_gap: gaps.min() else 0, max_gap: gaps.max() }
+  var slider = Slider(rules, values, Track { length: 100.0, spacing })
+  _ = slider.spread_thumbs()
+}
