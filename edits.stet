@@ -133,6 +133,33 @@ pub fn remove_at(edit slider: Slider, thumb: Int) -> Notices {
   slider.remove_thumb(thumb)
 }
 
+// A spread gives the even layout and leaves the focus alone. It's refused only during a drag, or if
+// that layout would break a gap.
+pub fn spread_evenly(edit slider: Slider) -> Notices {
+  spec values = old slider.values
+  spec scale = (old slider).scale()
+
+  claim if (old slider).is_dragging() { fails }
+  claim if fails and not (old slider).is_dragging() {
+    any layout: List<Int> {
+      spreading.is_even(values, scale, layout)
+        and slider.rules.are_stops(layout)
+        and not slider.rules.allows(layout)
+    }
+  }
+
+  claim if fails { identical(slider, old slider) }
+  claim if succeeds {
+    finishes_edit(old slider, result, slider)
+      and result.added is none
+      and result.removed is none
+      and slider.focus == old slider.focus
+      and spreading.is_even(values, scale, slider.values)
+  }
+
+  slider.spread_thumbs()
+}
+
 spec fn is_editable(slider: Slider, thumb: Int) -> Bool {
   not slider.is_dragging() and 0 <= thumb < slider.values.size
 }
@@ -163,7 +190,7 @@ pub fn cancel_takes_back_addition(edit slider: Slider, point: Point, detour: [Ev
   canceled.removed == pressed.added and pressed.commit is none and canceled.commit is none
 }
 
-pub type Change = event(Event) | type_value(Int, Int) | add(Int) | remove(Int)
+pub type Change = event(Event) | type_value(Int, Int) | add(Int) | remove(Int) | spread
 
 // Colors that are inserted and deleted as the notices say stay with their thumbs. So that a mix-up
 // would show, each color here is the value at which its thumb was added or last committed.
@@ -199,6 +226,7 @@ fn make_change(edit slider: Slider, change: Change) -> Notices {
     :type_value(thumb, number) => type_for(edit slider, thumb, number) catch _ { Notices {} }
     :add(number) => add_near_number(edit slider, number) catch _ { Notices {} }
     :remove(thumb) => remove_at(edit slider, thumb) catch _ { Notices {} }
+    :spread => spread_evenly(edit slider) catch _ { Notices {} }
   }
 }
 

@@ -13,6 +13,7 @@ import ./src/fraction { Fraction, Ratio }
 import ./src/keyboard { direction_of, obeys_key }
 import ./src/motion { is_between }
 import ./src/picking { is_on_thumb }
+import ./src/spreading
 import ./src/track {
   Scale, fraction_at, fraction_of, level_points_agree, place_of_value, value_track,
 }

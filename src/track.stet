@@ -159,6 +159,7 @@ pub fn Scale.at_or_beyond(self, fraction: Fraction, direction: Direction) -> Int
 // `low` is at cut 0. A tie goes to the lower stop.
 pub fn Scale.nearest_to_cut(self, low: Int, high: Int, cut: Size, parts: Size) -> Int {
   proved require @stops.includes(low) and @stops.includes(high) and 0 < cut < parts
+  claim @is_nearest_to_cut(result, low, high, cut, parts)
 
   // This is the cut's offset times `parts`, so that it's whole.
   goal = i128(@offset(low)) * (parts - cut) + i128(@offset(high)) * cut
@@ -167,9 +168,35 @@ pub fn Scale.nearest_to_cut(self, low: Int, high: Int, cut: Size, parts: Size) -
   if 2 * goal <= i128(@offset(below) + @offset(above)) * parts { below } else { above }
 }
 
+// No stop is nearer to the cut on the screen, or as near and lower.
+pub spec fn Scale.is_nearest_to_cut(
+  self,
+  stop: Int,
+  low: Int,
+  high: Int,
+  cut: Int,
+  parts: Int,
+) -> Bool {
+  opaque
+  goal = @place(low).top * parts + (@place(high).top - @place(low).top) * cut
+  @stops.includes(stop) and every other: Int {
+    if @stops.includes(other) {
+      (ours, theirs) =
+        ((@place(stop).top * parts - goal).abs(), (@place(other).top * parts - goal).abs())
+      ours < theirs or (ours == theirs and stop <= other)
+    }
+  }
+}
+
 // Returns the nearest stop that's at an offset or beyond it.
 fn Scale.stop_from(self, offset: Int, direction: Direction) -> Int {
   proved require 0 <= offset <= @place(@stops.last).top
+  claim @stops.includes(result)
+  claim every other: Int {
+    if @stops.includes(other) {
+      (direction.lead(offset, @place(other).top) >= 0) == (direction.lead(result, other) >= 0)
+    }
+  }
 
   match @track.spacing {
     :by_value => @stops.at_or_beyond(@stops.first + offset, direction) else never
