@@ -160,6 +160,41 @@ pub fn spread_evenly(edit slider: Slider) -> Notices {
   slider.spread_thumbs()
 }
 
+// Spreading never moves the lowest or the highest thumb, and takes no thumb beyond another.
+pub fn spread_keeps_ends(edit slider: Slider, thumb: Size, other: Size) {
+  require thumb < slider.values.size, other < slider.values.size
+  spec values = old slider.values
+
+  claim slider.values.size == values.size
+  claim if spreading.is_outermost(values, thumb) { slider.values[thumb] == values[thumb] }
+  claim if is_below(values, thumb, other) { slider.values[thumb] <= slider.values[other] }
+
+  spec scale = slider.scale()
+  _ = spread_evenly(edit slider) catch _ { return }
+  proof spreading.even_keeps_order(values, scale, slider.values)
+  proof if spreading.is_outermost(values, thumb) {
+    spreading.even_keeps_end(values, scale, slider.values, thumb)
+  }
+}
+
+// After a spread, another succeeds, gives no notice and changes nothing.
+pub fn second_spread_changes_nothing(edit slider: Slider) -> Bool {
+  claim result
+
+  spec before = slider
+  _ = spread_evenly(edit slider) catch _ { return true }
+  first = copy slider
+  proof spreading.even_stays_even(before.values, before.scale(), first.values)
+  prove every layout: List<Int> {
+    if spreading.is_even(first.values, first.scale(), layout) { layout == first.values }
+  } by {
+    spreading.one_layout_is_even(first.values, first.scale(), layout, first.values)
+  }
+
+  notices = spread_evenly(edit slider) catch _ { return false }
+  notices == Notices {} and slider.values == first.values and slider.focus == first.focus
+}
+
 spec fn is_editable(slider: Slider, thumb: Int) -> Bool {
   not slider.is_dragging() and 0 <= thumb < slider.values.size
 }

@@ -50,3 +50,9 @@ pub spec fn count_below(values: [Int], thumb: Int) -> Int {
   opaque
   range_list(0, values.size).count(other => is_below(values, other, thumb))
 }
+
+// The thumb is the lowest or the highest.
+pub spec fn is_outermost(values: [Int], thumb: Int) -> Bool {
+  (every other in 0..values.size { not is_below(values, other, thumb) })
+    or every other in 0..values.size { not is_below(values, thumb, other) }
+}

@@ -113,3 +113,87 @@ pub proof fn one_layout_is_even(values: [Int], scale: Scale, one: [Int], other: 
     cuts_keep_order(scale, low, high, parts, other[thumb], cut, one[thumb], cut)
   }
 }
+
+// Each thumb is between the old ends, and none has gone beyond one that was above it.
+pub proof fn even_keeps_order(values: [Int], scale: Scale, layout: [Int]) {
+  require scale.has_stops(values), is_even(values, scale, layout)
+  claim every value in layout { (values.min() else 0) <= value <= (values.max() else 0) }
+  claim every a in 0..values.size {
+    every b in 0..values.size {
+      if is_below(values, a, b) { layout[a] <= layout[b] }
+    }
+  }
+
+  (low, high, parts) = (values.min() else 0, values.max() else 0, max(values.size - 1, 1))
+  ends_are_cuts(scale, low, high, parts)
+  prove every thumb in 0..values.size { low <= layout[thumb] <= high } by {
+    counts_rise(values, thumb, thumb)
+    cuts_keep_order(scale, low, high, parts, low, 0, layout[thumb], count_below(values, thumb))
+    cuts_keep_order(scale, low, high, parts, layout[thumb], count_below(values, thumb), high, parts)
+  }
+
+  prove every a in 0..values.size {
+    every b in 0..values.size {
+      if is_below(values, a, b) { layout[a] <= layout[b] }
+    }
+  } by {
+    counts_rise(values, a, b)
+    (cut_a, cut_b) = (count_below(values, a), count_below(values, b))
+    cuts_keep_order(scale, low, high, parts, layout[a], cut_a, layout[b], cut_b)
+  }
+}
+
+pub proof fn even_keeps_end(values: [Int], scale: Scale, layout: [Int], thumb: Int) {
+  require scale.has_stops(values), is_even(values, scale, layout), 0 <= thumb < values.size
+  require is_outermost(values, thumb)
+  claim layout[thumb] == values[thumb]
+
+  (low, high, parts) = (values.min() else 0, values.max() else 0, max(values.size - 1, 1))
+  cut = count_below(values, thumb)
+  count_with_own(values, thumb)
+  prove (cut == 0 and values[thumb] == low) or (cut == parts and values[thumb] == high)
+  ends_are_cuts(scale, low, high, parts)
+  cuts_keep_order(scale, low, high, parts, layout[thumb], cut, values[thumb], cut)
+  cuts_keep_order(scale, low, high, parts, values[thumb], cut, layout[thumb], cut)
+}
+
+// Thumbs that land on one stop may swap their places in the order, but each place keeps its value.
+proof fn place_keeps_value(values: [Int], scale: Scale, layout: [Int], was: Int, now: Int) {
+  require scale.has_stops(values), is_even(values, scale, layout)
+  require 0 <= was < values.size, 0 <= now < values.size
+  require count_below(values, was) == count_below(layout, now)
+  claim layout[was] == layout[now]
+
+  thumbs = range_list(0, values.size)
+  even_keeps_order(values, scale, layout)
+  count_with_own(values, was)
+  count_with_own(layout, now)
+  if layout[was] < layout[now] {
+    prove thumbs.count(other => other == was or is_below(values, other, was))
+      <= thumbs.count(other => is_below(layout, other, now))
+  } else if layout[was] > layout[now] {
+    prove thumbs.count(other => other == now or is_below(layout, other, now))
+      <= thumbs.count(other => is_below(values, other, was))
+  }
+}
+
+pub proof fn even_stays_even(values: [Int], scale: Scale, layout: [Int]) {
+  require values.size <= Size.max_items(), scale.has_stops(values), is_even(values, scale, layout)
+  claim is_even(layout, scale, layout)
+
+  (low, high, parts) = (values.min() else 0, values.max() else 0, max(values.size - 1, 1))
+  order = in_track_order(values)
+  even_keeps_order(values, scale, layout)
+  prove is_outermost(values, order[0]) and is_outermost(values, order[order.size - 1])
+  even_keeps_end(values, scale, layout, order[0])
+  even_keeps_end(values, scale, layout, order[order.size - 1])
+  prove layout.min() == values.min() and layout.max() == values.max()
+  prove every thumb in 0..values.size {
+    scale.is_nearest_to_cut(layout[thumb], low, high, count_below(layout, thumb), parts)
+  } by {
+    at = count_below(layout, thumb)
+    counts_rise(layout, thumb, thumb)
+    count_is_place(values, order, at)
+    place_keeps_value(values, scale, layout, order[at], thumb)
+  }
+}
