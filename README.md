@@ -128,6 +128,7 @@ These hold for any stops, gaps and number of thumbs, whether thumbs block, push 
 - **Typing** takes the thumb to the allowed place that's nearest in value, and a tie goes to the shorter move. So a thumb that's typed to a stop where it fits goes there, and no other moves. It gets the focus alone.
 - **Adding** uses the nearest stop that keeps the gaps and has no thumb between it and the number, and a tie goes to the lower. The new thumb gets the index that's described above, and the focus alone. No other thumb moves.
 - **Removing** moves no other thumb. The others keep the focus, or else it goes to the next lower thumb, or the next higher.
+- **Spreading** takes each thumb to the stop that's nearest on the screen to its cut, and a tie goes to the lower. The lowest and the highest thumb never move, no thumb goes beyond another, and the focus stays. Another spread straight afterwards succeeds, changes nothing and gives no notice.
 - **Refusals.** An edit is refused in just the cases that are listed above, and then changes nothing.
 - **The focus.** `focus_thumb` and `focus_span` give it to just the thumbs that you asked for, and change nothing else.
 - **Pushing.** A thumb is pushed or pulled only if it has to be, and no farther. Unless thumbs push, only those that are held or typed leave the values that they started with.
@@ -145,6 +146,7 @@ These hold for any stops, gaps and number of thumbs, whether thumbs block, push 
 - Which thumbs have the focus after `set_values`, or a cancel that removes no thumb. It's proved only that they exist.
 - That a grabbed span follows the pointer by its lowest thumb. It's proved to follow by the first in `focus`.
 - Which `Problem` a refusal names.
+- That a spread never breaks a gap on even steps, and so is refused there only during a drag.
 
 Small sliders are compared with a model that lists every layout, through any mix of drags, grabs, adding presses, edits, keys, cancels, resizes, new values and changes of focus. Boundaries are also tried on tracks of up to 2^50 pixels, with values of any size.
 

@@ -31,6 +31,7 @@ fn main() {
   slider.set_values([10])
   _ = slider.add_thumb(90)
   _ = slider.type_value(0, 20)
+  _ = slider.spread_thumbs()
   _ = slider.remove_thumb(1)
   _ = slider.positions()
 }
