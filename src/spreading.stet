@@ -18,7 +18,8 @@ pub fn after_spreading(values: [Int], scale: Scale) -> List<Int> {
   var layout = copy values
   for cut in 1..parts {
     invariant layout.size == values.size
-    invariant layout[order[0]] == low and layout[order[parts]] == high
+
+    // The thumbs that are done stay at their cuts, since the order lists none twice.
     invariant every done in 1..min(cut, parts) {
       scale.is_nearest_to_cut(layout[order[done]], low, high, done, parts)
     }

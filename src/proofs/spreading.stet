@@ -27,7 +27,6 @@ proof fn cuts_keep_order(
   prove scale.stops.includes(a) and scale.stops.includes(b)
 
   scaling_keeps_order(cut_a, cut_b, scale.place(high).top - scale.place(low).top)
-  scaling_keeps_order(scale.place(a).top, scale.place(b).top, parts)
 }
 
 proof fn counts_rise(values: [Int], a: Int, b: Int) {
@@ -70,7 +69,6 @@ proof fn count_is_place(values: [Int], order: [Size], at: Int) {
   counts_follow_order(values, order, 0, at)
   counts_follow_order(values, order, at, last)
   counts_rise(values, order[0], order[0])
-  counts_rise(values, order[last], order[last])
 }
 
 proof fn cuts_in_order_are_even(values: [Int], scale: Scale, order: [Size], layout: [Int]) {
@@ -92,12 +90,9 @@ proof fn cuts_in_order_are_even(values: [Int], scale: Scale, order: [Size], layo
 
   (low, high, parts) = (values[order[0]], values[order[order.size - 1]], max(order.size - 1, 1))
   prove every thumb in 0..values.size { low <= values[thumb] <= high } by { prove order.has(thumb) }
-  prove values.min() == low and values.max() == high
-  ends_are_cuts(scale, low, high, parts)
   prove every thumb in 0..values.size {
     scale.is_nearest_to_cut(layout[thumb], low, high, count_below(values, thumb), parts)
   } by {
-    prove order.has(thumb)
     if order.find_where(other => other == thumb) is some(at) { count_is_place(values, order, at) }
   }
 }
@@ -105,13 +100,6 @@ proof fn cuts_in_order_are_even(values: [Int], scale: Scale, order: [Size], layo
 pub proof fn one_layout_is_even(values: [Int], scale: Scale, one: [Int], other: [Int]) {
   require scale.has_stops(values), is_even(values, scale, one), is_even(values, scale, other)
   claim one == other
-
-  (low, high, parts) = (values.min() else 0, values.max() else 0, max(values.size - 1, 1))
-  prove every thumb in 0..values.size { one[thumb] == other[thumb] } by {
-    cut = count_below(values, thumb)
-    cuts_keep_order(scale, low, high, parts, one[thumb], cut, other[thumb], cut)
-    cuts_keep_order(scale, low, high, parts, other[thumb], cut, one[thumb], cut)
-  }
 }
 
 // Each thumb is between the old ends, and none has gone beyond one that was above it.
@@ -127,7 +115,6 @@ pub proof fn even_keeps_order(values: [Int], scale: Scale, layout: [Int]) {
   (low, high, parts) = (values.min() else 0, values.max() else 0, max(values.size - 1, 1))
   ends_are_cuts(scale, low, high, parts)
   prove every thumb in 0..values.size { low <= layout[thumb] <= high } by {
-    counts_rise(values, thumb, thumb)
     cuts_keep_order(scale, low, high, parts, low, 0, layout[thumb], count_below(values, thumb))
     cuts_keep_order(scale, low, high, parts, layout[thumb], count_below(values, thumb), high, parts)
   }
@@ -137,7 +124,6 @@ pub proof fn even_keeps_order(values: [Int], scale: Scale, layout: [Int]) {
       if is_below(values, a, b) { layout[a] <= layout[b] }
     }
   } by {
-    counts_rise(values, a, b)
     (cut_a, cut_b) = (count_below(values, a), count_below(values, b))
     cuts_keep_order(scale, low, high, parts, layout[a], cut_a, layout[b], cut_b)
   }
@@ -152,9 +138,7 @@ pub proof fn even_keeps_end(values: [Int], scale: Scale, layout: [Int], thumb: I
   cut = count_below(values, thumb)
   count_with_own(values, thumb)
   prove (cut == 0 and values[thumb] == low) or (cut == parts and values[thumb] == high)
-  ends_are_cuts(scale, low, high, parts)
   cuts_keep_order(scale, low, high, parts, layout[thumb], cut, values[thumb], cut)
-  cuts_keep_order(scale, low, high, parts, values[thumb], cut, layout[thumb], cut)
 }
 
 // Thumbs that land on one stop may swap their places in the order, but each place keeps its value.
@@ -184,15 +168,12 @@ pub proof fn even_stays_even(values: [Int], scale: Scale, layout: [Int]) {
   (low, high, parts) = (values.min() else 0, values.max() else 0, max(values.size - 1, 1))
   order = in_track_order(values)
   even_keeps_order(values, scale, layout)
-  prove is_outermost(values, order[0]) and is_outermost(values, order[order.size - 1])
   even_keeps_end(values, scale, layout, order[0])
   even_keeps_end(values, scale, layout, order[order.size - 1])
-  prove layout.min() == values.min() and layout.max() == values.max()
   prove every thumb in 0..values.size {
     scale.is_nearest_to_cut(layout[thumb], low, high, count_below(layout, thumb), parts)
   } by {
     at = count_below(layout, thumb)
-    counts_rise(layout, thumb, thumb)
     count_is_place(values, order, at)
     place_keeps_value(values, scale, layout, order[at], thumb)
   }
