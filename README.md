@@ -131,7 +131,7 @@ These hold for any stops, gaps and number of thumbs, whether thumbs block, push 
 - **Spreading** takes each thumb to the stop that's nearest on the screen to its cut, and a tie goes to the lower. The lowest and the highest thumb never move, no thumb goes beyond another, and the focus stays. Another spread straight afterwards succeeds, changes nothing and gives no notice.
 - **Refusals.** An edit is refused in just the cases that are listed above, and then changes nothing.
 - **The focus.** `focus_thumb` and `focus_span` give it to just the thumbs that you asked for, and change nothing else.
-- **Pushing.** A thumb is pushed or pulled only if it has to be, and no farther. Unless thumbs push, only those that are held or typed leave the values that they started with.
+- **Pushing.** A thumb is pushed or pulled only if it has to be, and no farther. Unless thumbs push, only those that are held, typed or spread leave the values that they started with.
 - **A retreat,** by a move or by the release, after a press, an adding press or a grab. Coming back to where the drag began puts every thumb back where the press or the grab left it. So does coming back to any later point, once the drag holds its thumbs. Coming part of the way back leaves each thumb between its old value and where the drag had taken it. These three suppose that the track hasn't changed meanwhile. The last two also leave out a point where the pointer has rested since it went down, if the track has changed under it.
 - **Notices.** An event or an edit gives a preview exactly when the values change, and a commit exactly when the committed values do. Nothing is committed during a drag, and canceling restores the committed values.
 - **Colors.** An index comes exactly when a thumb is added or removed, and it's that thumb's. So through any events and edits, a list in which you insert and delete as the notices say lines up with the thumbs.
