@@ -1,0 +1,27 @@
+# Reviews
+
+## 2027-01-07, at 537610f
+I read the code and its claims, and called the package from a separate program:
+- About 1.9 million random events, edits and changes of focus, on up to 2^53 even steps, with all kinds of gaps and meetings. None panicked or took over half a millisecond, no spread was refused outside a drag, and the added and removed indexes always accounted for the number of thumbs.
+- The largest and smallest Ints and floats, every key and a press beside a stack in each orientation, stacks of a thousand thumbs, and a million listed stops. The times fit README.md.
+- A focused span through spreads, removals, new values and cancels, which is where the bugs are.
+
+### Bugs
+Both are small, and need passing thumbs. Neither breaks a stop or a gap. The track runs left to right from 0 for 1000 pixels, and all else has its default.
+
+**1. After spreads, a grabbed span can follow the pointer by its highest thumb, and commit the wrong values.**
+- Input: stops 0, 10, 25, 50, 100, 250, 500 and 1000, with passing thumbs [1000, 50, 25, 10, 0]. Call `focus_span(1, 2)`, `spread_thumbs()`, `remove_thumb(3)` and `spread_thumbs()`. The values are now [1000, 250, 500, 0], and thumbs 1 and 2 have the focus. Grab at 400, and release at 150.
+- Right answer: a commit of [1000, 0, 10, 0]. NOTES.md says "A span follows by its lowest thumb", and 250 pixels down from 250 is 0. The same drag gives that if it begins with a press on the span (with `drags_spans`), or if `focus_span(1, 2)` is called again first.
+- What it did: a commit of [1000, 100, 250, 0]. With the release at 300, nothing moved, where [1000, 100, 250, 0] is right.
+
+**2. A span that gets the focus during a drag doesn't always take in the thumbs that a cancel puts inside it.**
+- Input: stops 0 to 100, with passing thumbs [10, 30, 50]. Call `focus_span(0, 1)` and press Page Up three times, for [40, 60, 50]. Grab at 500 and move to 200, for [10, 30, 50]. Call `focus_span(0, 1)`, and cancel.
+- Right answer: [40, 60, 50], with the focus on all three. NOTES.md says "If it got the focus during a drag, it also takes in those that a cancel puts there."
+- What it did: only thumbs 0 and 1 have the focus. That does little harm, so the owner may prefer to change the note.
+
+### For the owner to decide
+I saw each of these. README.md or NOTES.md allows them, but they could hurt a user.
+1. **Should a spread keep the order of passing thumbs that it puts on one stop?** In bug 1, the first spread gives [1000, 500, 500, 250, 0]. Thumb 2 was below thumb 1, and now counts as above it, so "Distribute" has swapped two of a gradient's colors. It can also cost a span a thumb. With `focus_span(3, 1)` before that spread, and `set_values([1000, 500, 500, 250, 10])` after it, thumb 2 loses the focus, though only thumb 4 was changed. Left then leaves it behind.
+2. **Should a preview that's passed back late end the drag?** With thumbs [20, 80], press at 200, move to 300 and 400, pass back the earlier preview [30, 80], and release at 500. The committed values are [30, 80], and no commit ever comes, so a page that saves on commits shows what it hasn't saved. The ticket chose this for all values but those that are showing, but a page whose state lags by one event would meet it in most drags.
+3. **Should a negative length panic?** A track that's worked out as a box's width less its padding is negative when the box collapses, and assigning it ends the program. A length of 0 is safe.
+4. **Should a spread that would break a gap be refused?** It's refused as the open question in NOTES.md describes, so on uneven stops the button may do nothing.
