@@ -113,28 +113,28 @@ fn main() {
 With ten thumbs an event or an edit takes microseconds, however many even steps there are. On listed stops, it can take time in proportion to the stops where the gaps don't fit. Dragging a stack in a direction in which it can't move takes milliseconds with a hundred thumbs, and can take over a second with a thousand. A press on a stack that can't move either way takes about twice that.
 
 ## What's proved
-These hold for any stops, gaps and number of thumbs, whether thumbs block, push or pass. The claims are on `Slider`, and in events.stet, edits.stet and proved.stet.
+These hold for any stops, gaps and number of thumbs, whether thumbs block, push or pass. The rules for the pointer suppose that the track has a length, and on one that has none it's proved to move nothing. The claims are on `Slider`, and in events.stet, edits.stet and proved.stet.
 
 - **The rules.** After any events and edits, every thumb is on a declared stop and every gap is respected. Thumbs change order only if they pass.
 - **Declaring.** Stops, a new slider and new values are refused exactly when they break a rule, and are never adjusted.
 - **Passing back** the values that are showing succeeds, and leaves the whole slider as it was, with any drag.
 - **A press** takes the thumb or the stack within the radius, or else the span around it if spans can be dragged, or else a nearest thumb. A grab takes what has the focus.
-- **An adding press** on a thumb or a stack, or on a track with no length, is an ordinary press. Elsewhere it adds and holds a thumb as adding does, but nearest on the screen, or changes nothing if there's no room. Wherever that thumb is then dragged, a cancel removes the index that was added, puts the others back, and moves the focus as removing does.
-- **A click** on a thumb or a stack, or by a grab, changes no value and gives no notice, whatever happens to the track before the release. Any other click commits just what its press did. No move or release changes a value, or picks from a stack, until the pointer has left the place where it went down.
+- **An adding press** on a thumb or a stack is an ordinary press. Elsewhere it adds a thumb and holds it, or changes nothing if there's no room. It chooses the stop as `add_thumb` does, but by distance on the screen. Wherever that thumb is then dragged, a cancel removes it, puts the others back, and moves the focus as `remove_thumb` does.
+- **A click** on a thumb, a stack or a handle of your own changes no value and gives no notice, whatever happens to the track before the release. Any other click commits just what its press did.
 - **A press on a stack** gives the focus to the highest of its thumbs that can move, unless one that can move has it alone. If any thumb under a click can move, Left or Right then moves a thumb, so long as you don't change the focus or the values meanwhile.
-- **A drag,** once the pointer has left that place, takes what it holds to the nearest place that the rules allow, and a tie goes to the shorter move. So a thumb that's dragged to a stop where it fits goes there, and no other moves.
-- **A stack** stays still until the drag is longer than the threshold, in a direction in which one of its thumbs can move. The foremost such thumb is then held for the rest of the drag.
+- **A drag** changes no value, and picks nothing from a stack, until the pointer has left the place where it went down. It then takes what it holds to the allowed place that's nearest on the screen to where it's dragged, and a tie goes to the shorter move. So a thumb that's dragged to a stop where it fits goes there, and no other moves. A pressed span is measured by its lowest thumb, and a grabbed one by the first in `focus`.
+- **A stack** stays still until the drag is longer than the threshold, in a direction in which one of its thumbs can move. Of those that can, the one that's farthest in that direction is then held for the rest of the drag.
 - **A key** moves what has the focus as far as it can go within the key's step, or else to the next place that's allowed. During a drag, keys and further presses change nothing.
 - **Typing** takes the thumb to the allowed place that's nearest in value, and a tie goes to the shorter move. So a thumb that's typed to a stop where it fits goes there, and no other moves. It gets the focus alone.
-- **Adding** uses the nearest stop that keeps the gaps and has no thumb between it and the number, and a tie goes to the lower. The new thumb gets the index that's described above, and the focus alone. No other thumb moves.
+- **Adding** uses the nearest stop that keeps the gaps and has no thumb between it and the number, and a tie goes to the lower. The new thumb gets the index that's described under Edits, and the focus alone. No other thumb moves.
 - **Removing** moves no other thumb. The others keep the focus, or else it goes to the next lower thumb, or the next higher.
-- **Spreading** takes each thumb to the stop that's nearest on the screen to its cut, and a tie goes to the lower. The lowest and the highest thumb never move, no thumb goes beyond another, and the focus stays. Another spread straight afterwards succeeds, changes nothing and gives no notice.
-- **Refusals.** An edit is refused in just the cases that are listed above, and then changes nothing.
+- **Spreading** takes each thumb to the stop that's nearest on the screen to its cut, and a tie goes to the lower. The lowest and the highest thumb never move, and the focus stays. No thumb goes beyond another, but two may land on one stop. They then go by their indexes, so passing thumbs can swap their order. Another spread straight afterwards succeeds, changes nothing and gives no notice.
+- **Refusals.** An edit is refused in just the cases that are listed under Edits, and then changes nothing.
 - **The focus.** `focus_thumb` and `focus_span` give it to just the thumbs that you asked for, and change nothing else.
-- **Pushing.** A thumb is pushed or pulled only if it has to be, and no farther. Unless thumbs push, only those that are held, typed or spread leave the values that they started with.
-- **A retreat,** by a move or by the release, after a press, an adding press or a grab. Coming back to where the drag began puts every thumb back where the press or the grab left it. So does coming back to any later point, once the drag holds its thumbs. Coming part of the way back leaves each thumb between its old value and where the drag had taken it. These three suppose that the track hasn't changed meanwhile. The last two also leave out a point where the pointer has rested since it went down, if the track has changed under it.
+- **Pushing.** A thumb is pushed or pulled only if it has to be, and no farther. Unless thumbs push, a drag, a key or typing moves only the thumbs that it's meant for.
+- **A retreat.** Coming back to where a drag began puts every thumb back where the press or the grab left it. Coming back to a later point puts them where they were at that point, unless the drag had yet to pick from a stack there. Coming part of the way back leaves each thumb between its old value and where the drag had taken it. The pointer may come back by a move or by its release. All this supposes that the track hasn't changed since the pointer went down.
 - **Notices.** An event or an edit gives a preview exactly when the values change, and a commit exactly when the committed values do. Nothing is committed during a drag, and canceling restores the committed values.
-- **Colors.** An index comes exactly when a thumb is added or removed, and it's that thumb's. So through any events and edits, a list in which you insert and delete as the notices say lines up with the thumbs.
+- **Colors.** An index comes exactly when a thumb is added or removed, and it's that thumb's. So through any events and edits, a list in which you insert and delete as the notices say lines up with the thumbs. `set_values` is neither an event nor an edit, and gives no notices.
 - **Every call ends, and without a panic,** apart from the checks at run time below and running out of memory. That doesn't say how soon it ends.
 
 **Where the proofs stop.** They begin once the pointer, the radius and the threshold are exact fractions of the track, and once a key is a direction. They take the standard library and `big` on trust.
@@ -144,7 +144,7 @@ These hold for any stops, gaps and number of thumbs, whether thumbs block, push 
 - Positions for drawing, and the time that an event takes.
 - Which thumb of a stack a press beside it brings.
 - Which thumbs have the focus after `set_values`, or a cancel that removes no thumb. It's proved only that they exist.
-- That a grabbed span follows the pointer by its lowest thumb. It's proved to follow by the first in `focus`.
+- That the first thumb in `focus` is the lowest, so that a grabbed span follows the pointer as a pressed one does. This is known to fail after a spread has swapped two passing thumbs (see REVIEWS.md). Calling `focus_span` again puts it right.
 - Which `Problem` a refusal names.
 - That a spread never breaks a gap on even steps, and so is refused there only during a drag.
 
