@@ -113,7 +113,7 @@ fn main() {
 With ten thumbs an event or an edit takes microseconds, however many even steps there are. On listed stops, it can take time in proportion to the stops where the gaps don't fit. Dragging a stack in a direction in which it can't move takes milliseconds with a hundred thumbs, and can take over a second with a thousand. A press on a stack that can't move either way takes about twice that.
 
 ## What's proved
-These hold for any stops, gaps and number of thumbs, whether thumbs block, push or pass. The rules for the pointer suppose that the track has a length, and on one that has none it's proved to move nothing. The claims are on `Slider`, and in events.stet, edits.stet and proved.stet.
+These hold for any stops, gaps and number of thumbs, whether thumbs block, push or pass. Those about the pointer are for a track that has a length. On a track with none, the pointer is proved to move nothing. The claims are on `Slider`, and in events.stet, edits.stet and proved.stet.
 
 - **The rules.** After any events and edits, every thumb is on a declared stop and every gap is respected. Thumbs change order only if they pass.
 - **Declaring.** Stops, a new slider and new values are refused exactly when they break a rule, and are never adjusted.
@@ -122,7 +122,7 @@ These hold for any stops, gaps and number of thumbs, whether thumbs block, push 
 - **An adding press** on a thumb or a stack is an ordinary press. Elsewhere it adds a thumb and holds it, or changes nothing if there's no room. It chooses the stop as `add_thumb` does, but by distance on the screen. Wherever that thumb is then dragged, a cancel removes it, puts the others back, and moves the focus as `remove_thumb` does.
 - **A click** on a thumb, a stack or a handle of your own changes no value and gives no notice, whatever happens to the track before the release. Any other click commits just what its press did.
 - **A press on a stack** gives the focus to the highest of its thumbs that can move, unless one that can move has it alone. If any thumb under a click can move, Left or Right then moves a thumb, so long as you don't change the focus or the values meanwhile.
-- **A drag** changes no value, and picks nothing from a stack, until the pointer has left the place where it went down. It then takes what it holds to the allowed place that's nearest on the screen to where it's dragged, and a tie goes to the shorter move. So a thumb that's dragged to a stop where it fits goes there, and no other moves. A pressed span is measured by its lowest thumb, and a grabbed one by the first in `focus`.
+- **A drag.** No move or release changes a value, or picks from a stack, until the pointer has left the place where it went down. The drag then takes what it holds to the allowed place that's nearest on the screen to where it's dragged, and a tie goes to the shorter move. So a thumb that's dragged to a stop where it fits goes there, and no other moves. A pressed span is measured by its lowest thumb, and a grabbed one by the first in `focus`.
 - **A stack** stays still until the drag is longer than the threshold, in a direction in which one of its thumbs can move. Of those that can, the one that's farthest in that direction is then held for the rest of the drag.
 - **A key** moves what has the focus as far as it can go within the key's step, or else to the next place that's allowed. During a drag, keys and further presses change nothing.
 - **Typing** takes the thumb to the allowed place that's nearest in value, and a tie goes to the shorter move. So a thumb that's typed to a stop where it fits goes there, and no other moves. It gets the focus alone.
