@@ -107,3 +107,58 @@ test "if no thumb of a stack can move, the highest gets the focus, unless one of
   click(edit slider, 500)
   expect slider.focus == [Size(expected)]
 }
+
+test "a press that just misses a stack at the track's end can still part it" {
+  (stack, press, release, expected) = each((100, 1010, 510, [50, 100]), (0, -10, 490, [0, 50]))
+  var slider = percent(each(Meeting.all), [stack, stack])
+  expect slider.handle(:press(at(press))) == Notices {}
+  expect slider.handle(:release(at(release))).commit == expected
+}
+
+test "a click that just misses a stack gives the focus to a thumb that can move" {
+  var slider = percent(:block, [100, 100])
+  slider.focus_thumb(each(0, 1))
+  click(edit slider, 1010)
+  expect slider.focus == [0]
+  expect slider.handle(:key(:left)).commit == [99, 100]
+}
+
+fn up_to(last: Int, values: [Int]) -> Slider {
+  Slider(Rules { stops: Stops.stepped(0, last) }, values, Track { length: 1000.0 })
+}
+
+test "on coarse stops, a press that's too near a stack to bring a thumb can part it either way" {
+  var slider = up_to(5, [2, 2])
+  (release, expected) = each((9, [0, 2]), (809, [2, 4]))
+  expect slider.handle(:press(at(409))) == Notices {}
+  expect slider.handle(:release(at(release))).commit == expected
+}
+
+test "the threshold and the drag are then measured from where the pointer went down" {
+  var slider = up_to(5, [2, 2])
+  slider.controls.stack_threshold = 3.0
+  expect drag_along(edit slider, [490, 493, 390, 389]) == [[2, 2], [2, 2], [1, 2]]
+}
+
+test "a press that does bring a thumb from a stack holds that one" {
+  var slider = up_to(5, [2, 2])
+  expect slider.handle(:press(at(600))) == Notices { preview: [2, 3] }
+  expect slider.handle(:release(at(0))) == Notices { preview: [2, 2] }
+}
+
+test "a missed stack has the thumbs within the radius of the nearest, and a lone thumb is none" {
+  (lower, expected) =
+    each((9999, [4999, 10_000]), (9920, [4920, 10_000]), (9919, [9919, 9919]), (2000, [2000, 5100]))
+  var slider = up_to(10_000, [lower, 10_000])
+  expect slider.handle(:press(at(1010))) == Notices {}
+  expect slider.handle(:release(at(510))).commit == expected
+}
+
+test "an adding press that just misses a stack adds a thumb, or else begins no drag" {
+  var slider = up_to(5, [2, 2])
+  expect slider.handle(:adding_press(at(409))) == Notices { preview: [2, 2, 2], added: 2 }
+
+  slider = Slider(Rules { stops: Stops.stepped(0, 1000), min_gap: 5 }, [995, 1000], slider.track)
+  expect slider.handle(:adding_press(at(1010))) == Notices {}
+  expect not slider.is_dragging()
+}
