@@ -127,7 +127,15 @@ pub spec fn is_drag_for_press(slider: Slider, pointer: Fraction, drag: Drag) -> 
   } else if slider.controls.drags_spans and picking.is_in_span(values, scale, place) {
     identical(drag.origin, pointer) and picking.holds_span(values, scale, place, drag.hold)
   } else {
-    picking.brings_nearest(values, scale, place, drag)
+    picking.obeys_track_press(
+      slider.rules,
+      values,
+      slider.track,
+      place,
+      radius,
+      drag.origin.ratio(),
+      drag.hold,
+    )
   }
 }
 

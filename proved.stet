@@ -327,6 +327,39 @@ pub fn click_leaves_a_live_arrow(
   moves_a_thumb(slider, :left) or moves_a_thumb(slider, :right)
 }
 
+// So it does after a click that moves nothing, if any thumb of the nearest stack can move.
+pub fn near_miss_leaves_a_live_arrow(
+  edit slider: Slider,
+  point: Point,
+  thumb: Size,
+  stirs: [Stir],
+) -> Bool {
+  require not slider.is_dragging()
+  claim if misses_free_stack(old slider, point, thumb) and slider.values == old slider.values {
+    result
+  }
+
+  _ = press_at(edit slider, point)
+  _ = hold_still(edit slider, point, stirs)
+  _ = go_to(edit slider, point, true)
+  moves_a_thumb(slider, :left) or moves_a_thumb(slider, :right)
+}
+
+// The press is on no thumb or span, and is nearest to this thumb of a stack in which one can move.
+spec fn misses_free_stack(slider: Slider, point: Point, thumb: Size) -> Bool {
+  pointer = fraction_at(slider.track, point) else return false
+  (values, scale) = (slider.values, slider.scale())
+  radius = fraction_of(slider.track, slider.controls.thumb_radius).ratio()
+  not is_on_some_thumb(slider, point)
+    and not (slider.controls.drags_spans and picking.is_in_span(values, scale, pointer.ratio()))
+    and picking.is_nearest(values, scale, pointer.ratio(), thumb)
+    and picking.is_stacked(values, scale, radius, thumb)
+    and any other in 0..values.size {
+      picking.is_under(values[other], scale, scale.place(values[thumb]), radius)
+        and picking.is_free(slider.rules, values, other)
+    }
+}
+
 fn moves_a_thumb(slider: Slider, key: Keystroke) -> Bool {
   require not slider.is_dragging()
   claim if slider.focus.size == 1

@@ -1,11 +1,11 @@
 // Decides which thumbs someone means to move.
 
 import ./direction { Direction }
-import ./drag { Drag, Hold, is_below, is_in_track_order }
+import ./drag { Drag, Hold, follows, is_below, is_in_track_order }
 import ./fraction { Fraction, Ratio }
 import ./motion { Motion, are_thumbs }
 import ./rules { Rules }
-import ./track { Scale }
+import ./track { Scale, Track }
 
 // Starts a drag of what's within `radius` of a press, if anything is. Both numbers are fractions of
 // the track. Thumbs on different stops can be a stack, since on a fine scale they look like one.
@@ -215,6 +215,56 @@ pub spec fn brings_nearest(values: [Int], scale: Scale, pointer: Ratio, drag: Dr
   drag.origin.ratio() == scale.place(value) and every other in values {
     (ours, theirs) = (scale.excess(value, pointer).abs(), scale.excess(other, pointer).abs())
     ours < theirs or (ours == theirs and value <= other)
+  }
+}
+
+// No thumb is nearer to the press, or as near and lower in value. Of those on one stop, it's the
+// one on the press's side.
+pub spec fn is_nearest(values: [Int], scale: Scale, pointer: Ratio, thumb: Int) -> Bool {
+  opaque
+  0 <= thumb < values.size and every other in 0..values.size {
+    (ours, theirs) = (scale.excess(values[thumb], pointer), scale.excess(values[other], pointer))
+    if values[other] == values[thumb] {
+      if ours <= 0 { other <= thumb } else { other >= thumb }
+    } else {
+      ours.abs() < theirs.abs() or (ours.abs() == theirs.abs() and values[thumb] < values[other])
+    }
+  }
+}
+
+// Another thumb is within the radius of this one's center.
+pub spec fn is_stacked(values: [Int], scale: Scale, radius: Ratio, thumb: Int) -> Bool {
+  0 <= thumb < values.size and any other in 0..values.size {
+    other != thumb and is_under(values[other], scale, scale.place(values[thumb]), radius)
+  }
+}
+
+// A press brings the nearest thumb. But if that would change no value and the thumb is stacked, it
+// holds all that a press on the thumb's center would, and is measured from the pointer.
+pub spec fn obeys_track_press(
+  rules: Rules,
+  values: [Int],
+  track: Track,
+  pointer: Ratio,
+  radius: Ratio,
+  origin: Ratio,
+  hold: Hold,
+) -> Bool {
+  opaque
+  scale = Scale { track, stops: rules.stops }
+  any thumb in 0..values.size {
+    center = scale.place(values[thumb])
+    motion = Motion { rules, start: values, held: [Size(thumb)] }
+    takes_stack = is_stacked(values, scale, radius, thumb)
+      and follows(motion, track, pointer.minus(center), values)
+    is_nearest(values, scale, pointer, thumb)
+      and if takes_stack {
+        origin == pointer
+          and hold is :stack(_)
+          and holds_all_under(values, scale, center, radius, hold)
+      } else {
+        origin == center and hold == :thumbs([Size(thumb)])
+      }
   }
 }
 

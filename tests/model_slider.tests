@@ -236,7 +236,11 @@ fn ModelSlider.grip(self, spot: Int) -> Gesture {
 
   // The sort is stable, so a press midway brings the lower thumb.
   nearest = (below + above).sorted_by(i => ahead[i].abs())[0]
-  Gesture { part: @screen.offset(@values[nearest]), whole: extent, held: [nearest] }
+  bringing = Gesture { part: @screen.offset(@values[nearest]), whole: extent, held: [nearest] }
+  stack = thumbs.filter(i => (ahead[i] - ahead[nearest]).abs() <= @screen.radius * extent)
+  var brought = ModelSlider { ..self, gesture: bringing }
+  brought.drag(spot)
+  if stack.size > 1 and brought.values == @values { Gesture { ..pressed, stack } } else { bringing }
 }
 
 fn ModelSlider.move(edit self, spot: Int) {
