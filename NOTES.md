@@ -21,6 +21,7 @@ On uneven stops, the stops that are nearest to a spread's cuts can break the lea
 15. If I type a stop where the thumb fits, it goes exactly there, and no other moves.
 16. Spreading never moves the lowest or the highest thumb.
 17. Spreading again straight away changes nothing.
+18. If my press would bring a stacked thumb but moves nothing, I can part the stack as if I had hit it.
 
 ## Other rules
 - A dragged thumb goes to the allowed place that's nearest on the screen. A span follows by its lowest thumb.

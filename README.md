@@ -45,7 +45,7 @@ demo/main.stet is a longer program, which draws a price filter as text.
 
 | Event | What it does |
 |-|-|
-| `:press(point)` | Takes the thumb, stack or span there, or else brings the nearest thumb. Only the coordinate along the track counts, so send just the presses that hit your slider |
+| `:press(point)` | Takes the thumb, stack or span there, or else brings the nearest thumb. If bringing it would change no value, and other thumbs are within the radius of its center, it's a press on the stack of them all, and the drag is measured from where the pointer went down. Only the coordinate along the track counts, so send just the presses that hit your slider |
 | `:adding_press(point)` | Send it in place of a press. Away from any thumb, it adds one as `add_thumb` does, but nearest to the pointer on the screen, and holds it. If there's no room, nothing changes and no drag begins. The release commits the new thumb, and a cancel takes it away and moves the focus as `remove_thumb` does. On a thumb or a stack, during a drag or on a track with no length, it's an ordinary press |
 | `:grab(point)` | Starts dragging whatever has the focus, for a handle of your own. Handles that can overlap should send `:press` instead, since a grab doesn't pick from a stack, and the thumb on top may be unable to move |
 | `:move(point)`, `:release(point)` | Continues or finishes the drag. Send only the pointer that started it |
@@ -118,10 +118,10 @@ These hold for any stops, gaps and number of thumbs, whether thumbs block, push 
 - **The rules.** After any events and edits, every thumb is on a declared stop and every gap is respected. Thumbs change order only if they pass.
 - **Declaring.** Stops, a new slider and new values are refused exactly when they break a rule, and are never adjusted.
 - **Passing back** the values that are showing succeeds, and leaves the whole slider as it was, with any drag.
-- **A press** takes the thumb or the stack within the radius, or else the span around it if spans can be dragged, or else a nearest thumb. A grab takes what has the focus.
+- **A press** takes the thumb or the stack within the radius, or else the span around it if spans can be dragged, or else the nearest thumb, which of several on one stop is the one on the press's side. If bringing that thumb would change no value, and others are within the radius of its center, the press takes their stack instead, and the drag is measured from the pointer. A grab takes what has the focus.
 - **An adding press** on a thumb or a stack is an ordinary press. Elsewhere it adds a thumb and holds it, or changes nothing if there's no room. It chooses the stop as `add_thumb` does, but by distance on the screen. Wherever that thumb is then dragged, a cancel removes it, puts the others back, and moves the focus as `remove_thumb` does.
 - **A click** on a thumb, a stack or a handle of your own changes no value and gives no notice, whatever happens to the track before the release. Any other click commits just what its press did.
-- **A press on a stack** gives the focus to the highest of its thumbs that can move, unless one that can move has it alone. If any thumb under a click can move, Left or Right then moves a thumb, so long as you don't change the focus or the values meanwhile.
+- **A press on a stack** gives the focus to the highest of its thumbs that can move, unless one that can move has it alone. If any thumb under a click can move, or any in the stack that it just missed, Left or Right then moves a thumb, so long as you don't change the focus or the values meanwhile.
 - **A drag.** No move or release changes a value, or picks from a stack, until the pointer has left the place where it went down. The drag then takes what it holds to the allowed place that's nearest on the screen to where it's dragged, and a tie goes to the shorter move. So a thumb that's dragged to a stop where it fits goes there, and no other moves. A pressed span is measured by its lowest thumb, and a grabbed one by the first in `focus`.
 - **A stack** stays still until the drag is longer than the threshold, in a direction in which one of its thumbs can move. Of those that can, the one that's farthest in that direction is then held for the rest of the drag.
 - **A key** moves what has the focus as far as it can go within the key's step, or else to the next place that's allowed. During a drag, keys and further presses change nothing.
@@ -142,7 +142,6 @@ These hold for any stops, gaps and number of thumbs, whether thumbs block, push 
 **Only tested:**
 - Turning a point or a length in pixels into a fraction of the track, and which way each key points. So the answers on a boundary are proved for the fractions, and tested for the pixels.
 - Positions for drawing, and the time that an event takes.
-- Which thumb of a stack a press beside it brings.
 - Which thumbs have the focus after `set_values`, or a cancel that removes no thumb. It's proved only that they exist.
 - That the first thumb in `focus` is the lowest, so that a grabbed span follows the pointer as a pressed one does. This is known to fail after a spread has swapped two passing thumbs (see REVIEWS.md). Calling `focus_span` again puts it right.
 - Which `Problem` a refusal names.

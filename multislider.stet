@@ -326,7 +326,7 @@ fn Slider.drag_for_press(self, pointer: Fraction) -> Drag {
     return drag
   }
 
-  picking.press_on_track(@values, @scale(), pointer)
+  picking.press_on_track(@rules, @values, @track, pointer, radius)
 }
 
 fn Slider.is_on_bare_track(self, point: Point) -> Bool {

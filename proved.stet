@@ -339,9 +339,40 @@ pub fn near_miss_leaves_a_live_arrow(
     result
   }
 
+  spec before = slider
   _ = press_at(edit slider, point)
+  spec pressed = slider
+  prove if misses_free_stack(before, point, thumb) and pressed.values == before.values {
+    has_free_focus(before, pressed.focus)
+  } by {
+    if slider.drag is some(drag) and fraction_at(slider.track, point) is some(pointer) {
+      radius = fraction_of(slider.track, slider.controls.thumb_radius).ratio()
+      prove drag.addition is none and before.start() == before.values
+      prove if drag.hold is :thumbs(held) {
+        follows(
+          before.motion(held),
+          before.track,
+          pointer.ratio().minus(drag.origin.ratio()),
+          before.values,
+        )
+      }
+
+      picking.miss_takes_stack(
+        before.rules,
+        before.values,
+        before.track,
+        pointer.ratio(),
+        radius,
+        drag.origin.ratio(),
+        drag.hold,
+        thumb,
+      )
+    }
+  }
+
   _ = hold_still(edit slider, point, stirs)
   _ = go_to(edit slider, point, true)
+  prove slider.values == pressed.values and slider.focus == pressed.focus
   moves_a_thumb(slider, :left) or moves_a_thumb(slider, :right)
 }
 

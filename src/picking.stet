@@ -1,7 +1,7 @@
 // Decides which thumbs someone means to move.
 
 import ./direction { Direction }
-import ./drag { Drag, Hold, follows, is_below, is_in_track_order }
+import ./drag { Drag, Hold, follow, follows, has_one_answer, is_below, is_in_track_order }
 import ./fraction { Fraction, Ratio }
 import ./motion { Motion, are_thumbs }
 import ./rules { Rules }
@@ -182,11 +182,67 @@ pub spec fn holds_span(values: [Int], scale: Scale, pointer: Ratio, hold: Hold) 
   }
 }
 
-// Starts a drag as if the nearest thumb had been pressed and then brought to the pointer. A press
-// midway brings the lower one.
-pub fn press_on_track(values: [Int], scale: Scale, pointer: Fraction) -> Drag {
+// Starts a drag as if the nearest thumb had been pressed and then brought to the pointer. If that
+// would change no value and the thumb is stacked, it starts a drag of the stack instead, since the
+// thumb may be unable to go the way that's meant.
+pub fn press_on_track(
+  rules: Rules,
+  values: [Int],
+  track: Track,
+  pointer: Fraction,
+  radius: Fraction,
+) -> Drag {
+  proved require rules.accepts(values)
+  claim result.hold.is_valid(values) and result.addition is none
+  claim if result.hold is :stack(_) { identical(result.origin, pointer) }
+  claim obeys_track_press(
+    rules,
+    values,
+    track,
+    pointer.ratio(),
+    radius.ratio(),
+    result.origin.ratio(),
+    result.hold,
+  )
+
+  scale = Scale { track, stops: rules.stops }
+  thumb = nearest_thumb(values, scale, pointer)
+  center = scale.fraction(values[thumb])
+  if stack_around(values, scale, thumb, radius) is some(stack) {
+    motion = Motion { rules, start: values, held: [thumb] }
+    brought = follow(motion, track, center, pointer)
+    if brought == values { return Drag { origin: pointer, hold: :stack(stack) } }
+    spec length = pointer.ratio().minus(center.ratio())
+    proof if follows(motion, track, length, values) {
+      has_one_answer(motion, track, length, brought, values)
+    }
+  }
+
+  Drag { origin: center, hold: :thumbs([thumb]) }
+}
+
+// Returns the stack that a press on a thumb's center would take, if there's one.
+fn stack_around(values: [Int], scale: Scale, thumb: Size, radius: Fraction) -> List<Size>? {
+  proved require scale.has_stops(values) and thumb < values.size
+  claim (result is not none) == is_stacked(values, scale, radius.ratio(), thumb)
+  claim if result is some(stack) {
+    holds_all_under(values, scale, scale.place(values[thumb]), radius.ratio(), :stack(stack))
+  }
+
+  center = scale.fraction(values[thumb])
+  drag = try press_on_thumb(values, scale, center, radius)
+  prove is_under(values[thumb], scale, center.ratio(), radius.ratio())
+  :stack(stack) = drag.hold else return none
+  prove stack[0] != stack[1]
+    and is_under(values[stack[0]], scale, center.ratio(), radius.ratio())
+    and is_under(values[stack[1]], scale, center.ratio(), radius.ratio())
+  stack
+}
+
+// Returns the thumb that's nearest to a press, which is the lower one if the press is midway.
+fn nearest_thumb(values: [Int], scale: Scale, pointer: Fraction) -> Size {
   proved require values.size > 0 and scale.has_stops(values)
-  claim brings_nearest(values, scale, pointer.ratio(), result)
+  claim result < values.size and is_nearest(values, scale, pointer.ratio(), result)
 
   order = in_track_order(values)
   stop = scale.at_or_beyond(pointer, :down)
@@ -203,19 +259,7 @@ pub fn press_on_track(values: [Int], scale: Scale, pointer: Fraction) -> Drag {
   // Beyond the outermost thumb, both of these are that thumb.
   (lower, upper) = (order[max(below - 1, 0)], order[min(below, order.size - 1)])
   is_past_midway = scale.side_of_midway(pointer, values[lower], values[upper]) > 0
-  nearest = if is_past_midway { upper } else { lower }
-  Drag { origin: scale.fraction(values[nearest]), hold: :thumbs([nearest]) }
-}
-
-// No thumb is nearer to the press than the one that's held, or as near and lower in value.
-pub spec fn brings_nearest(values: [Int], scale: Scale, pointer: Ratio, drag: Drag) -> Bool {
-  :thumbs(held) = drag.hold else return false
-  if held.size != 1 or held[0] >= values.size { return false }
-  value = values[held[0]]
-  drag.origin.ratio() == scale.place(value) and every other in values {
-    (ours, theirs) = (scale.excess(value, pointer).abs(), scale.excess(other, pointer).abs())
-    ours < theirs or (ours == theirs and value <= other)
-  }
+  if is_past_midway { upper } else { lower }
 }
 
 // No thumb is nearer to the press, or as near and lower in value. Of those on one stop, it's the
@@ -265,6 +309,33 @@ pub spec fn obeys_track_press(
       } else {
         origin == center and hold == :thumbs([Size(thumb)])
       }
+  }
+}
+
+// If a press leaves the values as they were and the nearest thumb is stacked, it holds the stack.
+pub proof fn miss_takes_stack(
+  rules: Rules,
+  values: [Int],
+  track: Track,
+  pointer: Ratio,
+  radius: Ratio,
+  origin: Ratio,
+  hold: Hold,
+  thumb: Size,
+) {
+  spec scale = Scale { track, stops: rules.stops }
+
+  require obeys_track_press(rules, values, track, pointer, radius, origin, hold)
+  require is_nearest(values, scale, pointer, thumb), is_stacked(values, scale, radius, thumb)
+  require if hold is :thumbs(held) {
+    follows(Motion { rules, start: values, held }, track, pointer.minus(origin), values)
+  }
+
+  claim hold is :stack(_)
+    and holds_all_under(values, scale, scale.place(values[thumb]), radius, hold)
+
+  prove every other in 0..values.size {
+    if is_nearest(values, scale, pointer, other) { other == thumb }
   }
 }
 
