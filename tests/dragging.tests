@@ -89,6 +89,28 @@ test "a drag carries on through a resize, and waits while the track has no lengt
   expect slider.handle(:release(at(300))).commit == [60]
 }
 
+// A box's width, less its padding.
+fn inside_box(width: F64) -> F64 { width - 16.0 }
+
+test "a track whose length is negative has none" {
+  var slider = percent(:block, [20, 80])
+  _ = drag_along(edit slider, [200, 300])
+  slider.track.length = inside_box(0.0)
+  expect slider.positions() == [0.0, 0.0]
+  expect slider.handle(:move(at(500))) == Notices {}
+  slider.track.length = 1000.0
+  expect slider.handle(:release(at(400))).commit == [40, 80]
+}
+
+test "so it is in a new slider, whichever way it runs" {
+  track = Track { start: 8.0, length: inside_box(0.0), orientation: each(Orientation.all) }
+  var slider = Slider(Rules { stops: Stops.stepped(0, 100) }, [20, 80], track)
+  expect slider.positions() == [8.0, 8.0] and slider.position_of(100) == 8.0
+  point = Point {}
+  expect slider.handle(each(Event.press(point), :adding_press(point), :grab(point))) == Notices {}
+  expect not slider.is_dragging()
+}
+
 test "when the spacing changes, the held thumb keeps its value and follows at a distance" {
   var slider =
     Slider(Rules { stops: Stops.listed([0, 10, 20, 30, 100]) }, [20], Track { length: 1000.0 })
