@@ -104,7 +104,8 @@ fn random_step(model: ModelSlider, edit rng: random.Rng) -> Step {
 
 fn random_resize(model: ModelSlider, edit rng: random.Rng) -> Step {
   resized = Screen.random(edit rng, model.screen.world)
-  :resize(if rng.below(5) == 0 { Screen { ..resized, length: 0 } } else { resized })
+  if rng.below(5) > 0 { return :resize(resized) }
+  :resize(Screen { ..resized, length: 0, shortfall: max(0, rng.below(200) - 100) })
 }
 
 // These are the values now, another allowed layout, or a guess with any number of thumbs.

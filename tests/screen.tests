@@ -12,6 +12,8 @@ pub data Screen {
   world: World,
   start: Int,
   length: Int,
+  // On a track with no length, how far below zero the length that the slider is given is.
+  shortfall: Int = 0,
   // The pointer's other coordinate, which counts only if the track is then turned.
   across: Int,
   orientation: Orientation,
@@ -80,7 +82,7 @@ pub fn Screen.position(self, value: Int) -> F64 {
 pub fn Screen.track(self) -> Track {
   Track {
     start: pixels(@start),
-    length: pixels(@length),
+    length: pixels(@length - @shortfall),
     orientation: @orientation,
     spacing: @spacing,
   }
