@@ -42,7 +42,7 @@ On uneven stops, the stops that are nearest to a spread's cuts can break the lea
 - A key that can't move within its own step jumps to the next place that's allowed, if there is one. With `page_steps` of 0, Page Up and Page Down do nothing.
 - During a drag, keys and further presses are ignored.
 - Each move and release gives the focus back to what the drag holds, even if the pointer hasn't left its place. A cancel doesn't restore the earlier focus.
-- While the track has no length, the pointer moves nothing, and a move doesn't count as leaving the place where it went down.
+- While the track has no length, every thumb and tick is at its start, the pointer moves nothing, and a move doesn't count as leaving the place where it went down.
 - The first thumb has the focus at the start, and whenever `set_values` changes the number of thumbs that are showing.
 - A number or a pointer beyond the track's end stays there when a thumb is added, so a thumb on the last stop lies between it and all the other stops. A thumb that's exactly at the number doesn't, so the new one may go on either side.
 - When an adding press is canceled, the next lower thumb is counted from where the new one is showing, and not from where it was added.

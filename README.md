@@ -32,7 +32,7 @@ demo/main.stet is a longer program, which draws a price filter as text.
 | `Rules.stops` | | `Stops.stepped(first, last, step)`, whose steps must land on `last`, or `Stops.listed([0, 10, 25, 100])` |
 | `Rules.min_gap`, `max_gap` | 0, none | The least and greatest difference in value between neighbors |
 | `Rules.meeting` | `:block` | `:block` stops at a neighbor. `:push` pushes it at the least gap and pulls it at the greatest. `:pass` goes by it |
-| `Track.start`, `length` | start 0 | Where the thumbs' centers run, from the left or top, in the pointer's units |
+| `Track.start`, `length` | start 0 | Where the thumbs' centers run, from the left or top, in the pointer's units. A negative length counts as no length, just as 0 does |
 | `Track.orientation` | `:left_to_right` | Or `:right_to_left`, `:bottom_to_top`, `:top_to_bottom`. y grows downward |
 | `Track.spacing` | `:by_value` | `:even` puts listed stops the same distance apart |
 | `Controls.thumb_radius` | 8 | How near a thumb's center a press has to be |
@@ -149,6 +149,6 @@ These hold for any stops, gaps and number of thumbs, whether thumbs block, push 
 
 Small sliders are compared with a model that lists every layout, through any mix of drags, grabs, adding presses, edits, keys, cancels, resizes, new values and changes of focus. Boundaries are also tried on tracks of up to 2^50 pixels, with values of any size.
 
-**Checked at run time,** with a panic: that coordinates are finite, that lengths are finite and not negative, that gaps and `page_steps` are from 0 to 2^56, and that an index given to `focus_thumb`, `focus_span` or `Stops.value_at` exists.
+**Checked at run time,** with a panic: that coordinates and lengths are finite, that `thumb_radius` and `stack_threshold` aren't negative, that gaps and `page_steps` are from 0 to 2^56, and that an index given to `focus_thumb`, `focus_span` or `Stops.value_at` exists.
 
 **In a program that imports the package,** `stet add` reports 2 loops that may not terminate, because it doesn't run the proofs that they do. Your own functions can rely on the first rule above, and can prove `claim terminates` and `claim never panics except ["deep recursion"]`, where the recursion is `big`'s. `must not panic` isn't accepted there. slow/importer.sh checks this, so run it after you change a claim or a proof.

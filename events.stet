@@ -29,7 +29,7 @@ pub fn press_at(edit slider: Slider, point: Point) -> Notices {
 // Away from any thumb, an adding press adds one at the nearest stop with room, and holds it.
 pub fn adding_press_at(edit slider: Slider, point: Point) -> Notices {
   require not slider.is_dragging()
-  claim if slider.track.length == 0.0 or is_on_some_thumb(old slider, point) {
+  claim if slider.track.length <= 0.0 or is_on_some_thumb(old slider, point) {
     obeys_press(old slider, point, slider)
   } else {
     obeys_adding_press(old slider, point, slider)
@@ -119,7 +119,7 @@ pub spec fn obeys_press(before: Slider, point: Point, after: Slider) -> Bool {
 
 pub spec fn is_drag_for_press(slider: Slider, pointer: Fraction, drag: Drag) -> Bool {
   (values, scale, place) = (slider.values, slider.scale(), pointer.ratio())
-  if slider.track.length == 0.0 { return false }
+  if slider.track.length <= 0.0 { return false }
   radius = fraction_of(slider.track, slider.controls.thumb_radius).ratio()
   if picking.is_on_thumb(values, scale, place, radius) {
     identical(drag.origin, pointer)
@@ -214,7 +214,7 @@ pub spec fn obeys_pointer(before: Slider, point: Point, after: Slider) -> Bool {
 
 // The direction of a drag that's longer than the stack threshold.
 pub spec fn pull_of(track: Track, controls: Controls, length: Ratio) -> Direction? {
-  if track.length == 0.0 or length.top == 0 { return none }
+  if track.length <= 0.0 or length.top == 0 { return none }
   threshold = fraction_of(track, controls.stack_threshold).ratio()
   if length.abs().minus(threshold).top <= 0 { none } else if length.top > 0 { :up } else { :down }
 }

@@ -25,7 +25,9 @@ pub type Spacing = by_value | even
 // `start` is the track's left or top end, whichever way its values grow.
 pub data Track {
   start: Coordinate = 0.0,
-  length: Length,
+  // This may be negative, as in a box that has collapsed to less than its padding. The track then
+  // has no length, just as if it were 0.
+  length: Coordinate,
   orientation: Orientation = :left_to_right,
   spacing: Spacing = :by_value,
 }
@@ -38,9 +40,9 @@ pub fn are_level(track: Track, one: Point, other: Point) -> Bool {
 // Returns the fraction that's level with a point, which is outside 0 to 1 beyond the track's ends.
 // A track with no length, such as a hidden one, has none.
 pub fn fraction_at(track: Track, point: Point) -> Fraction? {
-  claim (result is none) == (track.length == 0.0)
+  claim (result is none) == (track.length <= 0.0)
 
-  if track.length == 0.0 { return none }
+  if track.length <= 0.0 { return none }
   along = if track.orientation.is_vertical { point.y } else { point.x }
   from_start = Fraction.from_float(along).minus(Fraction.from_float(track.start))
   share = from_start.over(Fraction.from_float(track.length))
@@ -84,7 +86,7 @@ pub fn Scale.position(self, stop: Int) -> F64 {
 
   share = F64(@offset(stop)) / F64(@units())
   from_start = if @track.orientation.grows_with_axis { share } else { 1.0 - share }
-  @track.start + @track.length * from_start
+  @track.start + max(@track.length, 0.0) * from_start
 }
 
 pub spec fn Scale.has_stops(self, values: [Int]) -> Bool {

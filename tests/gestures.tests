@@ -339,7 +339,7 @@ test "no order of events, and no size of track or place of pointer, breaks the r
     }
 
     expect world.allows(slider.values)
-    expect slider.positions()
-      .all(position => slider.track.start <= position <= slider.track.start + slider.track.length)
+    (low, high) = (slider.track.start, slider.track.start + max(slider.track.length, 0.0))
+    expect slider.positions().all(position => low <= position <= high)
   }
 }
