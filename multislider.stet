@@ -8,7 +8,7 @@ must not panic
 must terminate
 
 import ./src/direction { Direction }
-import ./src/drag { Drag, follow, heading }
+import ./src/drag { Drag, follow, heading, is_in_track_order }
 import ./src/editing { add_near, after_typing }
 import ./src/fraction { Fraction }
 import ./src/keyboard { after_key }
@@ -79,7 +79,8 @@ pub type Slider {
   pub readonly values: List<Int>,
   // The values as of the last commit.
   pub readonly committed: List<Int>,
-  // The indexes of the thumbs that keys move: those that were last dragged or given the focus.
+  // The indexes of the thumbs that keys move: those that were last dragged or given the focus. They
+  // go from the lowest on the track to the highest.
   pub readonly focus: List<Size> = [0],
   internal readonly drag: Drag? = none,
 }
@@ -101,6 +102,8 @@ pub type Slider {
   // The thumbs that have the focus or are held always exist.
   claim are_thumbs(@focus, @values.size)
   claim if @drag is some(drag) { drag.hold.is_valid(drag.start(@committed)) }
+  // A span's first and last thumbs are its lowest and highest, whatever came before.
+  claim is_in_track_order(@values, @focus)
   // Nothing moves until a thumb has been picked from a stack.
   claim if @drag is some(drag) and drag.hold is :stack(_) { @values == @committed }
   // The rules are always those that the author declared.

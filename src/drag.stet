@@ -43,7 +43,7 @@ pub type Hold =
 
 pub spec fn Hold.is_valid(self, start: [Int]) -> Bool {
   match self {
-    :thumbs(thumbs) => are_thumbs(thumbs, start.size)
+    :thumbs(thumbs) => are_thumbs(thumbs, start.size) and is_in_track_order(start, thumbs)
     :stack(thumbs) => thumbs.size > 1 and is_in_track_order(start, thumbs)
   }
 }

@@ -175,7 +175,7 @@ pub spec fn is_in_span(values: [Int], scale: Scale, pointer: Ratio) -> Bool {
 // The held thumbs are those that have no other between them and the press.
 pub spec fn holds_span(values: [Int], scale: Scale, pointer: Ratio, hold: Hold) -> Bool {
   :thumbs(held) = hold else return false
-  hold.is_valid(values) and is_in_track_order(values, held) and every thumb in 0..values.size {
+  hold.is_valid(values) and every thumb in 0..values.size {
     held.has(thumb) != any other in values {
       if scale.excess(other, pointer) <= 0 { values[thumb] < other } else { other < values[thumb] }
     }

@@ -212,6 +212,7 @@ test "a spread of many thumbs is the model's, keeps its ends, and changes nothin
     if not world.allows(start) { continue }
     var slider = Slider(world.rules(), start, screen.track(), screen.controls())
     var model = ModelSlider { screen, layouts: [], values: start, committed: start, start }
+    expect_same_step(edit slider, edit model, :focus(rng.below(start.size), rng.below(start.size)))
     expect_same_step(edit slider, edit model, :spread)
 
     lowest = start.find(start.min() else never) else never

@@ -103,6 +103,8 @@ pub fn ModelSlider.apply(edit self, step: Step) -> Notices? {
     }
   }
 
+  // Whatever has moved, the focus goes from its lowest thumb to its highest.
+  @focus = @thumbs().filter(i => @focus.has(i))
   if @gesture is none { (@committed, @start) = (@values, @values) }
   Notices {
     preview: if @values != shown { some(copy @values) } else { none },
