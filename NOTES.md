@@ -22,9 +22,10 @@ On uneven stops, the stops that are nearest to a spread's cuts can break the lea
 16. Spreading never moves the lowest or the highest thumb.
 17. Spreading again straight away changes nothing.
 18. If my press would bring a stacked thumb but moves nothing, I can part the stack as if I had hit it.
+19. A grabbed span follows the pointer by its lowest thumb, whatever edits came before.
 
 ## Other rules
-- A dragged thumb goes to the allowed place that's nearest on the screen. A span follows by its lowest thumb.
+- A dragged thumb goes to the allowed place that's nearest on the screen. A span follows by its lowest thumb, and its ends are its lowest and highest.
 - A thumb that's pressed off its center doesn't jump.
 - When `track.spacing` changes during a drag, the held thumb keeps its value, and follows the pointer at a distance until the release. Its moves are measured from where its committed value now is, or the stop where it was added.
 - The first move after the track shifts, or its spacing changes, may jump.

@@ -56,7 +56,7 @@ demo/main.stet is a longer program, which draws a price filter as text.
 |-|-|
 | `values`, `committed` | The values now, and at the last commit, which lacks a thumb that a drag is still adding. A thumb keeps its index when it passes another |
 | `positions()`, `position_of(stop)` | Where to draw the thumbs, or a tick |
-| `focus`, `focus_thumb(i)`, `focus_span(i, j)` | The thumbs that keys move. A drag gives the focus to what it holds, and a press on a stack to one of its thumbs that can move |
+| `focus`, `focus_thumb(i)`, `focus_span(i, j)` | The thumbs that keys move, from the lowest on the track to the highest. A drag gives the focus to what it holds, and a press on a stack to one of its thumbs that can move |
 | `is_dragging()` | Whether a drag is under way |
 | `set_values(values)` | Replaces, adds or removes thumbs, or fails and changes nothing. It gives no notices. The values that are showing, in the same order, change nothing at all, so you can pass each preview back. Any others end a drag, even the committed ones |
 | `track`, `controls` | Assign to these at any time, as after a resize |
@@ -75,7 +75,7 @@ Each edit returns notices as an event does. One that changes the values gives a 
 | `type_value(thumb, number)` | Takes the thumb to the allowed place that's nearest to any whole number, in value, whatever the spacing. A tie goes to the shorter move. It blocks, pushes, pulls or passes as in a drag, and gets the focus alone, even if it doesn't move |
 | `add_thumb(number)` | Adds a thumb on the nearest stop, in value, that keeps all gaps and has no thumb strictly between it and the number, or is refused if there's none. A tie goes to the lower stop. No other thumb moves. If thumbs pass, it takes the last index. Otherwise it takes its place in order, after any on its stop, and later indexes go up by one. It gets the focus alone |
 | `remove_thumb(thumb)` | Removes the thumb, or is refused if it's the only one or that would leave too wide a gap. The others keep their values, and later indexes go down by one. Any others that have the focus keep it. If none does, the next lower thumb on the track gets it, or else the next higher |
-| `spread_thumbs()` | For a "Distribute" button. The lowest and the highest thumb stay, the way between them is cut into equal parts on the screen, and the others go to the cuts in their order along the track. On one stop, a higher index counts as higher. Each takes the stop that's nearest on the screen, decided exactly, and a tie goes to the lower stop. So of the track only `spacing` counts, and it needs no length. It's the same whether thumbs block, push or pass. Each keeps its index, and the focus stays as it is. It's refused with `:too_close` or `:too_far` if it would break a gap, which can happen only on uneven stops |
+| `spread_thumbs()` | For a "Distribute" button. The lowest and the highest thumb stay, the way between them is cut into equal parts on the screen, and the others go to the cuts in their order along the track. On one stop, a higher index counts as higher. Each takes the stop that's nearest on the screen, decided exactly, and a tie goes to the lower stop. So of the track only `spacing` counts, and it needs no length. It's the same whether thumbs block, push or pass. Each keeps its index, and the same thumbs keep the focus. It's refused with `:too_close` or `:too_far` if it would break a gap, which can happen only on uneven stops |
 
 ## A gradient bar
 Keep the colors in a list, by their thumbs' indexes, and insert and delete them as the notices say. The list then always lines up with `values` and `positions()`, and with each commit. `set_values` gives no notices, so when you pass it other values, set the colors too.
@@ -122,15 +122,15 @@ These hold for any stops, gaps and number of thumbs, whether thumbs block, push 
 - **An adding press** on a thumb or a stack is an ordinary press. Elsewhere it adds a thumb and holds it, or changes nothing if there's no room. It chooses the stop as `add_thumb` does, but by distance on the screen. Wherever that thumb is then dragged, a cancel removes it, puts the others back, and moves the focus as `remove_thumb` does.
 - **A click** on a thumb, a stack or a handle of your own changes no value and gives no notice, whatever happens to the track before the release. Any other click commits just what its press did.
 - **A press on a stack** gives the focus to the highest of its thumbs that can move, unless one that can move has it alone. If any thumb under a click can move, or any in the stack that it just missed, Left or Right then moves a thumb, so long as you don't change the focus or the values meanwhile.
-- **A drag.** No move or release changes a value, or picks from a stack, until the pointer has left the place where it went down. The drag then takes what it holds to the allowed place that's nearest on the screen to where it's dragged, and a tie goes to the shorter move. So a thumb that's dragged to a stop where it fits goes there, and no other moves. A pressed span is measured by its lowest thumb, and a grabbed one by the first in `focus`.
+- **A drag.** No move or release changes a value, or picks from a stack, until the pointer has left the place where it went down. The drag then takes what it holds to the allowed place that's nearest on the screen to where it's dragged, and a tie goes to the shorter move. So a thumb that's dragged to a stop where it fits goes there, and no other moves. A span is measured by its lowest thumb, whether it was pressed or grabbed.
 - **A stack** stays still until the drag is longer than the threshold, in a direction in which one of its thumbs can move. Of those that can, the one that's farthest in that direction is then held for the rest of the drag.
 - **A key** moves what has the focus as far as it can go within the key's step, or else to the next place that's allowed. During a drag, keys and further presses change nothing.
 - **Typing** takes the thumb to the allowed place that's nearest in value, and a tie goes to the shorter move. So a thumb that's typed to a stop where it fits goes there, and no other moves. It gets the focus alone.
 - **Adding** uses the nearest stop that keeps the gaps and has no thumb between it and the number, and a tie goes to the lower. The new thumb gets the index that's described under Edits, and the focus alone. No other thumb moves.
 - **Removing** moves no other thumb. The others keep the focus, or else it goes to the next lower thumb, or the next higher.
-- **Spreading** takes each thumb to the stop that's nearest on the screen to its cut, and a tie goes to the lower. The lowest and the highest thumb never move, and the focus stays. No thumb goes beyond another, but two may land on one stop. They then go by their indexes, so passing thumbs can swap their order. Another spread straight afterwards succeeds, changes nothing and gives no notice.
+- **Spreading** takes each thumb to the stop that's nearest on the screen to its cut, and a tie goes to the lower. The lowest and the highest thumb never move, and the same thumbs keep the focus. No thumb goes beyond another, but two may land on one stop. They then go by their indexes, so passing thumbs can swap their order. Another spread straight afterwards succeeds, changes nothing and gives no notice.
 - **Refusals.** An edit is refused in just the cases that are listed under Edits, and then changes nothing.
-- **The focus.** `focus_thumb` and `focus_span` give it to just the thumbs that you asked for, and change nothing else.
+- **The focus.** `focus_thumb` and `focus_span` give it to just the thumbs that you asked for, and change nothing else. After any events and edits, `focus` lists its thumbs from the lowest to the highest.
 - **Pushing.** A thumb is pushed or pulled only if it has to be, and no farther. Unless thumbs push, a drag, a key or typing moves only the thumbs that it's meant for.
 - **A retreat.** Coming back to where a drag began puts every thumb back where the press or the grab left it. Coming back to a later point puts them where they were at that point, unless the drag had yet to pick from a stack there. Coming part of the way back leaves each thumb between its old value and where the drag had taken it. The pointer may come back by a move or by its release. All this supposes that the track hasn't changed since the pointer went down.
 - **Notices.** An event or an edit gives a preview exactly when the values change, and a commit exactly when the committed values do. Nothing is committed during a drag, and canceling restores the committed values.
@@ -142,8 +142,7 @@ These hold for any stops, gaps and number of thumbs, whether thumbs block, push 
 **Only tested:**
 - Turning a point or a length in pixels into a fraction of the track, and which way each key points. So the answers on a boundary are proved for the fractions, and tested for the pixels.
 - Positions for drawing, and the time that an event takes.
-- Which thumbs have the focus after `set_values`, or a cancel that removes no thumb. It's proved only that they exist.
-- That the first thumb in `focus` is the lowest, so that a grabbed span follows the pointer as a pressed one does. This is known to fail after a spread has swapped two passing thumbs (see REVIEWS.md). Calling `focus_span` again puts it right.
+- Which thumbs have the focus after `set_values`, or a cancel that removes no thumb. It's proved only that they exist, and are in order.
 - Which `Problem` a refusal names.
 - That a spread never breaks a gap on even steps, and so is refused there only during a drag.
 

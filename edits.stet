@@ -133,8 +133,8 @@ pub fn remove_at(edit slider: Slider, thumb: Int) -> Notices {
   slider.remove_thumb(thumb)
 }
 
-// A spread gives the even layout and leaves the focus alone. It's refused only during a drag, or if
-// that layout would break a gap.
+// A spread gives the even layout, and the same thumbs keep the focus. It's refused only during a
+// drag, or if that layout would break a gap.
 pub fn spread_evenly(edit slider: Slider) -> Notices {
   spec values = old slider.values
   spec scale = (old slider).scale()
@@ -153,7 +153,8 @@ pub fn spread_evenly(edit slider: Slider) -> Notices {
     finishes_edit(old slider, result, slider)
       and result.added is none
       and result.removed is none
-      and slider.focus == old slider.focus
+      and is_permutation(slider.focus, old slider.focus)
+      and (slider.values != values or slider.focus == old slider.focus)
       and spreading.is_even(values, scale, slider.values)
   }
 

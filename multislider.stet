@@ -173,12 +173,15 @@ pub fn Slider.remove_thumb(edit self, thumb: Int) -> Notices fails Problem {
 }
 
 // Spaces the thumbs evenly on the screen between the lowest and the highest, unless that would
-// break a gap. Each takes the nearest stop, and a tie goes to the lower. The focus stays as it is.
+// break a gap. Each takes the nearest stop, and a tie goes to the lower. The same thumbs keep the
+// focus.
 pub fn Slider.spread_thumbs(edit self) -> Notices fails Problem {
   if @is_dragging() { fail :dragging }
   layout = after_spreading(@values, @scale())
   check_layout(@rules, layout)
-  @finish_edit(layout, @focus)
+
+  // Passing thumbs that land on one stop may swap their order.
+  @finish_edit(layout, picking.sorted_on_track(layout, @focus))
 }
 
 // Returns the thumb that an edit names, or fails if it can't be edited.
@@ -191,6 +194,7 @@ fn Slider.editable(self, thumb: Int) -> Size fails Problem {
 // An edit is previewed and committed at once.
 fn Slider.finish_edit(edit self, values: [Int], focus: [Size]) -> Notices {
   proved require @drag is none and @rules.accepts(values) and are_thumbs(focus, values.size)
+  proved require is_in_track_order(values, focus)
 
   @focus = focus
   if values == @values { return Notices {} }

@@ -363,7 +363,7 @@ pub spec fn is_span(values: [Int], one: Size, other: Size, thumbs: [Size]) -> Bo
 // them it could have too wide a gap, which a passing search would try at every stop in turn.
 pub fn refit_span(values: [Int], span: [Size]) -> List<Size> {
   proved require are_thumbs(span, values.size)
-  claim are_thumbs(result, values.size)
+  claim are_thumbs(result, values.size) and is_in_track_order(values, result)
 
   span_between(values, span[0], span[span.size - 1])
 }
@@ -373,6 +373,7 @@ pub fn focus_without(values: [Int], focus: [Size], removed: Size) -> List<Size> 
   proved require values.size > 1 and removed < values.size and are_thumbs(focus, values.size)
   claim are_thumbs(result, values.size - 1)
   claim is_focus_without(values, focus, removed, result)
+  claim if is_in_track_order(values, focus) { is_in_track_order(values.without(removed), result) }
 
   var kept = focus.filter(thumb => thumb != removed)
   if kept.is_empty() { kept = [neighbor_of(values, removed)] }
@@ -426,6 +427,15 @@ pub fn in_track_order(values: [Int]) -> List<Size> {
   claim every thumb in 0..values.size { result.has(thumb) }
 
   List.filled_by(values.size, thumb => Size(thumb)).sorted_by(thumb => rank(values, thumb))
+}
+
+pub fn sorted_on_track(values: [Int], thumbs: [Size]) -> List<Size> {
+  proved require are_thumbs(thumbs, values.size)
+  claim are_thumbs(result, values.size) and is_in_track_order(values, result)
+  claim is_permutation(result, thumbs)
+  claim if is_in_track_order(values, thumbs) { result == thumbs }
+
+  thumbs.sorted_by(thumb => rank(values, thumb))
 }
 
 // Of thumbs on the same stop, the one with the higher index counts as higher.

@@ -84,7 +84,7 @@ test "passing thumbs that land on one stop stay there, though their order then g
   var slider = on_uneven_stops(:by_value, :pass, [1000, 50, 25, 10, 0])
   slider.focus_span(1, 2)
   expect slider.spread_thumbs() == edited([1000, 500, 500, 250, 0])
-  expect slider.focus == [2, 1]
+  expect slider.focus == [1, 2]
   expect slider.spread_thumbs() == Notices {}
 }
 
@@ -94,7 +94,7 @@ test "a grabbed span follows by its lowest thumb, even if spreads have swapped i
   _ = slider.spread_thumbs()
   _ = slider.remove_thumb(3)
   expect slider.spread_thumbs() == edited([1000, 250, 500, 0])
-  expect slider.focus.sorted() == [1, 2]
+  expect slider.focus == [1, 2]
   (release, expected) = each((150, [1000, 0, 10, 0]), (300, [1000, 100, 250, 0]))
   _ = slider.handle(:grab(at(400)))
   expect slider.handle(:release(at(release))).commit == expected
@@ -105,7 +105,7 @@ test "and its ends are its lowest and highest thumbs, so new values elsewhere ta
   slider.focus_span(3, 1)
   expect slider.spread_thumbs() == edited([1000, 500, 500, 250, 0])
   slider.set_values([1000, 500, 500, 250, 10])
-  expect slider.focus.sorted() == [1, 2, 3]
+  expect slider.focus == [3, 1, 2]
   expect slider.handle(:key(:left)) == edited([1000, 250, 250, 100, 10])
 }
 
