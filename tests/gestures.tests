@@ -35,9 +35,7 @@ fn expect_same_step(edit slider: Slider, edit model: ModelSlider, step: Step) {
   expect slider.values == model.values and slider.committed == model.committed
   expect slider.focus == model.focus
   expect slider.is_dragging() == (model.gesture is not none)
-  for thumb, position in slider.positions() {
-    expect (position - model.screen.position(model.values[thumb])).abs() < 1e-9
-  }
+  expect slider.positions() == model.values.map(value => model.screen.position(value))
 }
 
 // Calls `play` with new pairs of a slider and its model, each in a small world.

@@ -72,11 +72,11 @@ pub fn Screen.spot(self, point: Point) -> Int {
   }
 }
 
-// A stop's x, or its y on a vertical track.
+// A stop's x, or its y on a vertical track. These numbers are small, so only the division rounds.
 pub fn Screen.position(self, value: Int) -> F64 {
   (low, high) = (@point(0), @point(@length))
   (from, to) = (low.x + low.y - pixels(@across), high.x + high.y - pixels(@across))
-  from + (to - from) * F64(@offset(value)) / F64(@extent())
+  (from * F64(@extent()) + (to - from) * F64(@offset(value))) / F64(@extent())
 }
 
 pub fn Screen.track(self) -> Track {

@@ -55,9 +55,10 @@ fn Ruler.slider(self, cells: [Int], radius: Int = 0, threshold: Int = 0) -> Slid
   Slider(rules, cells.map(cell => @value(cell)), track, controls)
 }
 
+fn Ruler.is_reversed(self) -> Bool { @orientation is :right_to_left | :bottom_to_top }
+
 fn Ruler.point(self, spot: Int) -> Point {
-  is_reversed = @orientation is :right_to_left | :bottom_to_top
-  along = pixels(@start + if is_reversed { @length() - spot } else { spot })
+  along = pixels(@start + if @is_reversed() { @length() - spot } else { spot })
   if @orientation is :left_to_right | :right_to_left {
     Point { x: along }
   } else {
@@ -86,6 +87,19 @@ fn on_rulers(try_one: fn(Ruler, Int, Int, edit random.Rng)) {
     (cell, sign) = (1 + rng.below(ruler.cells - 1), 2 * rng.below(2) - 1)
     try_one(ruler, cell, sign, edit rng)
   }
+}
+
+test "a stop on a whole or a half pixel is drawn exactly there, and between its neighbors" {
+  on_rulers((ruler, cell, _, _) => {
+    slider = ruler.slider([cell])
+    point = ruler.point(cell * ruler.cell_width)
+    along = point.x + point.y
+    expect slider.positions() == [along] and slider.position_of(ruler.value(cell)) == along
+
+    below = slider.position_of(ruler.value(cell) - ruler.step) else never
+    above = slider.position_of(ruler.value(cell) + ruler.step) else never
+    expect if ruler.is_reversed() { above <= along <= below } else { below <= along <= above }
+  })
 }
 
 test "a press no farther than the radius is on the thumb, and changes no value" {
