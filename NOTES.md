@@ -23,6 +23,7 @@ On uneven stops, the stops that are nearest to a spread's cuts can break the lea
 17. Spreading again straight away changes nothing.
 18. If my press would bring a stacked thumb but moves nothing, I can part the stack as if I had hit it.
 19. A grabbed span follows the pointer by its lowest thumb, whatever edits came before.
+20. A position that's a whole pixel comes back whole.
 
 ## Other rules
 - A dragged thumb goes to the allowed place that's nearest on the screen. A span follows by its lowest thumb, and its ends are its lowest and highest.

@@ -65,7 +65,7 @@ An adding press may put its thumb on another's stop. It holds the new thumb at o
 
 After a press or a grab, a move or a release changes no value and picks nothing from a stack until the pointer has left the place where it went down, whatever happens to the track. Only the coordinate along the track counts, as the track now runs, and it's compared exactly. A thumb that the press brought stays there, and the release commits it. Once the pointer has left, it drags on the track as that now is, even if it comes back.
 
-A pointer that's exactly on a boundary gets the same answer all along the track, whichever way that runs. A press no farther than the radius from a thumb's center is on that thumb, a drag picks from a stack only once it's farther than the threshold, a press midway brings the lower thumb, an adding press midway takes the lower stop, and a tie in a drag goes to the shorter move. These are decided without rounding, for any size of track or of values. The only limit is in the F64s that you pass, which hold every half pixel within 2^52 of zero and every whole one within 2^53, but not a number such as 0.1. The positions that you get back for drawing are rounded.
+A pointer that's exactly on a boundary gets the same answer all along the track, whichever way that runs. A press no farther than the radius from a thumb's center is on that thumb, a drag picks from a stack only once it's farther than the threshold, a press midway brings the lower thumb, an adding press midway takes the lower stop, and a tie in a drag goes to the shorter move. These are decided without rounding, for any size of track or of values. The only limit is in the F64s that you pass, which hold every half pixel within 2^52 of zero and every whole one within 2^53, but not a number such as 0.1. A position that you get back for drawing is the F64 that's nearest to the exact one. So a whole or a half pixel within 2^52 of zero comes back exactly, and positions are never out of order.
 
 ## Edits
 Each edit returns notices as an event does. One that changes the values gives a preview and a commit at once. Edits are refused during a drag, and for a thumb that doesn't exist. A refusal is a `Problem` that says why, and changes nothing.

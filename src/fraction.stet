@@ -1,5 +1,5 @@
-// Exact fractions, for deciding which side of a boundary the pointer is on. Floats won't do, since
-// 68/1000 - 6/100 is then more than 8/1000.
+// Exact fractions, for placing stops and deciding which side of a boundary the pointer is on.
+// Floats won't do, since 68/1000 - 6/100 is then more than 8/1000.
 
 import big { Integer }
 
@@ -52,6 +52,11 @@ pub fn Fraction.from_float(number: F64) -> Fraction {
   }
 }
 
+// Returns the nearest float, which is infinite if this is beyond the largest.
+pub fn Fraction.to_float(self) -> F64 {
+  @numerator.divide_to_float(@denominator) else (F64(@numerator.sign()) * F64.infinity())
+}
+
 pub fn Fraction.plus(self, other: Fraction) -> Fraction {
   claim result.ratio() == @ratio().plus(other.ratio())
 
@@ -66,6 +71,13 @@ pub fn Fraction.minus(self, other: Fraction) -> Fraction {
 
   Fraction {
     numerator: @numerator.mul(other.denominator).sub(other.numerator.mul(@denominator)),
+    denominator: @denominator.mul(other.denominator),
+  }
+}
+
+pub fn Fraction.times(self, other: Fraction) -> Fraction {
+  Fraction {
+    numerator: @numerator.mul(other.numerator),
     denominator: @denominator.mul(other.denominator),
   }
 }

@@ -80,13 +80,15 @@ pub spec fn place_of_value(stops: Stops, number: Int) -> Ratio {
 // A track with its stops laid out on it.
 pub data Scale { track: Track, stops: read Stops }
 
-// Returns a stop's x, or its y on a vertical track.
+// Returns a stop's x, or its y on a vertical track. It's rounded just once, so it's exact whenever
+// a float can hold it, and stops stay in order.
 pub fn Scale.position(self, stop: Int) -> F64 {
   proved require @stops.includes(stop)
 
-  share = F64(@offset(stop)) / F64(@units())
-  from_start = if @track.orientation.grows_with_axis { share } else { 1.0 - share }
-  @track.start + max(@track.length, 0.0) * from_start
+  (offset, units) = (@offset(stop), @units())
+  from_start = if @track.orientation.grows_with_axis { offset } else { units - offset }
+  distance = Fraction.from_float(max(@track.length, 0.0)).times(Fraction(from_start, units))
+  Fraction.from_float(@track.start).plus(distance).to_float()
 }
 
 pub spec fn Scale.has_stops(self, values: [Int]) -> Bool {
