@@ -35,7 +35,8 @@ On uneven stops, the stops that are nearest to a spread's cuts can break the lea
 - A press on a stack gives the focus to the highest of its thumbs that can move, in either direction, unless one that can move already has it alone. If none can move, it goes to the highest, unless one of them has it alone. Nothing else gives the focus by which thumbs can move.
 - Keys and grabs move only what has the focus, even in a stack, so that someone who holds an arrow down never starts moving the neighbor.
 - A span that's pressed takes along any thumbs that are stacked on its ends.
-- A focused span takes in the thumbs that new values put between its ends, and loses those that they put outside. If it got the focus during a drag, it also takes in those that a cancel puts there.
+- A focused span takes in the thumbs that new values put between its ends, and loses those that they put outside.
+- If a span got the focus during a drag, a cancel that moves thumbs and removes none refits it as new values do. But the span that the drag holds stays as it is, even if it was given the focus again.
 - On uneven stops, a span keeps its count of stops, and not its width in value.
 - One least and one greatest gap apply to all neighbors.
 - A pushing thumb pulls its neighbor at the greatest gap.

@@ -61,3 +61,20 @@ test "a span that's focused during a drag takes in a thumb that a cancel puts be
   _ = slider.handle(:cancel)
   expect slider.handle(:key(:end)).commit == [80 * unit, 100 * unit, 90 * unit]
 }
+
+// Moves the span of the first two thumbs around the third, which doesn't join it.
+fn around_a_thumb(values: [Int]) -> Slider {
+  var slider = percent(:pass, values)
+  slider.focus_span(0, 1)
+  for _ in 0..3 { _ = slider.handle(:key(:page_up)) }
+  slider
+}
+
+test "but the span that the drag holds stays as it is, even if it was given the focus again" {
+  var slider = around_a_thumb([10, 30, 50])
+  _ = slider.handle(:grab(at(500)))
+  expect slider.handle(:move(at(200))).preview == [10, 30, 50]
+  slider.focus_span(0, 1)
+  expect slider.handle(:cancel) == Notices { preview: [40, 60, 50] }
+  expect slider.focus == [0, 1]
+}
