@@ -1,7 +1,7 @@
 # Notes
 
 ## Open question
-On uneven stops, the stops that are nearest to a spread's cuts can break the least or the greatest gap. With stops 0, 10, 25, 50 and 100, evenly spaced, and a least gap of 30, thumbs [0, 50, 100] would go to [0, 25, 100]. The ticket doesn't mention gaps, so rule 2 wins and that spread is refused. Should it instead go to the most even layout that keeps the gaps?
+A track's negative length counts as none, but a negative `thumb_radius` or `stack_threshold` still stops the program, since the ticket speaks only of the track. Should those count as 0 too, for a page that works them out from a box's size?
 
 ## Rules that must always hold
 1. Every thumb rests on an allowed stop, even in the middle of a drag.
@@ -34,8 +34,8 @@ On uneven stops, the stops that are nearest to a spread's cuts can break the lea
 - A direction in which no stacked thumb can move, as at the track's end, picks nothing, and the choice stays open.
 - A press on a stack gives the focus to the highest of its thumbs that can move, in either direction, unless one that can move already has it alone. If none can move, it goes to the highest, unless one of them has it alone. Nothing else gives the focus by which thumbs can move.
 - Keys and grabs move only what has the focus, even in a stack, so that someone who holds an arrow down never starts moving the neighbor.
-- A span that's pressed takes along any thumbs that are stacked on its ends.
-- A focused span takes in the thumbs that new values put between its ends, and loses those that they put outside.
+- A span that's pressed takes along only the thumbs on the very stops of its ends, and not those that just look stacked on them.
+- After new values, a focused span has every thumb between its ends, even one that was there already, and loses those that are outside.
 - If a span got the focus during a drag, a cancel that moves thumbs and removes none refits it as new values do. But the span that the drag holds stays as it is, even if it was given the focus again.
 - On uneven stops, a span keeps its count of stops, and not its width in value.
 - One least and one greatest gap apply to all neighbors.
@@ -44,7 +44,7 @@ On uneven stops, the stops that are nearest to a spread's cuts can break the lea
 - An arrow along the track moves the way that it points. Across the track, up and right increase. Home goes toward the lowest stop and End toward the highest.
 - A key that can't move within its own step jumps to the next place that's allowed, if there is one. With `page_steps` of 0, Page Up and Page Down do nothing.
 - During a drag, keys and further presses are ignored.
-- Each move and release gives the focus back to what the drag holds, even if the pointer hasn't left its place. A cancel doesn't restore the earlier focus.
+- Each move and release gives the focus back to what the drag holds, even if the pointer hasn't left its place, but not while the track has no length. A cancel doesn't restore the earlier focus.
 - While the track has no length, every thumb and tick is at its start, the pointer moves nothing, and a move doesn't count as leaving the place where it went down.
 - The first thumb has the focus at the start, and whenever `set_values` changes the number of thumbs that are showing.
 - A number or a pointer beyond the track's end stays there when a thumb is added, so a thumb on the last stop lies between it and all the other stops. A thumb that's exactly at the number doesn't, so the new one may go on either side.

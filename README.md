@@ -58,7 +58,7 @@ demo/main.stet is a longer program, which draws a price filter as text.
 | `positions()`, `position_of(stop)` | Where to draw the thumbs, or a tick |
 | `focus`, `focus_thumb(i)`, `focus_span(i, j)` | The thumbs that keys move, from the lowest on the track to the highest. A drag gives the focus to what it holds, and a press on a stack to one of its thumbs that can move |
 | `is_dragging()` | Whether a drag is under way |
-| `set_values(values)` | Replaces, adds or removes thumbs, or fails and changes nothing. It gives no notices. The values that are showing, in the same order, change nothing at all, so you can pass each preview back. Any others end a drag, even the committed ones |
+| `set_values(values)` | Replaces, adds or removes thumbs, or fails and changes nothing. It gives no notices. The values that are showing, in the same order, change nothing at all, so you can pass each preview back. Any others end a drag with no commit, even the committed ones or a preview that's passed back late. So a page whose state lags shouldn't pass values back during a drag |
 | `track`, `controls` | Assign to these at any time, as after a resize |
 
 An adding press may put its thumb on another's stop. It holds the new thumb at once, and doesn't pick from the stack, so a blocking thumb then can't be dragged down until it's released. A `min_gap` of 1 avoids this.
@@ -110,7 +110,7 @@ fn main() {
 ```
 
 ## Speed
-With ten thumbs an event or an edit takes microseconds, however many even steps there are. On listed stops, it can take time in proportion to the stops where the gaps don't fit. Dragging a stack in a direction in which it can't move takes milliseconds with a hundred thumbs, and can take over a second with a thousand. A press on a stack that can't move either way takes about twice that.
+With ten thumbs an event or an edit takes microseconds, however many even steps there are. On listed stops, it can take time in proportion to the stops where the gaps don't fit. Dragging a stack in a direction in which it can't move takes milliseconds with a hundred thumbs, and can take over a second with a thousand. A press on a stack that can't move either way takes about twice that, even one that just misses it. The slow cases of large stacks and of listed stops multiply: with a hundred stacked thumbs and a million listed stops where the gaps rarely fit, an event can take 15 seconds.
 
 ## What's proved
 These hold for any stops, gaps and number of thumbs, whether thumbs block, push or pass. Those about the pointer are for a track that has a length. On a track with none, the pointer is proved to move nothing. The claims are on `Slider`, and in events.stet, edits.stet and proved.stet.

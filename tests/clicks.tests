@@ -72,3 +72,12 @@ test "a pointer that hasn't left still gives the focus back" {
   expect slider.handle(each(Event.move(at(200)), :release(at(200)))) == Notices {}
   expect slider.focus == [0]
 }
+
+test "but not while the track has no length" {
+  var slider = percent(:block, [20, 80])
+  _ = slider.handle(:press(at(200)))
+  slider.focus_thumb(1)
+  slider.track.length = 0.0
+  expect slider.handle(each(Event.move(at(300)), :release(at(300)))) == Notices {}
+  expect slider.focus == [1]
+}

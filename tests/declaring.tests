@@ -70,6 +70,14 @@ test "any other values end a drag, even the committed ones" {
   expect slider.values == [20, 50]
 }
 
+test "so does a preview that's passed back late, and no commit comes" {
+  var slider = percent(:block, [20, 80])
+  previews = drag_along(edit slider, [200, 300, 400])
+  slider.set_values(previews[0])
+  expect slider.handle(:release(at(500))) == Notices {}
+  expect slider.committed == [30, 80]
+}
+
 test "so do the values that are showing, in another order" {
   var slider = percent(:pass, [20, 50])
   expect drag_along(edit slider, [200, 700]) == [[70, 50]]

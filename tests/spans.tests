@@ -78,3 +78,16 @@ test "but the span that the drag holds stays as it is, even if it was given the 
   expect slider.handle(:cancel) == Notices { preview: [40, 60, 50] }
   expect slider.focus == [0, 1]
 }
+
+test "after new values, a focused span has even a thumb that was between its ends already" {
+  var slider = around_a_thumb([10, 30, 50, 90])
+  slider.set_values([40, 60, 50, 95])
+  expect slider.focus == [0, 2, 1]
+}
+
+test "a pressed span leaves behind a thumb that only looks stacked on its end" {
+  rules = Rules { stops: Stops.stepped(0, 10_000) }
+  var slider = Slider(rules, [2000, 5000, 5001], Track { length: 1000.0 })
+  slider.controls.drags_spans = true
+  expect drag_along(edit slider, [350, 550]) == [[2001, 5001, 5001]]
+}
