@@ -8,7 +8,9 @@ must not panic
 must terminate
 
 import ./src/direction { Direction }
-import ./src/drag { Drag, follow, heading, is_in_track_order }
+import ./src/drag {
+  Drag, follow, heading, held_stay_in_order, is_in_track_order, keeps_order, others_stay_in_order,
+}
 import ./src/editing { add_near, after_typing }
 import ./src/fraction { Fraction }
 import ./src/keyboard { after_key }
@@ -104,6 +106,10 @@ pub type Slider {
   claim if @drag is some(drag) { drag.hold.is_valid(drag.start(@committed)) }
   // A span's first and last thumbs are its lowest and highest, whatever came before.
   claim is_in_track_order(@values, @focus)
+  claim if @drag is some(drag) and drag.hold is :thumbs(held) {
+    keeps_order(drag.start(@committed), held, @values)
+  }
+
   // Nothing moves until a thumb has been picked from a stack.
   claim if @drag is some(drag) and drag.hold is :stack(_) { @values == @committed }
   // The rules are always those that the author declared.
@@ -363,7 +369,11 @@ fn Slider.move(edit self, point: Point) {
   edit drag = @drag else return
   pointer = fraction_at(@track, point) else return
   if drag.resting_at is some(place) and are_level(@track, place, point) {
-    if drag.hold is :thumbs(held) { @focus = held }
+    if drag.hold is :thumbs(held) {
+      proof held_stay_in_order(drag.start(@committed), held, @values)
+      @focus = held
+    }
+
     return
   }
 
@@ -399,6 +409,7 @@ fn Slider.drag_to(edit self, pointer: Fraction) {
   prove are_thumbs(held, start.size)  // So does this one.
   @focus = held
   @values = follow(Motion { rules: @rules, start, held }, @track, origin, pointer)
+  proof held_stay_in_order(start, held, @values)
 }
 
 // Returns the way that a drag has gone, once that's far enough to pick a thumb from a stack.
@@ -415,6 +426,7 @@ fn Slider.cancel(edit self) -> Size? {
   removed = drag.addition?.thumb
   if removed is some(thumb) {
     @focus = picking.focus_without(@values, @focus, thumb)
+    proof others_stay_in_order(drag.start(@committed), thumb, @values, @focus)
   } else if @values != @committed and drag.hold != :thumbs(@focus) {
     // The focus was given during the drag, to a span of the layout that's being abandoned.
     @focus = picking.refit_span(@committed, @focus)

@@ -8,6 +8,7 @@ part proofs/drag
 import ./direction { Direction }
 import ./fraction { Fraction, Ratio }
 import ./motion { Motion, are_thumbs, is_between }
+import ./rules { row_rises }
 import ./track { Point, Scale, Track }
 
 // The held thumbs are where they started when the pointer is at the fraction `origin`.
@@ -60,6 +61,16 @@ pub spec fn is_below(values: [Int], a: Int, b: Int) -> Bool {
     and (values[a] < values[b] or (values[a] == values[b] and a < b))
 }
 
+// The held thumbs are in the same order among themselves in both layouts, and so are the others.
+pub spec fn keeps_order(start: [Int], held: [Size], layout: [Int]) -> Bool {
+  opaque
+  layout.size == start.size and every a in 0..start.size {
+    every b in 0..start.size {
+      if held.has(a) == held.has(b) { is_below(layout, a, b) == is_below(start, a, b) }
+    }
+  }
+}
+
 // Returns the way that the pointer has gone, or none if it's at the origin.
 pub fn heading(origin: Fraction, pointer: Fraction) -> Direction? {
   order = pointer.compare(origin)
@@ -71,6 +82,7 @@ pub fn heading(origin: Fraction, pointer: Fraction) -> Direction? {
 pub fn follow(motion: Motion, track: Track, origin: Fraction, pointer: Fraction) -> List<Int> {
   proved require motion.is_valid()
   claim follows(motion, track, pointer.ratio().minus(origin.ratio()), result)
+  claim keeps_order(motion.start, motion.held, result) by { moving_keeps_order(motion, result) }
 
   scale = Scale { track, stops: motion.rules.stops }
   thumb = motion.held[0]

@@ -1,6 +1,7 @@
 // What each key does to the thumbs that have the focus.
 
 import ./direction { Direction }
+import ./drag { held_stay_in_order, is_in_track_order, moving_keeps_order }
 import ./motion { Motion }
 import ./track { Orientation }
 
@@ -25,6 +26,12 @@ pub fn after_key(
 ) -> List<Int> {
   proved require motion.is_valid()
   claim obeys_key(motion, key, orientation, page_steps, result)
+  claim if is_in_track_order(motion.start, motion.held) {
+    is_in_track_order(result, motion.held)
+  } by {
+    moving_keeps_order(motion, result)
+    held_stay_in_order(motion.start, motion.held, result)
+  }
 
   direction = direction_of(key, orientation)
   steps: Size = match key {

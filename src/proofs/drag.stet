@@ -124,3 +124,38 @@ proof fn scaling_keeps_sign(number: Int, factor: Int) {
   require factor > 0
   claim (number * factor).sign() == number.sign()
 }
+
+// Held thumbs all move by the same number of stops. Others move only if they're pushed, and then
+// none can pass.
+pub proof fn moving_keeps_order(motion: Motion, layout: [Int]) {
+  require motion.is_valid(), motion.can_reach(layout)
+  claim keeps_order(motion.start, motion.held, layout)
+
+  if motion.rules.meeting is :push {
+    prove every b in 0..layout.size {
+      every a in 0..b {
+        layout[a] <= layout[b] and motion.start[a] <= motion.start[b]
+      }
+    } by {
+      row_rises(motion.rules, layout, a, b)
+      row_rises(motion.rules, motion.start, a, b)
+    }
+  }
+}
+
+pub proof fn staying_keeps_order(start: [Int], held: [Size], layout: [Int]) {
+  about keeps_order(start, held, layout)
+  claim if layout == start { keeps_order(start, held, layout) }
+}
+
+pub proof fn held_stay_in_order(start: [Int], held: [Size], layout: [Int]) {
+  require keeps_order(start, held, layout), is_in_track_order(start, held)
+  claim is_in_track_order(layout, held)
+}
+
+pub proof fn others_stay_in_order(start: [Int], thumb: Size, layout: [Int], others: [Size]) {
+  require thumb < start.size,
+    keeps_order(start, [thumb], layout),
+    is_in_track_order(layout.without(thumb), others)
+  claim is_in_track_order(start.without(thumb), others)
+}
