@@ -9,7 +9,8 @@ must terminate
 
 import ./src/direction { Direction }
 import ./src/drag {
-  Drag, follow, heading, held_stay_in_order, is_in_track_order, keeps_order, others_stay_in_order,
+  Drag, Hold, follow, follows, heading, held_stay_in_order, is_in_track_order, keeps_order,
+  others_stay_in_order,
 }
 import ./src/editing { add_near, after_typing }
 import ./src/fraction { Fraction }
@@ -332,6 +333,9 @@ fn Slider.take_hold(edit self, point: Point) -> Fraction? {
 
 fn Slider.drag_for_press(self, pointer: Fraction) -> Drag {
   require @track.length > 0.0
+  claim @is_hold_for_press(pointer, result.origin, result.hold)
+  claim result.hold.is_valid(@values) and result.addition is none
+  claim if result.hold is :stack(_) { identical(result.origin, pointer) }
 
   radius = fraction_of(@track, @controls.thumb_radius)
   if picking.press_on_thumb(@values, @scale(), pointer, radius) is some(drag) { return drag }
@@ -340,6 +344,26 @@ fn Slider.drag_for_press(self, pointer: Fraction) -> Drag {
   }
 
   picking.press_on_track(@rules, @values, @track, pointer, radius)
+}
+
+// What a press holds, and where its drag is measured from.
+internal spec fn Slider.is_hold_for_press(
+  self,
+  pointer: Fraction,
+  origin: Fraction,
+  hold: Hold,
+) -> Bool {
+  opaque
+  (values, scale, place) = (@values, @scale(), pointer.ratio())
+  if @track.length <= 0.0 { return false }
+  radius = fraction_of(@track, @controls.thumb_radius).ratio()
+  if picking.is_on_thumb(values, scale, place, radius) {
+    identical(origin, pointer) and picking.holds_all_under(values, scale, place, radius, hold)
+  } else if @controls.drags_spans and picking.is_in_span(values, scale, place) {
+    identical(origin, pointer) and picking.holds_span(values, scale, place, hold)
+  } else {
+    picking.obeys_track_press(@rules, values, @track, place, radius, origin.ratio(), hold)
+  }
 }
 
 fn Slider.is_on_bare_track(self, point: Point) -> Bool {
@@ -383,6 +407,22 @@ fn Slider.move(edit self, point: Point) {
 
 fn Slider.drag_to(edit self, pointer: Fraction) {
   require @track.length > 0.0
+
+  // These spare the proofs about a press from looking inside.
+  claim if old @drag is some(drag) and drag.hold is :thumbs(held) {
+    identical(@drag, old @drag)
+      and @focus == held
+      and follows(
+        (old self).motion(held),
+        @track,
+        pointer.ratio().minus(drag.origin.ratio()),
+        @values,
+      )
+  }
+
+  claim if old @drag is some(drag) and drag.hold is :stack(_) and identical(drag.origin, pointer) {
+    identical(self, old self)
+  }
 
   // An importer's proof needs these claims. See slow/importer.sh.
   claim @added_thumb() == (old self).added_thumb()
