@@ -15,7 +15,7 @@ pub fn press_at(edit slider: Slider, point: Point) -> Notices {
     prove slider.drag is not none
     if slider.drag is some(drag) {
       prove drag.addition is none and rests_at(drag, point)
-      prove before.is_hold_for_press(pointer, drag.origin, drag.hold)
+      prove is_drag_for_press(before, pointer, drag)
       prove before.start() == before.committed
       prove if drag.hold is :thumbs(_) {
         drags_focus(before, drag.origin, pointer.ratio().minus(drag.origin.ratio()), slider)
@@ -44,7 +44,19 @@ pub fn adding_press_at(edit slider: Slider, point: Point) -> Notices {
       prove slider.drag is not none
       if slider.drag is some(drag) {
         prove drag.addition is none and rests_at(drag, point)
-        prove before.is_hold_for_press(pointer, drag.origin, drag.hold)
+
+        // Without these steps, the next one takes minutes.
+        radius = fraction_of(before.track, before.controls.thumb_radius).ratio()
+        prove is_on_thumb(before.values, before.scale(), pointer.ratio(), radius)
+        prove identical(drag.origin, pointer)
+        prove picking.holds_all_under(
+          before.values,
+          before.scale(),
+          pointer.ratio(),
+          radius,
+          drag.hold,
+        )
+        prove is_drag_for_press(before, pointer, drag)
         prove before.start() == before.committed
         prove if drag.hold is :thumbs(_) {
           drags_focus(before, drag.origin, pointer.ratio().minus(drag.origin.ratio()), slider)
@@ -108,13 +120,35 @@ pub spec fn obeys_press(before: Slider, point: Point, after: Slider) -> Bool {
   drag = after.drag else return false
   drag.addition is none
     and rests_at(drag, point)
-    and before.is_hold_for_press(pointer, drag.origin, drag.hold)
+    and is_drag_for_press(before, pointer, drag)
     and match drag.hold {
       :thumbs(_) =>
         drags_focus(before, drag.origin, pointer.ratio().minus(drag.origin.ratio()), after)
       :stack(stack) => after.focus.size == 1
         and picking.gets_focus(before.rules, before.values, stack, before.focus, after.focus[0])
     }
+}
+
+pub spec fn is_drag_for_press(slider: Slider, pointer: Fraction, drag: Drag) -> Bool {
+  (values, scale, place) = (slider.values, slider.scale(), pointer.ratio())
+  if slider.track.length <= 0.0 { return false }
+  radius = fraction_of(slider.track, slider.controls.thumb_radius).ratio()
+  if picking.is_on_thumb(values, scale, place, radius) {
+    identical(drag.origin, pointer)
+      and picking.holds_all_under(values, scale, place, radius, drag.hold)
+  } else if slider.controls.drags_spans and picking.is_in_span(values, scale, place) {
+    identical(drag.origin, pointer) and picking.holds_span(values, scale, place, drag.hold)
+  } else {
+    picking.obeys_track_press(
+      slider.rules,
+      values,
+      slider.track,
+      place,
+      radius,
+      drag.origin.ratio(),
+      drag.hold,
+    )
+  }
 }
 
 pub spec fn obeys_adding_press(before: Slider, point: Point, after: Slider) -> Bool {

@@ -288,7 +288,10 @@ pub fn Slider.handle(edit self, event: Event) -> Notices {
   match event {
     :adding_press(point) if @is_on_bare_track(point) => notices.added = @add_at(point)
     :press(point) | :adding_press(point) => {
-      if @take_hold(point) is some(pointer) { @drag_to(pointer) }
+      if not @is_dragging() and fraction_at(@track, point) is some(pointer) {
+        @take_hold(point, pointer)
+        @drag_to(pointer)
+      }
     }
     :grab(point) => @grab(point)
     :move(point) => @move(point)
@@ -315,26 +318,31 @@ spec fn notice_tells(notice: List<Int>?, before: [Int], after: [Int]) -> Bool {
   if notice is some(values) { values == after and after != before } else { after == before }
 }
 
-// Begins a drag of what's at a press, and returns where the pointer is, unless the press is
-// ignored.
-fn Slider.take_hold(edit self, point: Point) -> Fraction? {
-  if @is_dragging() { return none }
-  pointer = try fraction_at(@track, point)
+// Begins a drag of what's at a press.
+fn Slider.take_hold(edit self, point: Point, pointer: Fraction) {
+  require @track.length > 0.0
+  proved require @drag is none
+
   drag = @drag_for_press(pointer)
+  @begin_drag(drag.origin, drag.hold, point)
+}
+
+fn Slider.begin_drag(edit self, origin: Fraction, hold: Hold, point: Point) {
+  proved require @drag is none and hold.is_valid(@values)
 
   // A click may never pick a thumb from a stack, but the keys should still move one of them.
-  if drag.hold is :stack(stack) {
+  if hold is :stack(stack) {
     @focus = [picking.focus_in_stack(@rules, @values, stack, @focus)]
   }
 
-  @drag = Drag { ..drag, resting_at: point }
-  pointer
+  @drag = Drag { origin, hold, resting_at: point }
 }
 
 fn Slider.drag_for_press(self, pointer: Fraction) -> Drag {
   require @track.length > 0.0
-  claim @is_hold_for_press(pointer, result.origin, result.hold)
-  claim result.hold.is_valid(@values) and result.addition is none
+
+  // An importer's proof needs these claims. See slow/importer.sh.
+  claim result.hold.is_valid(@values)
   claim if result.hold is :stack(_) { identical(result.origin, pointer) }
 
   radius = fraction_of(@track, @controls.thumb_radius)
@@ -344,26 +352,6 @@ fn Slider.drag_for_press(self, pointer: Fraction) -> Drag {
   }
 
   picking.press_on_track(@rules, @values, @track, pointer, radius)
-}
-
-// What a press holds, and where its drag is measured from.
-internal spec fn Slider.is_hold_for_press(
-  self,
-  pointer: Fraction,
-  origin: Fraction,
-  hold: Hold,
-) -> Bool {
-  opaque
-  (values, scale, place) = (@values, @scale(), pointer.ratio())
-  if @track.length <= 0.0 { return false }
-  radius = fraction_of(@track, @controls.thumb_radius).ratio()
-  if picking.is_on_thumb(values, scale, place, radius) {
-    identical(origin, pointer) and picking.holds_all_under(values, scale, place, radius, hold)
-  } else if @controls.drags_spans and picking.is_in_span(values, scale, place) {
-    identical(origin, pointer) and picking.holds_span(values, scale, place, hold)
-  } else {
-    picking.obeys_track_press(@rules, values, @track, place, radius, origin.ratio(), hold)
-  }
 }
 
 fn Slider.is_on_bare_track(self, point: Point) -> Bool {

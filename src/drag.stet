@@ -64,8 +64,8 @@ pub spec fn is_below(values: [Int], a: Int, b: Int) -> Bool {
 // The held thumbs are in the same order among themselves in both layouts, and so are the others.
 pub spec fn keeps_order(start: [Int], held: [Size], layout: [Int]) -> Bool {
   opaque
-  layout.size == start.size and every a in 0..start.size {
-    every b in 0..start.size {
+  layout.size == start.size and every a: Size {
+    every b: Size {
       if held.has(a) == held.has(b) { is_below(layout, a, b) == is_below(start, a, b) }
     }
   }

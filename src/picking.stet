@@ -193,7 +193,7 @@ pub fn press_on_track(
   radius: Fraction,
 ) -> Drag {
   proved require rules.accepts(values)
-  claim result.hold.is_valid(values) and result.addition is none
+  claim result.hold.is_valid(values)
   claim if result.hold is :stack(_) { identical(result.origin, pointer) }
   claim obeys_track_press(
     rules,

@@ -154,8 +154,36 @@ pub proof fn held_stay_in_order(start: [Int], held: [Size], layout: [Int]) {
 }
 
 pub proof fn others_stay_in_order(start: [Int], thumb: Size, layout: [Int], others: [Size]) {
-  require thumb < start.size,
+  require thumb < start.size <= Size.max_items(),
     keeps_order(start, [thumb], layout),
     is_in_track_order(layout.without(thumb), others)
   claim is_in_track_order(start.without(thumb), others)
+
+  // An importer's proof needs this step. See slow/importer.sh.
+  prove every j in 0..others.size {
+    every i in 0..j { is_below(start.without(thumb), others[i], others[j]) }
+  } by {
+    pair_stays_in_order(start, thumb, layout, others[i], others[j])
+  }
+}
+
+proof fn pair_stays_in_order(start: [Int], thumb: Size, layout: [Int], low: Size, high: Size) {
+  require thumb < start.size <= Size.max_items(), keeps_order(start, [thumb], layout)
+  require is_below(layout.without(thumb), low, high)
+  claim is_below(start.without(thumb), low, high)
+
+  // An importer's proof needs these steps. See slow/importer.sh.
+  prove layout.size == start.size
+
+  a: Size = if low < thumb { low } else { low + 1 }
+  b: Size = if high < thumb { high } else { high + 1 }
+  prove layout.without(thumb)[low] == layout[a] and layout.without(thumb)[high] == layout[b]
+  prove start.without(thumb)[low] == start[a] and start.without(thumb)[high] == start[b]
+  prove is_below(layout, a, b)
+  pair_keeps_order(start, [thumb], layout, a, b)
+}
+
+proof fn pair_keeps_order(start: [Int], held: [Size], layout: [Int], a: Size, b: Size) {
+  require keeps_order(start, held, layout), held.has(a) == held.has(b)
+  claim is_below(layout, a, b) == is_below(start, a, b)
 }
