@@ -13,7 +13,6 @@ import ./src/fraction { Fraction, Ratio }
 import ./src/keyboard { direction_of, obeys_key }
 import ./src/motion { is_between }
 import ./src/picking { is_on_thumb }
-import ./src/rules { row_rises }
 import ./src/spreading
 import ./src/track {
   Scale, fraction_at, fraction_of, level_points_agree, place_of_value, value_track,
@@ -26,6 +25,13 @@ pub proof fn thumbs_keep_clear(slider: Slider, a: Size, b: Size) {
   claim slider.rules.meeting is :pass or slider.values[a] <= slider.values[b]
 
   if slider.rules.meeting is not :pass { row_rises(slider.rules, slider.values, a, b) }
+}
+
+proof fn row_rises(rules: Rules, row: [Int], a: Size, b: Size) {
+  require a <= b < row.size, rules.keeps_gaps(row)
+  claim row[a] <= row[b]
+
+  if a < b { row_rises(rules, row, a, b - 1) }
 }
 
 // A thumb is never stuck. If it's dragged nearest to a stop where it fits, it goes there, and no

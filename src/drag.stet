@@ -8,7 +8,6 @@ part proofs/drag
 import ./direction { Direction }
 import ./fraction { Fraction, Ratio }
 import ./motion { Motion, are_thumbs, is_between }
-import ./rules { row_rises }
 import ./track { Point, Scale, Track }
 
 // The held thumbs are where they started when the pointer is at the fraction `origin`.

@@ -1,7 +1,7 @@
 // What each key does to the thumbs that have the focus.
 
 import ./direction { Direction }
-import ./drag { held_stay_in_order, is_in_track_order, moving_keeps_order }
+import ./drag { is_in_track_order, moving_keeps_order }
 import ./motion { Motion }
 import ./track { Orientation }
 
@@ -30,7 +30,6 @@ pub fn after_key(
     is_in_track_order(result, motion.held)
   } by {
     moving_keeps_order(motion, result)
-    held_stay_in_order(motion.start, motion.held, result)
   }
 
   direction = direction_of(key, orientation)

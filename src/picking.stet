@@ -231,7 +231,6 @@ fn stack_around(values: [Int], scale: Scale, thumb: Size, radius: Fraction) -> L
 
   center = scale.fraction(values[thumb])
   drag = try press_on_thumb(values, scale, center, radius)
-  prove is_under(values[thumb], scale, center.ratio(), radius.ratio())
   :stack(stack) = drag.hold else return none
   prove stack[0] != stack[1]
     and is_under(values[stack[0]], scale, center.ratio(), radius.ratio())
@@ -333,10 +332,6 @@ pub proof fn miss_takes_stack(
 
   claim hold is :stack(_)
     and holds_all_under(values, scale, scale.place(values[thumb]), radius, hold)
-
-  prove every other in 0..values.size {
-    if is_nearest(values, scale, pointer, other) { other == thumb }
-  }
 }
 
 // Returns two thumbs and those between them, in their order on the track.

@@ -63,10 +63,3 @@ pub fn check_layout(rules: Rules, values: [Int]) fails Problem {
     }
   }
 }
-
-pub proof fn row_rises(rules: Rules, row: [Int], a: Size, b: Size) {
-  require a <= b < row.size, rules.keeps_gaps(row)
-  claim row[a] <= row[b]
-
-  if a < b { row_rises(rules, row, a, b - 1) }
-}

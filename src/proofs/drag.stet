@@ -136,9 +136,6 @@ pub proof fn moving_keeps_order(motion: Motion, layout: [Int]) {
       every a in 0..b {
         layout[a] <= layout[b] and motion.start[a] <= motion.start[b]
       }
-    } by {
-      row_rises(motion.rules, layout, a, b)
-      row_rises(motion.rules, motion.start, a, b)
     }
   }
 }
@@ -163,7 +160,7 @@ pub proof fn others_stay_in_order(start: [Int], thumb: Size, layout: [Int], othe
   prove every j in 0..others.size {
     every i in 0..j { is_below(start.without(thumb), others[i], others[j]) }
   } by {
-    pair_stays_in_order(start, thumb, layout, others[i], others[j])
+    pair_stays_in_order(start, thumb, layout, others[i], others[j])  // And this one.
   }
 }
 
