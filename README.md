@@ -110,7 +110,7 @@ fn main() {
 ```
 
 ## Speed
-With ten thumbs an event or an edit takes microseconds, however many even steps there are. On listed stops, it can take time in proportion to the stops where the gaps don't fit. Dragging a stack in a direction in which it can't move takes milliseconds with a hundred thumbs, and can take over a second with a thousand. A press on a stack that can't move either way takes about twice that, even one that just misses it. The slow cases of large stacks and of listed stops multiply: with a hundred stacked thumbs and a million listed stops where the gaps rarely fit, an event can take 15 seconds.
+With ten thumbs an event, an edit or `positions()` takes microseconds, however many even steps there are. On listed stops, it can take time in proportion to the stops where the gaps don't fit. Dragging a stack in a direction in which it can't move takes milliseconds with a hundred thumbs, and can take over a second with a thousand. A press on a stack that can't move either way takes about twice that, even one that just misses it. The slow cases of large stacks and of listed stops multiply: with a hundred stacked thumbs and a million listed stops where the gaps rarely fit, an event can take 15 seconds.
 
 ## What's proved
 These hold for any stops, gaps and number of thumbs, whether thumbs block, push or pass. Those about the pointer are for a track that has a length. On a track with none, the pointer is proved to move nothing. The claims are on `Slider`, and in events.stet, edits.stet and proved.stet.
@@ -121,7 +121,7 @@ These hold for any stops, gaps and number of thumbs, whether thumbs block, push 
 - **A press** takes the thumb or the stack within the radius, or else the span around it if spans can be dragged, or else the nearest thumb, which of several on one stop is the one on the press's side. If bringing that thumb would change no value, and others are within the radius of its center, the press takes their stack instead, and the drag is measured from the pointer. A grab takes what has the focus.
 - **An adding press** on a thumb or a stack is an ordinary press. Elsewhere it adds a thumb and holds it, or changes nothing if there's no room. It chooses the stop as `add_thumb` does, but by distance on the screen. Wherever that thumb is then dragged, a cancel removes it, puts the others back, and moves the focus as `remove_thumb` does.
 - **A click** on a thumb, a stack or a handle of your own changes no value and gives no notice, whatever happens to the track before the release. Any other click commits just what its press did.
-- **A press on a stack** gives the focus to the highest of its thumbs that can move, unless one that can move has it alone. If any thumb under a click can move, or any in the stack that it just missed, Left or Right then moves a thumb, so long as you don't change the focus or the values meanwhile.
+- **A press on a stack** gives the focus to the highest of its thumbs that can move, unless one that can move has it alone. If any thumb under a click can move, Left or Right then moves a thumb, so long as you don't change the focus or the values meanwhile. The same goes for a stack that a click takes from just beside it.
 - **A drag.** No move or release changes a value, or picks from a stack, until the pointer has left the place where it went down. The drag then takes what it holds to the allowed place that's nearest on the screen to where it's dragged, and a tie goes to the shorter move. So a thumb that's dragged to a stop where it fits goes there, and no other moves. A span is measured by its lowest thumb, whether it was pressed or grabbed.
 - **A stack** stays still until the drag is longer than the threshold, in a direction in which one of its thumbs can move. Of those that can, the one that's farthest in that direction is then held for the rest of the drag.
 - **A key** moves what has the focus as far as it can go within the key's step, or else to the next place that's allowed. During a drag, keys and further presses change nothing.
@@ -141,7 +141,7 @@ These hold for any stops, gaps and number of thumbs, whether thumbs block, push 
 
 **Only tested:**
 - Turning a point or a length in pixels into a fraction of the track, and which way each key points. So the answers on a boundary are proved for the fractions, and tested for the pixels.
-- Positions for drawing, and the time that an event takes.
+- Positions for drawing, including that whole and half pixels are exact, and the time that an event takes.
 - Which thumbs have the focus after `set_values`, or a cancel that removes no thumb. It's proved only that they exist, and are in order.
 - Which `Problem` a refusal names.
 - That a spread never breaks a gap on even steps, and so is refused there only during a drag.
