@@ -1,13 +1,10 @@
 # Notes
 
-## Open question
-A track's negative length counts as none, but a negative `thumb_radius` or `stack_threshold` still stops the program, since the ticket speaks only of the track. Should those count as 0 too, for a page that works them out from a box's size?
-
 ## Rules that must always hold
 1. Every thumb rests on an allowed stop, even in the middle of a drag.
 2. Neighboring thumbs are never closer than the least gap, or farther apart than the greatest.
 3. A thumb that I'm not holding or typing for moves only if thumbs push or I spread them, and thumbs change order only if they pass.
-4. When thumbs are stacked, the first direction of my drag decides which one moves, so I can pull them apart.
+4. When thumbs are stacked, the first direction of my drag decides which one moves, so I can pull them apart. That goes too for a press that would bring a stacked thumb but moves nothing.
 5. Thumbs that I pushed return to their old values if I drag back before I let go.
 6. I get a preview of every change, and a commit only when a change is finished. A canceled drag changes nothing.
 7. A click on a thumb, even on its very edge, changes no value, even if the track moves or is resized before I let go.
@@ -19,14 +16,11 @@ A track's negative length counts as none, but a negative `thumb_radius` or `stac
 13. If I insert and delete colors as the notices say, each color stays with its thumb, through any edits, drags and cancels.
 14. Adding or removing a thumb never moves another.
 15. If I type a stop where the thumb fits, it goes exactly there, and no other moves.
-16. Spreading never moves the lowest or the highest thumb.
-17. Spreading again straight away changes nothing.
-18. If my press would bring a stacked thumb but moves nothing, I can part the stack as if I had hit it.
-19. A grabbed span follows the pointer by its lowest thumb, whatever edits came before.
-20. A position that's a whole pixel comes back whole.
+16. Spreading never moves the lowest or the highest thumb, and spreading again straight away changes nothing.
+17. A span's ends are its lowest and highest thumbs, and it follows the pointer by the lowest, whether I pressed or grabbed it and whatever edits came before.
+18. A position that's a whole pixel comes back whole.
 
 ## Other rules
-- A dragged thumb goes to the allowed place that's nearest on the screen. A span follows by its lowest thumb, and its ends are its lowest and highest.
 - A thumb that's pressed off its center doesn't jump.
 - When `track.spacing` changes during a drag, the held thumb keeps its value, and follows the pointer at a distance until the release. Its moves are measured from where its committed value now is, or the stop where it was added.
 - The first move after the track shifts, or its spacing changes, may jump.
