@@ -102,6 +102,15 @@ test "a click adds the thumb where it was pressed, even if the track then moves"
   expect slider.handle(:release(at(500))) == Notices { commit: [20, 50, 80] }
 }
 
+test "when the spacing changes, a new thumb's drag is measured from the stop where it was added" {
+  var slider =
+    Slider(Rules { stops: Stops.listed([0, 10, 20, 30, 100]) }, [0], Track { length: 1000.0 })
+  expect slider.handle(:adding_press(at(200))).preview == [0, 20]
+  slider.track.spacing = :even
+  expect slider.handle(:move(at(202))) == Notices {}
+  expect slider.handle(:release(at(450))).commit == [0, 30]
+}
+
 test "a blocking thumb that's added on another's stop can't be dragged down, which a gap avoids" {
   rules = Rules { stops: Stops.stepped(0, 100, 10) }
   var slider = Slider(rules, [50], Track { length: 1000.0 })

@@ -1,6 +1,6 @@
 import multislider { Event, Meeting, Notices, Rules, Slider, Stops, Track }
 
-import ./helpers { at, drag_along, percent }
+import ./helpers { at, drag_along, percent, refusal_of }
 
 const track = Track { length: 100.0 }
 
@@ -83,4 +83,17 @@ test "so do the values that are showing, in another order" {
   expect drag_along(edit slider, [200, 700]) == [[70, 50]]
   slider.set_values([50, 70])
   expect not slider.is_dragging() and slider.committed == [50, 70]
+}
+
+test "a refusal says in words what is wrong" {
+  var slider = percent(:block, [20, 50], min_gap: 10, max_gap: 40)
+  (values, expected) = each(
+    ([20, 25], "the thumbs at 20 and 25 are closer than min_gap"),
+    ([20, 70], "the thumbs at 20 and 70 are farther apart than max_gap"),
+    ([50, 20], "50 is listed before 20, but these thumbs can't pass each other"),
+    ([20, 101], "101 isn't one of the stops"),
+  )
+  expect refusal_of(() => slider.set_values(values)) == expected
+  expect refusal_of(() => { _ = slider.remove_thumb(2) }) == "there is no thumb 2"
+  expect slider.values == [20, 50]
 }

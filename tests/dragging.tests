@@ -51,6 +51,15 @@ test "canceling puts every thumb back, with a preview and no commit" {
   expect slider.handle(:release(at(700))) == Notices {}
 }
 
+test "a cancel leaves the focus with the thumb that was dragged" {
+  var slider = percent(:block, [20, 80])
+  expect slider.focus == [0]
+  expect drag_along(edit slider, [800, 700]) == [[20, 70]]
+  _ = slider.handle(:cancel)
+  expect slider.values == [20, 80] and slider.focus == [1]
+  expect slider.handle(:key(:left)).commit == [20, 79]
+}
+
 test "keys, a second press and a change of focus don't disturb a drag" {
   var slider = percent(:block, [20, 80])
   _ = drag_along(edit slider, [200, 300])

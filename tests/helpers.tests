@@ -1,4 +1,4 @@
-import multislider { Meeting, Notices, Point, Rules, Slider, Stops, Track }
+import multislider { Meeting, Notices, Point, Problem, Rules, Slider, Stops, Track }
 
 // A slider from 0 to 100, with 10 pixels from each stop to the next.
 pub fn percent(
@@ -27,3 +27,9 @@ pub fn drag_along(edit slider: Slider, path: [Int]) -> List<List<Int>> {
 
 // What an edit gives when it changes the values.
 pub fn edited(values: [Int]) -> Notices { Notices { preview: copy values, commit: copy values } }
+
+// Returns the words in which a call is refused, or none if it succeeds.
+pub fn refusal_of(call: fn() fails Problem) -> Text? {
+  call() catch problem { return "{problem}" }
+  none
+}

@@ -23,6 +23,14 @@ test "a key previews and commits at once, unless it moves nothing" {
   expect slider.handle(:key(:right)) == Notices {}
 }
 
+test "with a page of no steps, Page Up and Page Down do nothing, and an arrow still moves" {
+  var slider = percent(:block, [50])
+  slider.controls.page_steps = 0
+  expect slider.handle(:key(:page_up)) == Notices {}
+  expect slider.handle(:key(:page_down)) == Notices {}
+  expect slider.handle(:key(:right)).commit == [51]
+}
+
 test "a thumb that a key pushed stays where it was pushed" {
   var slider = percent(:push, [20, 25], min_gap: 5)
   expect slider.handle(:key(:end)).commit == [95, 100]

@@ -85,6 +85,16 @@ test "after new values, a focused span has even a thumb that was between its end
   expect slider.focus == [0, 2, 1]
 }
 
+test "new values can take a thumb out of a focused span, and a new count resets the focus" {
+  var slider = percent(:pass, [10, 20, 30])
+  slider.focus_span(0, 2)
+  slider.set_values([10, 40, 30])
+  expect slider.focus == [0, 2]
+  expect slider.handle(:key(:right)).commit == [11, 40, 31]
+  slider.set_values([60, 5])
+  expect slider.focus == [0]
+}
+
 test "a pressed span leaves behind a thumb that only looks stacked on its end" {
   rules = Rules { stops: Stops.stepped(0, 10_000) }
   var slider = Slider(rules, [2000, 5000, 5001], Track { length: 1000.0 })

@@ -1,6 +1,6 @@
 import multislider { Meeting, Notices, Orientation, Rules, Slider, Spacing, Stops, Track }
 
-import ./helpers { at, drag_along, edited, percent }
+import ./helpers { at, drag_along, edited, percent, refusal_of }
 
 fn on_uneven_stops(
   spacing: Spacing,
@@ -78,6 +78,12 @@ test "a spread that would break a gap is refused, and changes nothing" {
 
   slider = on_uneven_stops(:by_value, meeting, [0, 10, 25, 50, 1000], min_gap: 1)
   expect slider.spread_thumbs() fails :too_close(500, 500)
+}
+
+test "a spread that would break several gaps is refused for the lowest" {
+  var slider = on_uneven_stops(:by_value, :block, [0, 10, 25, 50, 100, 250, 1000], min_gap: 1)
+  expect refusal_of(() => { _ = slider.spread_thumbs() })
+    == "the thumbs at 500 and 500 are closer than min_gap"
 }
 
 test "passing thumbs that land on one stop stay there, though their order then goes by index" {

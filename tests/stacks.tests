@@ -115,6 +115,23 @@ test "a press that just misses a stack at the track's end can still part it" {
   expect slider.handle(:release(at(release))).commit == expected
 }
 
+test "a press that just misses a stack can part it on a track that runs upward" {
+  var slider = percent(:block, [100, 100])
+  slider.track.orientation = :bottom_to_top
+  expect slider.handle(:press(Point { y: -10.0 })) == Notices {}
+  expect slider.handle(:release(Point { y: 490.0 })).commit == [50, 100]
+}
+
+test "where spans can be dragged, a near miss takes a stack only from outside every span" {
+  var slider = percent(:block, [20, 100, 100])
+  slider.controls.drags_spans = true
+  (press, focus, release, expected) =
+    each((1010, List<Size>() + [1], 510, [20, 50, 100]), (990, [0, 1, 2], 890, [10, 90, 90]))
+  _ = slider.handle(:press(at(press)))
+  expect slider.focus == focus
+  expect slider.handle(:release(at(release))).commit == expected
+}
+
 test "a click that just misses a stack gives the focus to a thumb that can move" {
   var slider = percent(:block, [100, 100])
   slider.focus_thumb(each(0, 1))
