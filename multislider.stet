@@ -9,13 +9,13 @@ must terminate
 
 import ./src/direction { Direction }
 import ./src/drag {
-  Drag, Hold, follow, follows, heading, held_stay_in_order, is_in_track_order, keeps_order,
-  others_stay_in_order,
+  Drag, Hold, follow, follows, heading, held_stay_in_order, keeps_order, others_stay_in_order,
 }
 import ./src/editing { add_near, after_typing }
 import ./src/fraction { Fraction }
 import ./src/keyboard { after_key }
-import ./src/motion { Motion, are_thumbs }
+import ./src/motion { Motion }
+import ./src/ordering { are_thumbs, is_in_track_order, is_span, sorted_on_track, span_between }
 import ./src/picking
 import ./src/problem
 import ./src/rules { check_layout }
@@ -188,7 +188,7 @@ pub fn Slider.spread_thumbs(edit self) -> Notices fails Problem {
   check_layout(@rules, layout)
 
   // Passing thumbs that land on one stop may swap their order.
-  @finish_edit(layout, picking.sorted_on_track(layout, @focus))
+  @finish_edit(layout, sorted_on_track(layout, @focus))
 }
 
 // Returns the thumb that an edit names, or fails if it can't be edited.
@@ -231,9 +231,9 @@ pub fn Slider.focus_thumb(edit self, thumb: Size) {
 // Has keys move these two thumbs, and all that are now between them, as one.
 pub fn Slider.focus_span(edit self, one: Size, other: Size) {
   require one < @values.size and other < @values.size
-  claim picking.is_span(@values, one, other, @focus) and differs_only_in_focus(old self, self)
+  claim is_span(@values, one, other, @focus) and differs_only_in_focus(old self, self)
 
-  @focus = picking.span_between(@values, one, other)
+  @focus = span_between(@values, one, other)
 }
 
 spec fn differs_only_in_focus(before: Slider, after: Slider) -> Bool {

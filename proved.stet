@@ -5,13 +5,14 @@ part edits, events
 import ./multislider { Controls, Event, Keystroke, Notices, Point, Rules, Slider, Track }
 import ./src/direction { Direction }
 import ./src/drag {
-  Addition, Drag, comes_back, follows, has_one_answer, is_below, is_part_of, miss,
-  start_follows_no_drag, stays_at_origin,
+  Addition, Drag, comes_back, follows, has_one_answer, is_part_of, miss, start_follows_no_drag,
+  stays_at_origin,
 }
 import ./src/editing
 import ./src/fraction { Fraction, Ratio }
 import ./src/keyboard { direction_of, obeys_key }
 import ./src/motion { is_between }
+import ./src/ordering { is_below }
 import ./src/picking { is_on_thumb }
 import ./src/spreading
 import ./src/track {

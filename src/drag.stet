@@ -7,7 +7,8 @@ part proofs/drag
 
 import ./direction { Direction }
 import ./fraction { Fraction, Ratio }
-import ./motion { Motion, are_thumbs, is_between }
+import ./motion { Motion, is_between }
+import ./ordering { are_thumbs, is_below, is_in_track_order }
 import ./track { Point, Scale, Track }
 
 // The held thumbs are where they started when the pointer is at the fraction `origin`.
@@ -46,18 +47,6 @@ pub spec fn Hold.is_valid(self, start: [Int]) -> Bool {
     :thumbs(thumbs) => are_thumbs(thumbs, start.size) and is_in_track_order(start, thumbs)
     :stack(thumbs) => thumbs.size > 1 and is_in_track_order(start, thumbs)
   }
-}
-
-pub spec fn is_in_track_order(values: [Int], thumbs: [Size]) -> Bool {
-  (every thumb in thumbs { thumb < values.size }) and every j in 0..thumbs.size {
-    every i in 0..j { is_below(values, thumbs[i], thumbs[j]) }
-  }
-}
-
-pub spec fn is_below(values: [Int], a: Int, b: Int) -> Bool {
-  0 <= a < values.size
-    and 0 <= b < values.size
-    and (values[a] < values[b] or (values[a] == values[b] and a < b))
 }
 
 // The held thumbs are in the same order among themselves in both layouts, and so are the others.

@@ -1,8 +1,9 @@
 // What each key does to the thumbs that have the focus.
 
 import ./direction { Direction }
-import ./drag { is_in_track_order, moving_keeps_order }
+import ./drag { moving_keeps_order }
 import ./motion { Motion }
+import ./ordering { is_in_track_order }
 import ./track { Orientation }
 
 pub type Keystroke = left | right | up | down | page_up | page_down | home | end

@@ -7,6 +7,7 @@
 part proofs/motion, proofs/passing
 
 import ./direction { Direction }
+import ./ordering { are_thumbs }
 import ./rules { Fault, Rules, gap_fault }
 import ./settle { is_ahead, is_cure, settle }
 import ./stops { equal_shifts_keep_gap }
@@ -19,13 +20,6 @@ type Trial = fits(List<Int>) | skip(Size) | dead_end
 
 pub spec fn Motion.is_valid(self) -> Bool {
   @rules.allows(@start) and are_thumbs(@held, @start.size)
-}
-
-// There's at least one, each exists, and none is listed twice.
-pub spec fn are_thumbs(thumbs: [Size], count: Int) -> Bool {
-  thumbs.size > 0 and every j in 0..thumbs.size {
-    thumbs[j] < count and every i in 0..j { thumbs[i] != thumbs[j] }
-  }
 }
 
 // The layout keeps the rules, and the held thumbs have all moved by the same number of stops.

@@ -1,9 +1,12 @@
 // Decides which thumbs someone means to move.
 
 import ./direction { Direction }
-import ./drag { Drag, Hold, follow, follows, has_one_answer, is_below, is_in_track_order }
+import ./drag { Drag, Hold, follow, follows, has_one_answer }
 import ./fraction { Fraction, Ratio }
-import ./motion { Motion, are_thumbs }
+import ./motion { Motion }
+import ./ordering {
+  are_thumbs, in_track_order, is_below, is_in_track_order, span_between, thumbs_within,
+}
 import ./rules { Rules }
 import ./track { Scale, Track }
 
@@ -334,26 +337,6 @@ pub proof fn miss_takes_stack(
     and holds_all_under(values, scale, scale.place(values[thumb]), radius, hold)
 }
 
-// Returns two thumbs and those between them, in their order on the track.
-pub fn span_between(values: [Int], one: Size, other: Size) -> List<Size> {
-  proved require one < values.size and other < values.size
-  claim are_thumbs(result, values.size)
-  claim is_span(values, one, other, result)
-
-  (a, b) = (rank(values, one), rank(values, other))
-  (low, high) = if a <= b { (a, b) } else { (b, a) }
-  in_track_order(values).filter(thumb => low <= rank(values, thumb) <= high)
-}
-
-// A span leaves out just the thumbs that are below both of its ends, or above both.
-pub spec fn is_span(values: [Int], one: Size, other: Size, thumbs: [Size]) -> Bool {
-  is_in_track_order(values, thumbs) and every thumb in 0..values.size {
-    is_below_both = is_below(values, thumb, one) and is_below(values, thumb, other)
-    is_above_both = is_below(values, one, thumb) and is_below(values, other, thumb)
-    thumbs.has(thumb) != (is_below_both or is_above_both)
-  }
-}
-
 // Returns a span as it is in another layout, where other thumbs may be between its ends. Without
 // them it could have too wide a gap, which a passing search would try at every stop in turn.
 pub fn refit_span(values: [Int], span: [Size]) -> List<Size> {
@@ -408,34 +391,4 @@ fn neighbor_of(values: [Int], thumb: Size) -> Size {
   order = in_track_order(values)
   at = order.find(thumb) else never
   order[if at > 0 { at - 1 } else { 1 }]
-}
-
-fn thumbs_within(values: [Int], low: Int, high: Int) -> List<Size> {
-  claim is_in_track_order(values, result)
-  claim every thumb in 0..values.size { result.has(thumb) == (low <= values[thumb] <= high) }
-
-  in_track_order(values).filter(thumb => low <= values[thumb] <= high)
-}
-
-pub fn in_track_order(values: [Int]) -> List<Size> {
-  claim result.size == values.size and is_in_track_order(values, result)
-  claim every thumb in 0..values.size { result.has(thumb) }
-
-  List.filled_by(values.size, thumb => Size(thumb)).sorted_by(thumb => rank(values, thumb))
-}
-
-pub fn sorted_on_track(values: [Int], thumbs: [Size]) -> List<Size> {
-  proved require are_thumbs(thumbs, values.size)
-  claim are_thumbs(result, values.size) and is_in_track_order(values, result)
-  claim is_permutation(result, thumbs)
-  claim if is_in_track_order(values, thumbs) { result == thumbs }
-
-  thumbs.sorted_by(thumb => rank(values, thumb))
-}
-
-// Of thumbs on the same stop, the one with the higher index counts as higher.
-fn rank(values: [Int], thumb: Size) -> (Int, Size) {
-  require thumb < values.size
-
-  (values[thumb], thumb)
 }

@@ -2,8 +2,7 @@
 
 part proofs/spreading
 
-import ./drag { is_below, is_in_track_order }
-import ./picking { in_track_order }
+import ./ordering { in_track_order, is_below, is_in_track_order }
 import ./track { Scale }
 
 // Returns the layout in which each thumb between the lowest and the highest is nearest to its cut
