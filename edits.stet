@@ -127,7 +127,7 @@ pub fn remove_at(edit slider: Slider, thumb: Int) -> Notices {
       and result.removed is some(removed)
       and removed == thumb
       and slider.values == values.without(thumb)
-      and picking.is_focus_without(values, old slider.focus, thumb, slider.focus)
+      and focusing.is_focus_without(values, old slider.focus, thumb, slider.focus)
   }
 
   slider.remove_thumb(thumb)

@@ -49,7 +49,7 @@ pub fn adding_press_at(edit slider: Slider, point: Point) -> Notices {
         radius = fraction_of(before.track, before.controls.thumb_radius).ratio()
         prove is_on_thumb(before.values, before.scale(), pointer.ratio(), radius)
         prove identical(drag.origin, pointer)
-        prove picking.holds_all_under(
+        prove pressing.holds_all_under(
           before.values,
           before.scale(),
           pointer.ratio(),
@@ -94,7 +94,7 @@ pub fn cancel_drag(edit slider: Slider) -> Notices {
   claim result.removed == (old slider).added_thumb()
   claim if result.removed is some(thumb) {
     slider.values == (old slider).start().without(thumb)
-      and picking.is_focus_without(old slider.values, old slider.focus, thumb, slider.focus)
+      and focusing.is_focus_without(old slider.values, old slider.focus, thumb, slider.focus)
   }
 
   slider.handle(:cancel)
@@ -125,7 +125,7 @@ pub spec fn obeys_press(before: Slider, point: Point, after: Slider) -> Bool {
       :thumbs(_) =>
         drags_focus(before, drag.origin, pointer.ratio().minus(drag.origin.ratio()), after)
       :stack(stack) => after.focus.size == 1
-        and picking.gets_focus(before.rules, before.values, stack, before.focus, after.focus[0])
+        and stacks.gets_focus(before.rules, before.values, stack, before.focus, after.focus[0])
     }
 }
 
@@ -133,13 +133,13 @@ pub spec fn is_drag_for_press(slider: Slider, pointer: Fraction, drag: Drag) -> 
   (values, scale, place) = (slider.values, slider.scale(), pointer.ratio())
   if slider.track.length <= 0.0 { return false }
   radius = fraction_of(slider.track, slider.controls.thumb_radius).ratio()
-  if picking.is_on_thumb(values, scale, place, radius) {
+  if pressing.is_on_thumb(values, scale, place, radius) {
     identical(drag.origin, pointer)
-      and picking.holds_all_under(values, scale, place, radius, drag.hold)
-  } else if slider.controls.drags_spans and picking.is_in_span(values, scale, place) {
-    identical(drag.origin, pointer) and picking.holds_span(values, scale, place, drag.hold)
+      and pressing.holds_all_under(values, scale, place, radius, drag.hold)
+  } else if slider.controls.drags_spans and pressing.is_in_span(values, scale, place) {
+    identical(drag.origin, pointer) and pressing.holds_span(values, scale, place, drag.hold)
   } else {
-    picking.obeys_track_press(
+    pressing.obeys_track_press(
       slider.rules,
       values,
       slider.track,
@@ -209,10 +209,10 @@ pub spec fn obeys_pointer(before: Slider, point: Point, after: Slider) -> Bool {
     :thumbs(held) => after.focus == held and drags_focus(before, drag.origin, length, after)
     :stack(stack) => if pull_of(before.track, before.controls, length) is some(direction)
         and any thumb in stack {
-          picking.can_move(before.rules, before.committed, thumb, direction)
+          stacks.can_move(before.rules, before.committed, thumb, direction)
         } {
       after.focus.size == 1
-        and picking.is_leaver(before.rules, before.committed, stack, after.focus[0], direction)
+        and stacks.is_leaver(before.rules, before.committed, stack, after.focus[0], direction)
         and drags_focus(before, drag.origin, length, after)
     } else {
       after.values == before.values

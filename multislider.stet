@@ -12,14 +12,16 @@ import ./src/drag {
   Drag, Hold, follow, follows, heading, held_stay_in_order, keeps_order, others_stay_in_order,
 }
 import ./src/editing { add_near, after_typing }
+import ./src/focusing
 import ./src/fraction { Fraction }
 import ./src/keyboard { after_key }
 import ./src/motion { Motion }
 import ./src/ordering { are_thumbs, is_in_track_order, is_span, sorted_on_track, span_between }
-import ./src/picking
+import ./src/pressing
 import ./src/problem
 import ./src/rules { check_layout }
 import ./src/spreading { after_spreading }
+import ./src/stacks
 import ./src/stops
 import ./src/track { Scale, are_level, fraction_at, fraction_of, fraction_of_value, value_track }
 
@@ -146,7 +148,7 @@ pub fn Slider.set_values(edit self, values: [Int]) fails Problem {
 
   if values == @values { return }
   check_layout(@rules, values)
-  @focus = if values.size == @values.size { picking.refit_span(values, @focus) } else { [0] }
+  @focus = if values.size == @values.size { focusing.refit_span(values, @focus) } else { [0] }
   @values = values
   @committed = values
   @drag = none
@@ -176,7 +178,7 @@ pub fn Slider.remove_thumb(edit self, thumb: Int) -> Notices fails Problem {
   var rest = copy @values
   rest.remove(removed)
   check_layout(@rules, rest)
-  Notices { ..@finish_edit(rest, picking.focus_without(@values, @focus, removed)), removed }
+  Notices { ..@finish_edit(rest, focusing.focus_without(@values, @focus, removed)), removed }
 }
 
 // Spaces the thumbs evenly on the screen between the lowest and the highest, unless that would
@@ -332,7 +334,7 @@ fn Slider.begin_drag(edit self, origin: Fraction, hold: Hold, point: Point) {
 
   // A click may never pick a thumb from a stack, but the keys should still move one of them.
   if hold is :stack(stack) {
-    @focus = [picking.focus_in_stack(@rules, @values, stack, @focus)]
+    @focus = [stacks.focus_in_stack(@rules, @values, stack, @focus)]
   }
 
   @drag = Drag { origin, hold, resting_at: point }
@@ -346,18 +348,18 @@ fn Slider.drag_for_press(self, pointer: Fraction) -> Drag {
   claim if result.hold is :stack(_) { identical(result.origin, pointer) }
 
   radius = fraction_of(@track, @controls.thumb_radius)
-  if picking.press_on_thumb(@values, @scale(), pointer, radius) is some(drag) { return drag }
-  if @controls.drags_spans and picking.press_on_span(@values, @scale(), pointer) is some(drag) {
+  if pressing.press_on_thumb(@values, @scale(), pointer, radius) is some(drag) { return drag }
+  if @controls.drags_spans and pressing.press_on_span(@values, @scale(), pointer) is some(drag) {
     return drag
   }
 
-  picking.press_on_track(@rules, @values, @track, pointer, radius)
+  pressing.press_on_track(@rules, @values, @track, pointer, radius)
 }
 
 fn Slider.is_on_bare_track(self, point: Point) -> Bool {
   pointer = fraction_at(@track, point) else return false
   radius = fraction_of(@track, @controls.thumb_radius)
-  picking.press_on_thumb(@values, @scale(), pointer, radius) is none
+  pressing.press_on_thumb(@values, @scale(), pointer, radius) is none
 }
 
 // Adds a thumb and holds it, if there's room, and returns its index.
@@ -427,7 +429,7 @@ fn Slider.drag_to(edit self, pointer: Fraction) {
 
     // An importer's proof needs these steps. See slow/importer.sh.
     prove every stacked in stack { stacked < @committed.size }
-    thumb = picking.leaver(@rules, @committed, stack, direction) else return
+    thumb = stacks.leaver(@rules, @committed, stack, direction) else return
     prove thumb < @committed.size
     drag.hold = :thumbs([thumb])
   }
@@ -453,11 +455,11 @@ fn Slider.cancel(edit self) -> Size? {
   drag = try @drag
   removed = drag.addition?.thumb
   if removed is some(thumb) {
-    @focus = picking.focus_without(@values, @focus, thumb)
+    @focus = focusing.focus_without(@values, @focus, thumb)
     proof others_stay_in_order(drag.start(@committed), thumb, @values, @focus)
   } else if @values != @committed and drag.hold != :thumbs(@focus) {
     // The focus was given during the drag, to a span of the layout that's being abandoned.
-    @focus = picking.refit_span(@committed, @focus)
+    @focus = focusing.refit_span(@committed, @focus)
   }
 
   @values = @committed

@@ -9,12 +9,14 @@ import ./src/drag {
   stays_at_origin,
 }
 import ./src/editing
+import ./src/focusing
 import ./src/fraction { Fraction, Ratio }
 import ./src/keyboard { direction_of, obeys_key }
 import ./src/motion { is_between }
 import ./src/ordering { is_below }
-import ./src/picking { is_on_thumb }
+import ./src/pressing { is_on_thumb }
 import ./src/spreading
+import ./src/stacks
 import ./src/track {
   Scale, fraction_at, fraction_of, level_points_agree, place_of_value, value_track,
 }
@@ -358,7 +360,7 @@ pub fn near_miss_leaves_a_live_arrow(
         )
       }
 
-      picking.miss_takes_stack(
+      pressing.miss_takes_stack(
         before.rules,
         before.values,
         before.track,
@@ -383,12 +385,12 @@ spec fn misses_free_stack(slider: Slider, point: Point, thumb: Size) -> Bool {
   (values, scale) = (slider.values, slider.scale())
   radius = fraction_of(slider.track, slider.controls.thumb_radius).ratio()
   not is_on_some_thumb(slider, point)
-    and not (slider.controls.drags_spans and picking.is_in_span(values, scale, pointer.ratio()))
-    and picking.is_nearest(values, scale, pointer.ratio(), thumb)
-    and picking.is_stacked(values, scale, radius, thumb)
+    and not (slider.controls.drags_spans and pressing.is_in_span(values, scale, pointer.ratio()))
+    and pressing.is_nearest(values, scale, pointer.ratio(), thumb)
+    and pressing.is_stacked(values, scale, radius, thumb)
     and any other in 0..values.size {
-      picking.is_under(values[other], scale, scale.place(values[thumb]), radius)
-        and picking.is_free(slider.rules, values, other)
+      pressing.is_under(values[other], scale, scale.place(values[thumb]), radius)
+        and stacks.is_free(slider.rules, values, other)
     }
 }
 
@@ -396,7 +398,7 @@ fn moves_a_thumb(slider: Slider, key: Keystroke) -> Bool {
   require not slider.is_dragging()
   claim if slider.focus.size == 1
       and key is :left | :right
-      and picking.can_move(
+      and stacks.can_move(
         slider.rules,
         slider.values,
         slider.focus[0],
@@ -411,15 +413,15 @@ fn moves_a_thumb(slider: Slider, key: Keystroke) -> Bool {
 }
 
 spec fn has_free_focus(slider: Slider, focus: [Size]) -> Bool {
-  focus.size == 1 and picking.is_free(slider.rules, slider.values, focus[0])
+  focus.size == 1 and stacks.is_free(slider.rules, slider.values, focus[0])
 }
 
 spec fn is_on_free_thumb(slider: Slider, point: Point) -> Bool {
   pointer = fraction_at(slider.track, point) else return false
   radius = fraction_of(slider.track, slider.controls.thumb_radius)
   any thumb in 0..slider.values.size {
-    picking.is_under(slider.values[thumb], slider.scale(), pointer.ratio(), radius.ratio())
-      and picking.is_free(slider.rules, slider.values, thumb)
+    pressing.is_under(slider.values[thumb], slider.scale(), pointer.ratio(), radius.ratio())
+      and stacks.is_free(slider.rules, slider.values, thumb)
   }
 }
 

@@ -1,12 +1,9 @@
-// Decides which thumbs someone means to move.
+// Which thumbs a press takes hold of.
 
-import ./direction { Direction }
 import ./drag { Drag, Hold, follow, follows, has_one_answer }
 import ./fraction { Fraction, Ratio }
 import ./motion { Motion }
-import ./ordering {
-  are_thumbs, in_track_order, is_below, is_in_track_order, span_between, thumbs_within,
-}
+import ./ordering { in_track_order, thumbs_within }
 import ./rules { Rules }
 import ./track { Scale, Track }
 
@@ -52,107 +49,6 @@ pub spec fn holds_all_under(
 
 pub spec fn is_under(stop: Int, scale: Scale, pointer: Ratio, radius: Ratio) -> Bool {
   scale.excess(stop, pointer.minus(radius)) >= 0 and scale.excess(stop, pointer.plus(radius)) <= 0
-}
-
-// Returns the thumb that leaves a stack in this direction, which is the foremost one that can. If
-// none can, the choice stays open, or a twitch toward the track's end would jam the whole drag.
-pub fn leaver(rules: Rules, start: [Int], stack: [Size], direction: Direction) -> Size? {
-  proved require rules.allows(start) and is_in_track_order(start, stack)
-  claim if result is some(thumb) {
-    thumb < start.size
-      and stack.has(thumb)
-      and can_move(rules, start, thumb, direction)
-      and is_leaver(rules, start, stack, thumb, direction)
-  }
-
-  claim if result is none {
-    every thumb in stack { not can_move(rules, start, thumb, direction) }
-  }
-
-  match direction {
-    :up => stack.last_where(thumb => has_room(rules, start, thumb, direction))
-    :down => stack.first_where(thumb => has_room(rules, start, thumb, direction))
-  }
-}
-
-fn has_room(rules: Rules, start: [Int], thumb: Size, direction: Direction) -> Bool {
-  proved require rules.allows(start) and thumb < start.size
-  claim result == can_move(rules, start, thumb, direction)
-
-  Motion { rules, start, held: [thumb] }.at_least(1, direction) is not none
-}
-
-// The thumb can move this way, and none that's in front of it in the stack can.
-pub spec fn is_leaver(
-  rules: Rules,
-  start: [Int],
-  stack: [Size],
-  thumb: Size,
-  direction: Direction,
-) -> Bool {
-  opaque
-  stack.has(thumb) and can_move(rules, start, thumb, direction) and every other in stack {
-    is_in_front = if direction is :up {
-      is_below(start, thumb, other)
-    } else {
-      is_below(start, other, thumb)
-    }
-
-    not (is_in_front and can_move(rules, start, other, direction))
-  }
-}
-
-pub spec fn can_move(rules: Rules, start: [Int], thumb: Size, direction: Direction) -> Bool {
-  opaque
-  motion = Motion { rules, start, held: [thumb] }
-  any layout: List<Int> {
-    motion.can_reach(layout) and motion.travel(layout, direction) > 0
-  }
-}
-
-// Returns the thumb that a press on a stack gives the focus to. Keys and grabs move only that one,
-// so it's one that can move, if any can.
-pub fn focus_in_stack(rules: Rules, values: [Int], stack: [Size], focus: [Size]) -> Size {
-  proved require rules.allows(values) and stack.size > 0 and is_in_track_order(values, stack)
-  claim result < values.size and gets_focus(rules, values, stack, focus, result)
-
-  focused = stack.first_where(thumb => focus == [thumb])
-  if focused is some(thumb) and has_any_room(rules, values, thumb) { return thumb }
-  highest_free = stack.last_where(thumb => has_any_room(rules, values, thumb))
-  highest_free else focused else stack[stack.size - 1]
-}
-
-fn has_any_room(rules: Rules, values: [Int], thumb: Size) -> Bool {
-  proved require rules.allows(values) and thumb < values.size
-  claim result == is_free(rules, values, thumb)
-
-  has_room(rules, values, thumb, :up) or has_room(rules, values, thumb, :down)
-}
-
-// Of the thumbs that may have the focus after a press on their stack, this is the one that already
-// had it alone, or else the highest.
-pub spec fn gets_focus(
-  rules: Rules,
-  values: [Int],
-  stack: [Size],
-  focus: [Size],
-  thumb: Size,
-) -> Bool {
-  may_have_focus(rules, values, stack, thumb) and every other in stack {
-    if other != thumb and may_have_focus(rules, values, stack, other) {
-      focus != [other] and (focus == [thumb] or is_below(values, other, thumb))
-    }
-  }
-}
-
-spec fn may_have_focus(rules: Rules, values: [Int], stack: [Size], thumb: Size) -> Bool {
-  stack.has(thumb)
-    and (is_free(rules, values, thumb)
-      or every other in stack { not is_free(rules, values, other) })
-}
-
-pub spec fn is_free(rules: Rules, values: [Int], thumb: Size) -> Bool {
-  can_move(rules, values, thumb, :up) or can_move(rules, values, thumb, :down)
 }
 
 // Starts a drag of the span that a press is in, if it has a thumb on each side. A stack at either
@@ -335,60 +231,4 @@ pub proof fn miss_takes_stack(
 
   claim hold is :stack(_)
     and holds_all_under(values, scale, scale.place(values[thumb]), radius, hold)
-}
-
-// Returns a span as it is in another layout, where other thumbs may be between its ends. Without
-// them it could have too wide a gap, which a passing search would try at every stop in turn.
-pub fn refit_span(values: [Int], span: [Size]) -> List<Size> {
-  proved require are_thumbs(span, values.size)
-  claim are_thumbs(result, values.size) and is_in_track_order(values, result)
-
-  span_between(values, span[0], span[span.size - 1])
-}
-
-// Returns the focus once a thumb has been removed, in the indexes that the others then have.
-pub fn focus_without(values: [Int], focus: [Size], removed: Size) -> List<Size> {
-  proved require values.size > 1 and removed < values.size and are_thumbs(focus, values.size)
-  claim are_thumbs(result, values.size - 1)
-  claim is_focus_without(values, focus, removed, result)
-  claim if is_in_track_order(values, focus) { is_in_track_order(values.without(removed), result) }
-
-  var kept = focus.filter(thumb => thumb != removed)
-  if kept.is_empty() { kept = [neighbor_of(values, removed)] }
-  kept.map(thumb => if thumb > removed { Size(thumb - 1) } else { thumb })
-}
-
-// The others keep the focus, or else it goes to the removed thumb's neighbor.
-pub spec fn is_focus_without(values: [Int], before: [Size], removed: Int, after: [Size]) -> Bool {
-  if before.size == 1 and before[0] == removed {
-    after.size == 1 and is_neighbor(values, removed, former_index(after[0], removed))
-  } else {
-    after.map(thumb => former_index(thumb, removed)) == before.filter(thumb => thumb != removed)
-  }
-}
-
-spec fn former_index(thumb: Int, removed: Int) -> Int {
-  if thumb >= removed { thumb + 1 } else { thumb }
-}
-
-// No thumb is between these two, and the neighbor is the higher only if there's none lower.
-spec fn is_neighbor(values: [Int], thumb: Int, neighbor: Int) -> Bool {
-  if is_below(values, neighbor, thumb) {
-    every other in 0..values.size {
-      not (is_below(values, neighbor, other) and is_below(values, other, thumb))
-    }
-  } else {
-    is_below(values, thumb, neighbor)
-      and every other in 0..values.size { other == thumb or not is_below(values, other, neighbor) }
-  }
-}
-
-// Returns the next lower thumb on the track, or else the next higher.
-fn neighbor_of(values: [Int], thumb: Size) -> Size {
-  proved require values.size > 1 and thumb < values.size
-  claim result < values.size and result != thumb and is_neighbor(values, thumb, result)
-
-  order = in_track_order(values)
-  at = order.find(thumb) else never
-  order[if at > 0 { at - 1 } else { 1 }]
 }
