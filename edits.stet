@@ -48,7 +48,7 @@ pub fn add_near_number(edit slider: Slider, number: Int) -> Notices {
       and result.removed is none
       and result.added is some(thumb)
       and slider.focus == [thumb]
-      and editing.is_placed(rules, values, Addition { thumb, layout: slider.values })
+      and editing.is_inserted(rules, values, Addition { thumb, layout: slider.values })
       and is_nearest_open(rules, values, number, slider.values[thumb])
   }
 

@@ -100,7 +100,7 @@ pub fn cancel_drag(edit slider: Slider) -> Notices {
   slider.handle(:cancel)
 }
 
-// A key moves the thumbs that have the focus, whenever they have room.
+// A key moves the thumbs that have the focus, whenever they can move.
 pub fn strike(edit slider: Slider, key: Keystroke) {
   require not slider.is_dragging()
   claim obeys_key(
@@ -157,7 +157,7 @@ pub spec fn obeys_adding_press(before: Slider, point: Point, after: Slider) -> B
   drag = after.drag else return identical(after, before)
     and editing.has_no_room(rules, values, scale, pointer.ratio())
   new = drag.addition else return false
-  editing.is_placed(rules, values, new)
+  editing.is_inserted(rules, values, new)
     and editing.is_nearest_room(rules, values, scale, pointer.ratio(), new.layout[new.thumb])
     and after.values == new.layout
     and after.focus == [new.thumb]

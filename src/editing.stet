@@ -43,7 +43,7 @@ pub fn add_near(rules: Rules, values: [Int], track: Track, pointer: Fraction) ->
   proved require rules.accepts(values)
   spec scale = Scale { track, stops: rules.stops }
   claim if result is some(new) {
-    is_placed(rules, values, new)
+    is_inserted(rules, values, new)
       and rules.allows(new.layout)
       and is_nearest_room(rules, values, scale, pointer.ratio(), new.layout[new.thumb])
   } else {
@@ -51,7 +51,7 @@ pub fn add_near(rules: Rules, values: [Int], track: Track, pointer: Fraction) ->
   }
 
   stop = try nearest_room(rules, values, track, pointer)
-  proof allowed_is_spread(rules, values)
+  proof allowed_gaps_fit(rules, values)
   thumb = if rules.meeting is :pass {
     values.size
   } else {
@@ -66,7 +66,7 @@ pub fn add_near(rules: Rules, values: [Int], track: Track, pointer: Fraction) ->
 
 // The other thumbs keep their values. If thumbs pass, the new one is last, and otherwise it's after
 // just those that are on its stop or below it.
-pub spec fn is_placed(rules: Rules, values: [Int], new: Addition) -> Bool {
+pub spec fn is_inserted(rules: Rules, values: [Int], new: Addition) -> Bool {
   new.extends(values) and every thumb in 0..values.size {
     (thumb < new.thumb) == (rules.meeting is :pass or values[thumb] <= new.layout[new.thumb])
   }

@@ -85,7 +85,7 @@ pub fn Motion.at_most(self, steps: Size, direction: Direction) -> List<Int> {
   }
 
   if steps == 0 { return @start }
-  shift = direction.signed(min(steps, @room(direction)))
+  shift = direction.signed(min(steps, @steps_to_end(direction)))
   @search(shift, direction.opposite()) else never  // They fit where they started.
 }
 
@@ -103,7 +103,7 @@ pub fn Motion.at_least(self, steps: Size, direction: Direction) -> List<Int>? {
 }
 
 // How many stops the held thumbs could move if they were alone on the track.
-fn Motion.room(self, direction: Direction) -> Size {
+fn Motion.steps_to_end(self, direction: Direction) -> Size {
   proved require @is_valid()
   claim @is_within_end(direction.lead(0, result), direction)
   claim every other: List<Int> {
@@ -207,7 +207,7 @@ fn Motion.try_pushing(
   steps = @farthest_held_move(placed, rearmost)
   if steps > 0 { return :skip(steps) }
   proof @farther_is_cure(placed, rearmost, push)
-  pushed = settle(@rules, placed, push) else never  // The others were just found to have room.
+  pushed = settle(@rules, placed, push) else never  // The others were just found to fit.
   proof @least_cure_pushes_least(placed, rearmost, pushed, push)
   :fits(pushed)
 }

@@ -24,7 +24,7 @@ pub fn settle(rules: Rules, start: [Int], direction: Direction) -> List<Int>? {
   var row = copy start
   var checked = 0  // This many gaps are known to be allowed, counting from the back of the row.
   while checked < row.size - 1 {
-    decreases (room_left(rules, row, direction), row.size - checked)
+    decreases (distance_left(rules, row, direction), row.size - checked)
     invariant checked >= 0 and rules.are_stops(row) and is_ahead(row, start, direction)
     invariant every i in 1..row.size {
       (if direction is :up { i } else { row.size - i }) > checked
@@ -51,7 +51,8 @@ pub fn settle(rules: Rules, start: [Int], direction: Direction) -> List<Int>? {
     }
 
     // An importer's proof needs this step. See slow/importer.sh.
-    prove row == before or room_left(rules, row, direction) < room_left(rules, before, direction)
+    prove row == before
+      or distance_left(rules, row, direction) < distance_left(rules, before, direction)
   }
 
   row
@@ -69,7 +70,7 @@ pub spec fn is_ahead(row: [Int], other: [Int], direction: Direction) -> Bool {
 }
 
 // Each cure takes a thumb nearer to the track's end, which is why settling finishes.
-spec fn room_left(rules: Rules, row: [Int], direction: Direction) -> Int {
+spec fn distance_left(rules: Rules, row: [Int], direction: Direction) -> Int {
   claim if rules.are_stops(row) { result >= 0 }
 
   row.sum(

@@ -21,12 +21,12 @@ pub fn leaver(rules: Rules, start: [Int], stack: [Size], direction: Direction) -
   }
 
   match direction {
-    :up => stack.last_where(thumb => has_room(rules, start, thumb, direction))
-    :down => stack.first_where(thumb => has_room(rules, start, thumb, direction))
+    :up => stack.last_where(thumb => finds_move(rules, start, thumb, direction))
+    :down => stack.first_where(thumb => finds_move(rules, start, thumb, direction))
   }
 }
 
-fn has_room(rules: Rules, start: [Int], thumb: Size, direction: Direction) -> Bool {
+fn finds_move(rules: Rules, start: [Int], thumb: Size, direction: Direction) -> Bool {
   proved require rules.allows(start) and thumb < start.size
   claim result == can_move(rules, start, thumb, direction)
 
@@ -68,16 +68,16 @@ pub fn focus_in_stack(rules: Rules, values: [Int], stack: [Size], focus: [Size])
   claim result < values.size and gets_focus(rules, values, stack, focus, result)
 
   focused = stack.first_where(thumb => focus == [thumb])
-  if focused is some(thumb) and has_any_room(rules, values, thumb) { return thumb }
-  highest_free = stack.last_where(thumb => has_any_room(rules, values, thumb))
+  if focused is some(thumb) and finds_any_move(rules, values, thumb) { return thumb }
+  highest_free = stack.last_where(thumb => finds_any_move(rules, values, thumb))
   highest_free else focused else stack[stack.size - 1]
 }
 
-fn has_any_room(rules: Rules, values: [Int], thumb: Size) -> Bool {
+fn finds_any_move(rules: Rules, values: [Int], thumb: Size) -> Bool {
   proved require rules.allows(values) and thumb < values.size
   claim result == is_free(rules, values, thumb)
 
-  has_room(rules, values, thumb, :up) or has_room(rules, values, thumb, :down)
+  finds_move(rules, values, thumb, :up) or finds_move(rules, values, thumb, :down)
 }
 
 // Of the thumbs that may have the focus after a press on their stack, this is the one that already

@@ -3,23 +3,24 @@
 import ./direction { Direction }
 import ./problem { Problem }
 
-// Positions are floats, which can't tell whole numbers apart beyond this.
+// README.md gives callers this limit. With it, sums of values, gaps and shifts all fit in an Int.
 const max_magnitude = 1 << 53
 
 type Value = Int where -max_magnitude <= it <= max_magnitude
 type Step = Int where it >= 1
 
 // Even steps aren't written out, so a billion of them cost no more than ten.
-type Spread = stepped(Step) | listed(List<Value>)
+type Kind = stepped(Step) | listed(List<Value>)
 
-pub type Stops { pub readonly first: Value, pub readonly last: Value, spread: Spread }
+pub type Stops { pub readonly first: Value, pub readonly last: Value, kind: Kind }
   claim @first <= @last
-  claim match @spread {
+  claim match @kind {
     :stepped(step) => (@last - @first) % step == 0
-    :listed(values) => values.first() == @first and values.last() == @last and is_rising(values)
+    :listed(values) =>
+      values.first() == @first and values.last() == @last and is_strictly_rising(values)
   }
 
-spec fn is_rising(values: [Value]) -> Bool {
+spec fn is_strictly_rising(values: [Value]) -> Bool {
   every j in 0..values.size {
     every i in 0..j { values[i] < values[j] }
   }
@@ -41,7 +42,7 @@ pub fn Stops.stepped(first: Int, last: Int, step: Int = 1) -> Stops fails Proble
   (low, high) = (checked_value(first), checked_value(last))
   if low > high { fail :no_stops }
   if step < 1 or (high - low) % step != 0 { fail :bad_step(step) }
-  Stops { first: low, last: high, spread: :stepped(step) }
+  Stops { first: low, last: high, kind: :stepped(step) }
 }
 
 // Makes a stop at each of the values, which may be in any order and may repeat.
@@ -55,7 +56,7 @@ pub fn Stops.listed(values: [Int]) -> Stops fails Problem {
   rising.sort()
   rising.dedup()
   if rising.is_empty() { fail :no_stops }
-  Stops { first: rising[0], last: rising[rising.size - 1], spread: :listed(rising) }
+  Stops { first: rising[0], last: rising[rising.size - 1], kind: :listed(rising) }
 }
 
 fn checked_value(value: Int) -> Value fails Problem {
@@ -65,7 +66,7 @@ fn checked_value(value: Int) -> Value fails Problem {
 pub fn Stops.has(self, value: Int) -> Bool {
   claim result == @includes(value)
 
-  @first <= value <= @last and match @spread {
+  @first <= value <= @last and match @kind {
     :stepped(step) => (value - @first) % step == 0
     :listed(values) => values[values.partition_point(stop => stop < value)] == value
   }
@@ -73,7 +74,7 @@ pub fn Stops.has(self, value: Int) -> Bool {
 
 // What it means for a value to be a stop.
 pub spec fn Stops.includes(self, value: Int) -> Bool {
-  @first <= value <= @last and match @spread {
+  @first <= value <= @last and match @kind {
     :stepped(step) => (value - @first) % step == 0
     :listed(values) => values.any(stop => stop == value)
   }
@@ -82,7 +83,7 @@ pub spec fn Stops.includes(self, value: Int) -> Bool {
 // A stop's number, which says nothing for any other value.
 pub spec fn Stops.number_of(self, stop: Int) -> Int {
   opaque
-  match @spread {
+  match @kind {
     :stepped(step) => (stop - @first) / step
     :listed(values) => values.find_where(other => other == stop) else 0
   }
@@ -95,7 +96,7 @@ pub proof fn numbers_rise(stops: Stops, a: Int, b: Int) {
   }
 }
 
-internal fn Stops.is_stepped(self) -> Bool { @spread is :stepped(_) }
+internal fn Stops.is_stepped(self) -> Bool { @kind is :stepped(_) }
 
 pub proof fn equal_shifts_keep_gap(stops: Stops, a: Int, b: Int, new_a: Int, new_b: Int) {
   require stops.is_stepped(),
@@ -114,7 +115,7 @@ pub fn Stops.count(self) -> Size {
     and @number_of(@last) == result - 1
   claim result <= 2 * max_magnitude + 1
 
-  match @spread {
+  match @kind {
     :stepped(step) => (@last - @first) / step + 1
     :listed(values) => values.size
   }
@@ -124,7 +125,7 @@ pub fn Stops.value_at(self, index: Int) -> Int {
   require 0 <= index < @count()
   claim @includes(result) and @number_of(result) == index
 
-  match @spread {
+  match @kind {
     :stepped(step) => @first + index * step
     :listed(values) => values[index]
   }
@@ -137,7 +138,7 @@ internal fn Stops.index_of(self, value: Int) -> Size {
   claim if result > 0 { @value_at(result - 1) < value }
   claim if @includes(value) { @value_at(result) == value and result == @number_of(value) }
 
-  match @spread {
+  match @kind {
     :stepped(step) => (value - @first).ceil_div(step)
     :listed(values) => values.partition_point(stop => stop < value)
   }

@@ -5,8 +5,10 @@ import ./direction { Direction }
 import ./fraction { Fraction, Ratio }
 import ./stops { Stops }
 
-// These are in any unit that the pointer also uses, such as pixels.
+// Coordinates and lengths are in any unit that the pointer also uses, such as pixels.
 pub type Coordinate = F64 where it.is_finite()
+
+// A thumb's radius or a stack's threshold. A track's length isn't one, since it may be negative.
 pub type Length = F64 where it.is_finite() and it >= 0.0
 
 pub data Point { x: Coordinate = 0.0, y: Coordinate = 0.0 }

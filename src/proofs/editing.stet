@@ -47,7 +47,7 @@ spec fn is_open_beyond(
 
 // The gaps that the rules allow, said without putting the thumbs in order: no two are too close,
 // and each but the highest has one above it that's near enough.
-spec fn is_spread(rules: Rules, values: [Int]) -> Bool {
+spec fn gaps_fit(rules: Rules, values: [Int]) -> Bool {
   are_apart(rules, values) and are_linked(rules, values)
 }
 
@@ -69,10 +69,10 @@ spec fn has_next(rules: Rules, values: [Int], low: Int) -> Bool {
   any next in values { low < next and rules.allows_gap(next - low) }
 }
 
-proof fn allowed_is_spread(rules: Rules, values: [Int]) {
+proof fn allowed_gaps_fit(rules: Rules, values: [Int]) {
   require rules.allows(values)
-  claim is_spread(rules, values)
-  claim rules.meeting is :pass or is_rising(values)
+  claim gaps_fit(rules, values)
+  claim rules.meeting is :pass or never_falls(values)
 
   row = if rules.meeting is :pass { values.sorted() } else { values }
   row_rises(rules, row)
@@ -87,7 +87,7 @@ proof fn allowed_is_spread(rules: Rules, values: [Int]) {
   }
 }
 
-spec fn is_rising(row: [Int]) -> Bool {
+spec fn never_falls(row: [Int]) -> Bool {
   every j in 0..row.size {
     every i in 0..j { row[i] <= row[j] }
   }
@@ -102,9 +102,9 @@ proof fn row_rises(rules: Rules, row: [Int]) {
   if row.size > 1 { row_rises(rules, row[..row.size - 1]) }
 }
 
-proof fn spread_is_allowed(rules: Rules, values: [Int]) {
-  require rules.allows_gap(rules.min_gap), rules.are_stops(values), is_spread(rules, values)
-  require rules.meeting is :pass or is_rising(values)
+proof fn fitting_gaps_are_allowed(rules: Rules, values: [Int]) {
+  require rules.allows_gap(rules.min_gap), rules.are_stops(values), gaps_fit(rules, values)
+  require rules.meeting is :pass or never_falls(values)
   claim rules.allows(values)
 }
 
@@ -113,7 +113,7 @@ proof fn neighbors_are_near(rules: Rules, values: [Int], one: Int, other: Int) {
   require every value in values { value <= min(one, other) or value >= max(one, other) }
   claim rules.allows_gap((one - other).abs())
 
-  allowed_is_spread(rules, values)
+  allowed_gaps_fit(rules, values)
 }
 
 proof fn room_is_allowed(rules: Rules, values: [Int], layout: [Int], thumb: Int) {
@@ -127,7 +127,7 @@ proof fn room_is_allowed(rules: Rules, values: [Int], layout: [Int], thumb: Int)
   claim rules.allows(layout)
 
   stop = layout[thumb]
-  allowed_is_spread(rules, values)
+  allowed_gaps_fit(rules, values)
   prove every i in 0..layout.size {
     layout[i] == if i < thumb { values[i] } else if i == thumb { stop } else { values[i - 1] }
   }
@@ -145,7 +145,7 @@ proof fn room_is_allowed(rules: Rules, values: [Int], layout: [Int], thumb: Int)
     }
   }
 
-  spread_is_allowed(rules, layout)
+  fitting_gaps_are_allowed(rules, layout)
 }
 
 // The search for room overlooks no stop: wherever a new thumb keeps the rules, it has room.
@@ -153,7 +153,7 @@ pub proof fn has_room_if_allowed(rules: Rules, layout: [Int], thumb: Int) {
   require rules.allows(layout), layout.size > 1, 0 <= thumb < layout.size
   claim has_room(rules, layout.without(thumb), layout[thumb])
 
-  allowed_is_spread(rules, layout)
+  allowed_gaps_fit(rules, layout)
   (stop, others) = (layout[thumb], layout.without(thumb))
   prove every value in layout { value == stop or others.has(value) }
   prove every value in others { layout.has(value) and (value - stop).abs() >= rules.min_gap }
