@@ -359,7 +359,7 @@ fn Slider.drag_for_press(self, pointer: Fraction) -> Drag {
 fn Slider.is_on_bare_track(self, point: Point) -> Bool {
   pointer = fraction_at(@track, point) else return false
   radius = fraction_of(@track, @controls.thumb_radius)
-  pressing.press_on_thumb(@values, @scale(), pointer, radius) is none
+  pressing.thumbs_near(@values, @scale(), pointer, radius).is_empty()
 }
 
 // Adds a thumb and holds it, if there's room, and returns its index.

@@ -3,12 +3,27 @@
 import ./drag { Drag, Hold, follow, follows, has_one_answer }
 import ./fraction { Fraction, Ratio }
 import ./motion { Motion }
-import ./ordering { in_track_order, thumbs_within }
+import ./ordering { in_track_order, is_in_track_order, thumbs_within }
 import ./rules { Rules }
 import ./track { Scale, Track }
 
-// Starts a drag of what's within `radius` of a press, if anything is. Both numbers are fractions of
-// the track. Thumbs on different stops can be a stack, since on a fine scale they look like one.
+// Returns the thumbs within `radius` of a place, in their order on the track. Both numbers are
+// fractions of the track.
+pub fn thumbs_near(values: [Int], scale: Scale, place: Fraction, radius: Fraction) -> List<Size> {
+  proved require scale.has_stops(values)
+  claim result.is_empty() != is_on_thumb(values, scale, place.ratio(), radius.ratio())
+  claim is_in_track_order(values, result)
+  claim every thumb in 0..values.size {
+    result.has(thumb) == is_under(values[thumb], scale, place.ratio(), radius.ratio())
+  }
+
+  low = scale.at_or_beyond(place.minus(radius), :up) else return []
+  high = scale.at_or_beyond(place.plus(radius), :down) else return []
+  thumbs_within(values, low, high)
+}
+
+// Starts a drag of what's within `radius` of a press, if anything is. Thumbs on different stops can
+// be a stack, since on a fine scale they look like one.
 pub fn press_on_thumb(values: [Int], scale: Scale, pointer: Fraction, radius: Fraction) -> Drag? {
   proved require scale.has_stops(values)
   claim (result is not none) == is_on_thumb(values, scale, pointer.ratio(), radius.ratio())
@@ -17,9 +32,7 @@ pub fn press_on_thumb(values: [Int], scale: Scale, pointer: Fraction, radius: Fr
       and holds_all_under(values, scale, pointer.ratio(), radius.ratio(), drag.hold)
   }
 
-  low = try scale.at_or_beyond(pointer.minus(radius), :up)
-  high = try scale.at_or_beyond(pointer.plus(radius), :down)
-  under = thumbs_within(values, low, high)
+  under = thumbs_near(values, scale, pointer, radius)
   if under.is_empty() { return none }
   Drag { origin: pointer, hold: if under.size == 1 { :thumbs(under) } else { :stack(under) } }
 }
@@ -120,7 +133,7 @@ pub fn press_on_track(
   Drag { origin: center, hold: :thumbs([thumb]) }
 }
 
-// Returns the stack that a press on a thumb's center would take, if there's one.
+// Returns a thumb and the others within `radius` of its center, if there are any others.
 fn stack_around(values: [Int], scale: Scale, thumb: Size, radius: Fraction) -> List<Size>? {
   proved require scale.has_stops(values) and thumb < values.size
   claim (result is not none) == is_stacked(values, scale, radius.ratio(), thumb)
@@ -129,8 +142,8 @@ fn stack_around(values: [Int], scale: Scale, thumb: Size, radius: Fraction) -> L
   }
 
   center = scale.fraction(values[thumb])
-  drag = try press_on_thumb(values, scale, center, radius)
-  :stack(stack) = drag.hold else return none
+  stack = thumbs_near(values, scale, center, radius)
+  if stack.size < 2 { return none }
   prove stack[0] != stack[1]
     and is_under(values[stack[0]], scale, center.ratio(), radius.ratio())
     and is_under(values[stack[1]], scale, center.ratio(), radius.ratio())
