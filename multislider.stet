@@ -9,7 +9,7 @@ must terminate
 
 import ./src/direction { Direction }
 import ./src/drag {
-  Drag, Hold, follow, follows, heading, held_stay_in_order, keeps_order, others_stay_in_order,
+  Addition, Drag, follow, follows, heading, held_stay_in_order, keeps_order, others_stay_in_order,
 }
 import ./src/editing { add_near, after_typing }
 import ./src/focusing
@@ -17,7 +17,7 @@ import ./src/fraction { Fraction }
 import ./src/keyboard { after_key }
 import ./src/motion { Motion }
 import ./src/ordering { are_thumbs, is_in_track_order, is_span, sorted_on_track, span_between }
-import ./src/pressing
+import ./src/pressing { Grip }
 import ./src/problem
 import ./src/rules { check_layout }
 import ./src/spreading { after_spreading }
@@ -289,12 +289,7 @@ pub fn Slider.handle(edit self, event: Event) -> Notices {
   var notices = Notices {}
   match event {
     :adding_press(point) if @is_on_bare_track(point) => notices.added = @add_at(point)
-    :press(point) | :adding_press(point) => {
-      if not @is_dragging() and fraction_at(@track, point) is some(pointer) {
-        @take_hold(point, pointer)
-        @drag_to(pointer)
-      }
-    }
+    :press(point) | :adding_press(point) => @press(point)
     :grab(point) => @grab(point)
     :move(point) => @move(point)
     :release(point) => {
@@ -320,27 +315,15 @@ spec fn notice_tells(notice: List<Int>?, before: [Int], after: [Int]) -> Bool {
   if notice is some(values) { values == after and after != before } else { after == before }
 }
 
-// Begins a drag of what's at a press.
-fn Slider.take_hold(edit self, point: Point, pointer: Fraction) {
-  require @track.length > 0.0
-  proved require @drag is none
-
-  drag = @drag_for_press(pointer)
-  @begin_drag(drag.origin, drag.hold, point)
+// Takes hold of what's at a point, and brings it there if it's the nearest thumb.
+fn Slider.press(edit self, point: Point) {
+  if @is_dragging() { return }
+  pointer = fraction_at(@track, point) else return
+  @begin_drag(@grip_at(pointer), point)
+  @drag_to(pointer)
 }
 
-fn Slider.begin_drag(edit self, origin: Fraction, hold: Hold, point: Point) {
-  proved require @drag is none and hold.is_valid(@values)
-
-  // A click may never pick a thumb from a stack, but the keys should still move one of them.
-  if hold is :stack(stack) {
-    @focus = [stacks.focus_in_stack(@rules, @values, stack, @focus)]
-  }
-
-  @drag = Drag { origin, hold, resting_at: point }
-}
-
-fn Slider.drag_for_press(self, pointer: Fraction) -> Drag {
+fn Slider.grip_at(self, pointer: Fraction) -> Grip {
   require @track.length > 0.0
 
   // An importer's proof needs these claims. See slow/importer.sh.
@@ -348,9 +331,9 @@ fn Slider.drag_for_press(self, pointer: Fraction) -> Drag {
   claim if result.hold is :stack(_) { identical(result.origin, pointer) }
 
   radius = fraction_of(@track, @controls.thumb_radius)
-  if pressing.press_on_thumb(@values, @scale(), pointer, radius) is some(drag) { return drag }
-  if @controls.drags_spans and pressing.press_on_span(@values, @scale(), pointer) is some(drag) {
-    return drag
+  if pressing.press_on_thumb(@values, @scale(), pointer, radius) is some(grip) { return grip }
+  if @controls.drags_spans and pressing.press_on_span(@values, @scale(), pointer) is some(grip) {
+    return grip
   }
 
   pressing.press_on_track(@rules, @values, @track, pointer, radius)
@@ -367,16 +350,35 @@ fn Slider.add_at(edit self, point: Point) -> Size? {
   if @is_dragging() { return none }
   origin = try fraction_at(@track, point)
   addition = try add_near(@rules, @values, @track, origin)
-  @values = addition.layout
-  @focus = [addition.thumb]
-  @drag = Drag { origin, hold: :thumbs(@focus), resting_at: point, addition }
-  addition.thumb
+  thumb = addition.thumb
+  @begin_drag(Grip { origin, hold: :thumbs([thumb]) }, point, addition)
+  thumb
 }
 
 fn Slider.grab(edit self, point: Point) {
   if @is_dragging() { return }
   origin = fraction_at(@track, point) else return
-  @drag = Drag { origin, hold: :thumbs(@focus), resting_at: point }
+  @begin_drag(Grip { origin, hold: :thumbs(@focus) }, point)
+}
+
+// Every drag begins here, with the pointer at rest where it went down.
+fn Slider.begin_drag(edit self, take grip: Grip, point: Point, take addition: Addition? = none) {
+  proved require @drag is none
+  proved require if addition is some(new) {
+    new.extends(@values) and @rules.allows(new.layout) and grip.hold == :thumbs([new.thumb])
+  } else {
+    grip.hold.is_valid(@values)
+  }
+
+  if addition is some(new) {
+    @values = new.layout
+    @focus = [new.thumb]
+  } else if grip.hold is :stack(stack) {
+    // A click may never pick a thumb from a stack, but the keys should still move one of them.
+    @focus = [stacks.focus_in_stack(@rules, @values, stack, @focus)]
+  }
+
+  @drag = Drag { origin: grip.origin, hold: grip.hold, resting_at: point, addition }
 }
 
 fn Slider.move(edit self, point: Point) {

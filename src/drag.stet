@@ -17,9 +17,9 @@ pub data Drag {
   hold: Hold,
   // Where the pointer went down, until it leaves that place. This is on the screen, since a still
   // pointer's fraction changes with the track.
-  resting_at: Point? = none,
+  resting_at: Point?,
   // What an adding press did. The drag starts from that layout, which isn't committed.
-  addition: Addition? = none,
+  addition: Addition?,
 }
 
 // A layout that has gained a thumb, and that thumb's index.

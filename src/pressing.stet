@@ -1,11 +1,14 @@
 // Which thumbs a press takes hold of.
 
-import ./drag { Drag, Hold, follow, follows, has_one_answer }
+import ./drag { Hold, follow, follows, has_one_answer }
 import ./fraction { Fraction, Ratio }
 import ./motion { Motion }
 import ./ordering { in_track_order, is_in_track_order, thumbs_within }
 import ./rules { Rules }
 import ./track { Scale, Track }
+
+// What the pointer takes hold of, and the fraction of the track that its drag is measured from.
+pub data Grip { origin: Fraction, hold: Hold }
 
 // Returns the thumbs within `radius` of a place, in their order on the track. Both numbers are
 // fractions of the track.
@@ -22,19 +25,19 @@ pub fn thumbs_near(values: [Int], scale: Scale, place: Fraction, radius: Fractio
   thumbs_within(values, low, high)
 }
 
-// Starts a drag of what's within `radius` of a press, if anything is. Thumbs on different stops can
-// be a stack, since on a fine scale they look like one.
-pub fn press_on_thumb(values: [Int], scale: Scale, pointer: Fraction, radius: Fraction) -> Drag? {
+// Takes what's within `radius` of a press, if anything is. Thumbs on different stops can be a
+// stack, since on a fine scale they look like one.
+pub fn press_on_thumb(values: [Int], scale: Scale, pointer: Fraction, radius: Fraction) -> Grip? {
   proved require scale.has_stops(values)
   claim (result is not none) == is_on_thumb(values, scale, pointer.ratio(), radius.ratio())
-  claim if result is some(drag) {
-    identical(drag.origin, pointer)
-      and holds_all_under(values, scale, pointer.ratio(), radius.ratio(), drag.hold)
+  claim if result is some(grip) {
+    identical(grip.origin, pointer)
+      and holds_all_under(values, scale, pointer.ratio(), radius.ratio(), grip.hold)
   }
 
   under = thumbs_near(values, scale, pointer, radius)
   if under.is_empty() { return none }
-  Drag { origin: pointer, hold: if under.size == 1 { :thumbs(under) } else { :stack(under) } }
+  Grip { origin: pointer, hold: if under.size == 1 { :thumbs(under) } else { :stack(under) } }
 }
 
 pub spec fn is_on_thumb(values: [Int], scale: Scale, pointer: Ratio, radius: Ratio) -> Bool {
@@ -64,19 +67,19 @@ pub spec fn is_under(stop: Int, scale: Scale, pointer: Ratio, radius: Ratio) -> 
   scale.excess(stop, pointer.minus(radius)) >= 0 and scale.excess(stop, pointer.plus(radius)) <= 0
 }
 
-// Starts a drag of the span that a press is in, if it has a thumb on each side. A stack at either
-// end goes along whole, or the part that was left would block it.
-pub fn press_on_span(values: [Int], scale: Scale, pointer: Fraction) -> Drag? {
+// Takes the span that a press is in, if it has a thumb on each side. A stack at either end goes
+// along whole, or the part that was left would block it.
+pub fn press_on_span(values: [Int], scale: Scale, pointer: Fraction) -> Grip? {
   proved require scale.has_stops(values)
   claim (result is not none) == is_in_span(values, scale, pointer.ratio())
-  claim if result is some(drag) {
-    identical(drag.origin, pointer) and holds_span(values, scale, pointer.ratio(), drag.hold)
+  claim if result is some(grip) {
+    identical(grip.origin, pointer) and holds_span(values, scale, pointer.ratio(), grip.hold)
   }
 
   stop = try scale.at_or_beyond(pointer, :down)
   low = try values.filter(value => value <= stop).max()
   high = try values.filter(value => value > low).min()
-  Drag { origin: pointer, hold: :thumbs(thumbs_within(values, low, high)) }
+  Grip { origin: pointer, hold: :thumbs(thumbs_within(values, low, high)) }
 }
 
 pub spec fn is_in_span(values: [Int], scale: Scale, pointer: Ratio) -> Bool {
@@ -94,16 +97,16 @@ pub spec fn holds_span(values: [Int], scale: Scale, pointer: Ratio, hold: Hold) 
   }
 }
 
-// Starts a drag as if the nearest thumb had been pressed and then brought to the pointer. If that
-// would change no value and the thumb is stacked, it starts a drag of the stack instead, since the
-// thumb may be unable to go the way that's meant.
+// Takes the nearest thumb by its center, so that following the pointer brings it there. If that
+// would change no value and the thumb is stacked, it takes the stack instead, since the thumb may
+// be unable to go the way that's meant.
 pub fn press_on_track(
   rules: Rules,
   values: [Int],
   track: Track,
   pointer: Fraction,
   radius: Fraction,
-) -> Drag {
+) -> Grip {
   proved require rules.accepts(values)
   claim result.hold.is_valid(values)
   claim if result.hold is :stack(_) { identical(result.origin, pointer) }
@@ -123,14 +126,14 @@ pub fn press_on_track(
   if stack_around(values, scale, thumb, radius) is some(stack) {
     motion = Motion { rules, start: values, held: [thumb] }
     brought = follow(motion, track, center, pointer)
-    if brought == values { return Drag { origin: pointer, hold: :stack(stack) } }
+    if brought == values { return Grip { origin: pointer, hold: :stack(stack) } }
     spec length = pointer.ratio().minus(center.ratio())
     proof if follows(motion, track, length, values) {
       has_one_answer(motion, track, length, brought, values)
     }
   }
 
-  Drag { origin: center, hold: :thumbs([thumb]) }
+  Grip { origin: center, hold: :thumbs([thumb]) }
 }
 
 // Returns a thumb and the others within `radius` of its center, if there are any others.
