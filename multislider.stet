@@ -7,9 +7,8 @@ pub module
 must not panic
 must terminate
 
-import ./src/direction { Direction }
 import ./src/drag {
-  Addition, Drag, follow, follows, heading, held_stay_in_order, keeps_order, others_stay_in_order,
+  Addition, Drag, follow, follows, held_stay_in_order, keeps_order, others_stay_in_order,
 }
 import ./src/editing { add_near, after_typing }
 import ./src/focusing
@@ -394,62 +393,53 @@ fn Slider.move(edit self, point: Point) {
   }
 
   drag.resting_at = none
+  @pick_from_stack(pointer)
   @drag_to(pointer)
 }
 
+// If the drag holds a stack and has shown which of its thumbs is meant, it now holds just that one.
+fn Slider.pick_from_stack(edit self, pointer: Fraction) {
+  require @track.length > 0.0
+
+  edit drag = @drag else return
+  :stack(stack) = drag.hold else return
+  threshold = fraction_of(@track, @controls.stack_threshold)
+  direction = stacks.pull(drag.origin, pointer, threshold) else return
+  thumb = stacks.leaver(@rules, @committed, stack, direction) else return
+  drag.hold = :thumbs([thumb])
+}
+
+// Has the held thumbs follow the pointer, and gives them the focus. A stack stays where it is.
 fn Slider.drag_to(edit self, pointer: Fraction) {
   require @track.length > 0.0
 
   // These spare the proofs about a press from looking inside.
+  claim identical(@drag, old @drag)
   claim if old @drag is some(drag) and drag.hold is :thumbs(held) {
-    identical(@drag, old @drag)
-      and @focus == held
+    @focus == held
       and follows(
         (old self).motion(held),
         @track,
         pointer.ratio().minus(drag.origin.ratio()),
         @values,
       )
-  }
-
-  claim if old @drag is some(drag) and drag.hold is :stack(_) and identical(drag.origin, pointer) {
+  } else {
     identical(self, old self)
   }
 
-  // An importer's proof needs these claims. See slow/importer.sh.
-  claim @added_thumb() == (old self).added_thumb()
+  // An importer's proof needs this claim. See slow/importer.sh.
   claim if @rules.meeting is not :push and @values != old @values {
     every thumb in 0..@values.size {
       @values[thumb] == (old self).start()[thumb] or @focus.has(thumb)
     }
   }
 
-  edit drag = @drag else return
-  origin = drag.origin
-  if drag.hold is :stack(stack) {
-    direction = pull(@track, @controls, origin, pointer) else return
-
-    // An importer's proof needs these steps. See slow/importer.sh.
-    prove every stacked in stack { stacked < @committed.size }
-    thumb = stacks.leaver(@rules, @committed, stack, direction) else return
-    prove thumb < @committed.size
-    drag.hold = :thumbs([thumb])
-  }
-
+  drag = @drag else return
   :thumbs(held) = drag.hold else return
   start = drag.start(@committed)
-  prove are_thumbs(held, start.size)  // So does this one.
   @focus = held
-  @values = follow(Motion { rules: @rules, start, held }, @track, origin, pointer)
+  @values = follow(Motion { rules: @rules, start, held }, @track, drag.origin, pointer)
   proof held_stay_in_order(start, held, @values)
-}
-
-// Returns the way that a drag has gone, once that's far enough to pick a thumb from a stack.
-fn pull(track: Track, controls: Controls, origin: Fraction, pointer: Fraction) -> Direction? {
-  require track.length > 0.0
-
-  threshold = fraction_of(track, controls.stack_threshold)
-  if pointer.minus(origin).abs().compare(threshold) > 0 { heading(origin, pointer) } else { none }
 }
 
 // Returns the index of the thumb that it took away, if the drag had added one.

@@ -1,9 +1,16 @@
 // Which thumb leaves a stack when it's dragged, and which gets the focus when it's pressed.
 
 import ./direction { Direction }
+import ./drag { heading }
+import ./fraction { Fraction }
 import ./motion { Motion }
 import ./ordering { is_below, is_in_track_order }
 import ./rules { Rules }
+
+// Returns the way that a drag has gone, once that's far enough to pick a thumb from a stack.
+pub fn pull(origin: Fraction, pointer: Fraction, threshold: Fraction) -> Direction? {
+  if pointer.minus(origin).abs().compare(threshold) > 0 { heading(origin, pointer) } else { none }
+}
 
 // Returns the thumb that leaves a stack in this direction, which is the foremost one that can. If
 // none can, the choice stays open, or a twitch toward the track's end would jam the whole drag.
