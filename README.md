@@ -113,7 +113,7 @@ fn main() {
 With ten thumbs an event, an edit or `positions()` takes microseconds, however many even steps there are. On listed stops, it can take time in proportion to the stops where the gaps don't fit. Dragging a stack in a direction in which it can't move takes milliseconds with a hundred thumbs, and can take over a second with a thousand. A press on a stack that can't move either way takes about twice that, even one that just misses it. The slow cases of large stacks and of listed stops multiply: with a hundred stacked thumbs and a million listed stops where the gaps rarely fit, an event can take 15 seconds.
 
 ## What's proved
-These hold for any stops, gaps and number of thumbs, whether thumbs block, push or pass. Those about the pointer are for a track that has a length. On a track with none, the pointer is proved to move nothing. The claims are on `Slider`, and in events.stet, edits.stet and proved.stet.
+These hold for any stops, gaps and number of thumbs, whether thumbs block, push or pass. Those about the pointer are for a track that has a length. On a track with none, the pointer is proved to move nothing. The claims are on `Slider`, and in laws/.
 
 - **The rules.** After any events and edits, every thumb is on a declared stop and every gap is respected. Thumbs change order only if they pass.
 - **Declaring.** Stops, a new slider and new values are refused exactly when they break a rule, and are never adjusted.

@@ -246,7 +246,7 @@ spec fn differs_only_in_focus(before: Slider, after: Slider) -> Bool {
 }
 
 // Applies an event, and says what it changed. During a drag, keys and further presses are ignored.
-// events.stet claims where each event takes the thumbs.
+// laws/events.stet claims where each event takes the thumbs.
 pub fn Slider.handle(edit self, event: Event) -> Notices {
   // Every change has a preview, and every change of the committed values has a commit.
   claim notice_tells(result.preview, old @values, @values)

@@ -1,5 +1,5 @@
-// Where each event takes the thumbs. These claims aren't on `handle` itself, because a program that
-// claims anything about a slider would then have to prove them again, which fails (see
+// Laws about where each event takes the thumbs. These claims aren't on `handle` itself, because a
+// program that claims anything about a slider would then have to prove them again, which fails (see
 // slow/importer.sh).
 
 part of proved
