@@ -20,7 +20,7 @@ pub fn click_changes_nothing(
   }
 
   spec before = slider
-  pressed = go_down(edit slider, point, opening)
+  pressed = put_pointer_down(edit slider, point, opening)
   proof if opening is not :grab
       and is_on_some_thumb(before, point)
       and fraction_at(slider.track, point) is some(pointer)
@@ -45,7 +45,7 @@ pub fn click_commits_press(
   require not slider.is_dragging()
   claim slider.values == result and slider.committed == result
 
-  _ = go_down(edit slider, point, opening)
+  _ = put_pointer_down(edit slider, point, opening)
   pressed = copy slider.values
   _ = hold_still(edit slider, point, stirs)
   _ = go_to(edit slider, point, true)
@@ -63,7 +63,7 @@ pub fn click_leaves_a_live_arrow(
   claim if is_on_free_thumb(old slider, point) { result }
 
   spec before = slider
-  _ = go_down(edit slider, point, opening)
+  _ = put_pointer_down(edit slider, point, opening)
   spec pressed = slider
   prove if is_on_free_thumb(before, point) { is_on_some_thumb(before, point) }
   prove if is_on_free_thumb(before, point) { has_free_focus(before, pressed.focus) }
@@ -183,7 +183,7 @@ spec fn is_on_free_thumb(slider: Slider, point: Point) -> Bool {
   }
 }
 
-// Returns whether there were no notices.
+// Keeps the pointer where it went down while the stirs happen. Returns whether no notice came.
 fn hold_still(edit slider: Slider, point: Point, stirs: [Stir]) -> Bool {
   proved require is_at_rest(slider, point)
   claim result and is_held_still(old slider, slider)

@@ -42,11 +42,12 @@ pub fn colors_stay_with_thumbs(edit slider: Slider, changes: [Change]) -> Bool {
   colors.size == slider.values.size and (slider.is_dragging() or colors == slider.values)
 }
 
+// An edit that's refused gives no notices.
 fn make_change(edit slider: Slider, change: Change) -> Notices {
   claim accounts_for_thumbs(old slider, result, slider)
 
   match change {
-    :event(event) => send(edit slider, event)
+    :event(event) => send_event(edit slider, event)
     :type_value(thumb, number) => type_for(edit slider, thumb, number) catch _ { Notices {} }
     :add(number) => add_near_number(edit slider, number) catch _ { Notices {} }
     :remove(thumb) => remove_at(edit slider, thumb) catch _ { Notices {} }
@@ -54,7 +55,8 @@ fn make_change(edit slider: Slider, change: Change) -> Notices {
   }
 }
 
-fn send(edit slider: Slider, event: Event) -> Notices {
+// This is a function of its own so that the proof of `make_change` needn't look inside `handle`.
+fn send_event(edit slider: Slider, event: Event) -> Notices {
   claim accounts_for_thumbs(old slider, result, slider)
 
   slider.handle(event)

@@ -5,7 +5,8 @@ part of proved
 // How the pointer goes down.
 pub type Opening = press | adding_press | grab
 
-fn go_down(edit slider: Slider, point: Point, opening: Opening) -> Notices {
+// Sends the event that opens a gesture.
+fn put_pointer_down(edit slider: Slider, point: Point, opening: Opening) -> Notices {
   require not slider.is_dragging()
   claim match opening {
     :grab => obeys_grab(old slider, point, slider)
@@ -17,23 +18,18 @@ fn go_down(edit slider: Slider, point: Point, opening: Opening) -> Notices {
   claim identical(slider.track, old slider.track) and identical(slider.rules, old slider.rules)
   claim slider.committed == old slider.committed
   claim if slider.values == old slider.values { result == Notices {} }
+  claim if slider.drag is some(drag) {
+    fraction_at(slider.track, point) is some(pointer)
+      and rests_at(drag, point)
+      and has_followed(slider, drag, pointer.ratio().minus(drag.origin.ratio()))
+  }
 
-  match opening {
+  notices = match opening {
     :press => press_at(edit slider, point)
     :adding_press => adding_press_at(edit slider, point)
     :grab => grab_at(edit slider, point)
   }
-}
 
-fn begin(edit slider: Slider, point: Point, opening: Opening) {
-  require not slider.is_dragging()
-  claim if slider.drag is some(drag) {
-    fraction_at(slider.track, point) is some(pointer)
-      and rests_at(drag, point)
-      and has_begun(slider, drag, pointer.ratio().minus(drag.origin.ratio()))
-  }
-
-  _ = go_down(edit slider, point, opening)
   proof if slider.drag is some(drag) and fraction_at(slider.track, point) is some(pointer) {
     length = pointer.ratio().minus(drag.origin.ratio())
     if opening is not :grab
@@ -43,14 +39,18 @@ fn begin(edit slider: Slider, point: Point, opening: Opening) {
       stays_at_origin(slider.motion(held), slider.track, length, slider.values)
     }
   }
+
+  notices
 }
 
-// Only a press on the track begins with a drag of some length, which brings a thumb to it.
-spec fn has_begun(slider: Slider, drag: Drag, length: Ratio) -> Bool {
+// The thumbs are where a drag of this length puts them. Only a press on the bare track begins with
+// some length, which is how it brings a thumb.
+spec fn has_followed(slider: Slider, drag: Drag, length: Ratio) -> Bool {
   if length.top == 0 { return slider.values == slider.start() }
   drag.hold is :thumbs(held) and follows(slider.motion(held), slider.track, length, slider.values)
 }
 
+// Sends events that leave the drag under way.
 fn wander(edit slider: Slider, detour: [Event]) {
   require slider.is_dragging(), not detour.any(ends_drag)
   claim continues_drag(old slider, slider)
@@ -81,6 +81,7 @@ spec fn continues_drag(earlier: Slider, later: Slider) -> Bool {
 
 fn ends_drag(event: Event) -> Bool { event is :release(_) | :cancel }
 
+// How far a point is from where the drag is measured from, as a fraction of the track.
 spec fn drag_length(slider: Slider, point: Point) -> Ratio? {
   drag = slider.drag else return none
   pointer = fraction_at(slider.track, point) else return none

@@ -14,7 +14,7 @@ pub fn retreat_restores(
   require not slider.is_dragging(), not detour.any(ends_drag)
   claim result
 
-  begin(edit slider, point, opening)
+  _ = put_pointer_down(edit slider, point, opening)
   if not slider.is_dragging() { return true }
   begun = copy slider
   wander(edit slider, detour)
@@ -110,7 +110,7 @@ pub fn slips_only_if_track_changes(
   require not slider.is_dragging(), not detour.any(ends_drag)
   claim not has_slipped(slider, other)
 
-  begin(edit slider, point, opening)
+  _ = put_pointer_down(edit slider, point, opening)
   if not slider.is_dragging() { return }
   spec begun = slider
   wander(edit slider, detour)
