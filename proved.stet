@@ -20,6 +20,7 @@ import ./src/keyboard { direction_of, obeys_key }
 import ./src/motion { is_between }
 import ./src/ordering { is_below }
 import ./src/pressing { is_on_thumb }
+import ./src/rules { row_rises }
 import ./src/spreading
 import ./src/stacks
 import ./src/track {

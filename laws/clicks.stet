@@ -81,14 +81,10 @@ pub fn click_leaves_a_live_arrow(
     }
   }
 
-  _ = hold_still(edit slider, point, stirs)
-  _ = go_to(edit slider, point, true)
-  prove slider.values == pressed.values and slider.focus == pressed.focus
-  prove if is_on_free_thumb(before, point) { has_free_focus(slider, slider.focus) }
-  moves_a_thumb(slider, :left) or moves_a_thumb(slider, :right)
+  release_and_try_arrows(edit slider, point, stirs)
 }
 
-// So it does after a click that moves nothing, if any thumb of the nearest stack can move.
+// After a click that moves nothing, Left or Right moves a thumb if any of the nearest stack can.
 pub fn near_miss_leaves_a_live_arrow(
   edit slider: Slider,
   point: Point,
@@ -131,10 +127,7 @@ pub fn near_miss_leaves_a_live_arrow(
     }
   }
 
-  _ = hold_still(edit slider, point, stirs)
-  _ = go_to(edit slider, point, true)
-  prove slider.values == pressed.values and slider.focus == pressed.focus
-  moves_a_thumb(slider, :left) or moves_a_thumb(slider, :right)
+  release_and_try_arrows(edit slider, point, stirs)
 }
 
 // The press is on no thumb or span, and is nearest to this thumb of a stack in which one can move.
@@ -150,6 +143,20 @@ spec fn misses_free_stack(slider: Slider, point: Point, thumb: Size) -> Bool {
       pressing.is_under(values[other], scale, scale.place(values[thumb]), radius)
         and stacks.is_free(slider.rules, values, other)
     }
+}
+
+// Finishes a click, and returns whether Left or Right then moves a thumb.
+fn release_and_try_arrows(edit slider: Slider, point: Point, stirs: [Stir]) -> Bool {
+  proved require is_at_rest(slider, point)
+  claim slider.values == old slider.values
+  claim if has_free_focus(old slider, old slider.focus) { result }
+
+  spec pressed = slider
+  _ = hold_still(edit slider, point, stirs)
+  _ = go_to(edit slider, point, true)
+  prove slider.values == pressed.values and slider.focus == pressed.focus
+  prove if has_free_focus(pressed, pressed.focus) { has_free_focus(slider, slider.focus) }
+  moves_a_thumb(slider, :left) or moves_a_thumb(slider, :right)
 }
 
 fn moves_a_thumb(slider: Slider, key: Keystroke) -> Bool {

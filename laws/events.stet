@@ -9,21 +9,7 @@ pub fn press_at(edit slider: Slider, point: Point) -> Notices {
   require not slider.is_dragging()
   claim obeys_press(old slider, point, slider)
 
-  spec before = slider
-  notices = slider.handle(:press(point))
-  proof if fraction_at(slider.track, point) is some(pointer) {
-    prove slider.drag is not none
-    if slider.drag is some(drag) {
-      prove drag.addition is none and rests_at(drag, point)
-      prove is_drag_for_press(before, pointer, drag)
-      prove before.start() == before.committed
-      prove if drag.hold is :thumbs(_) {
-        drags_focus(before, drag.origin, pointer.ratio().minus(drag.origin.ratio()), slider)
-      }
-    }
-  }
-
-  notices
+  send_press(edit slider, point, is_adding: false)
 }
 
 // Away from any thumb, an adding press adds one at the nearest stop with room, and holds it.
@@ -37,33 +23,33 @@ pub fn adding_press_at(edit slider: Slider, point: Point) -> Notices {
 
   claim result.added == slider.added_thumb()
 
-  spec before = slider
-  notices = slider.handle(:adding_press(point))
-  proof if fraction_at(slider.track, point) is some(pointer) {
-    if is_on_some_thumb(before, point) {
-      prove slider.drag is not none
-      if slider.drag is some(drag) {
-        prove drag.addition is none and rests_at(drag, point)
+  send_press(edit slider, point, is_adding: true)
+}
 
-        // Without these steps, the next one takes minutes.
-        radius = fraction_of(before.track, before.controls.thumb_radius).ratio()
-        prove is_on_thumb(before.values, before.scale(), pointer.ratio(), radius)
-        prove identical(drag.origin, pointer)
-        prove pressing.holds_all_under(
-          before.values,
-          before.scale(),
-          pointer.ratio(),
-          radius,
-          drag.hold,
-        )
-        prove is_drag_for_press(before, pointer, drag)
-        prove before.start() == before.committed
-        prove if drag.hold is :thumbs(_) {
-          drags_focus(before, drag.origin, pointer.ratio().minus(drag.origin.ratio()), slider)
-        }
+// An adding press is often an ordinary one, so the two share a proof.
+fn send_press(edit slider: Slider, point: Point, is_adding: Bool) -> Notices {
+  require not slider.is_dragging()
+  spec adds =
+    is_adding and (old slider).track.length > 0.0 and not is_on_some_thumb(old slider, point)
+  claim if adds {
+    obeys_adding_press(old slider, point, slider)
+  } else {
+    obeys_press(old slider, point, slider)
+  }
+
+  claim result.added == slider.added_thumb()
+
+  spec before = slider
+  notices = slider.handle(if is_adding { :adding_press(point) } else { :press(point) })
+  proof if not adds and fraction_at(slider.track, point) is some(pointer) {
+    prove slider.drag is not none
+    if slider.drag is some(drag) {
+      prove drag.addition is none and rests_at(drag, point)
+      prove is_drag_for_press(before, pointer, drag)
+      prove before.start() == before.committed
+      prove if drag.hold is :thumbs(_) {
+        drags_focus(before, drag.origin, pointer.ratio().minus(drag.origin.ratio()), slider)
       }
-    } else {
-      prove obeys_adding_press(before, point, slider)
     }
   }
 

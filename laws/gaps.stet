@@ -8,14 +8,7 @@ pub proof fn thumbs_keep_clear(slider: Slider, a: Size, b: Size) {
   claim (slider.values[a] - slider.values[b]).abs() >= slider.rules.min_gap
   claim slider.rules.meeting is :pass or slider.values[a] <= slider.values[b]
 
-  if slider.rules.meeting is not :pass { row_rises(slider.rules, slider.values, a, b) }
-}
-
-proof fn row_rises(rules: Rules, row: [Int], a: Size, b: Size) {
-  require a <= b < row.size, rules.keeps_gaps(row)
-  claim row[a] <= row[b]
-
-  if a < b { row_rises(rules, row, a, b - 1) }
+  if slider.rules.meeting is not :pass { row_rises(slider.rules, slider.values) }
 }
 
 // A thumb is never stuck. If it's dragged nearest to a stop where it fits, it goes there, and no

@@ -6,7 +6,7 @@ import ./direction { Direction }
 import ./drag { Addition, follow, follows, miss }
 import ./fraction { Fraction, Ratio }
 import ./motion { Motion }
-import ./rules { Rules, gap_fault }
+import ./rules { Rules, gap_fault, row_rises }
 import ./track { Scale, Track, fraction_of_value, place_of_value, value_track }
 
 // Returns the layout in which the first held thumb is nearest in value to a number. A tie goes to

@@ -32,6 +32,16 @@ pub spec fn Rules.allows_gap(self, gap: Int) -> Bool {
   gap >= @min_gap and if @max_gap is some(most) { gap <= most } else { true }
 }
 
+// If neighbors keep their gaps, any two thumbs of a row are in order and the least gap apart.
+pub proof fn row_rises(rules: Rules, row: [Int]) {
+  require rules.keeps_gaps(row)
+  claim every j in 0..row.size {
+    every i in 0..j { row[i] + rules.min_gap <= row[j] }
+  }
+
+  if row.size > 1 { row_rises(rules, row[..row.size - 1]) }
+}
+
 // What's wrong with a gap, and the limit that it breaks.
 pub type Fault = narrow(Size) | wide(Size)
 

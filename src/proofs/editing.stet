@@ -93,15 +93,6 @@ spec fn never_falls(row: [Int]) -> Bool {
   }
 }
 
-proof fn row_rises(rules: Rules, row: [Int]) {
-  require rules.keeps_gaps(row)
-  claim every j in 0..row.size {
-    every i in 0..j { row[i] + rules.min_gap <= row[j] }
-  }
-
-  if row.size > 1 { row_rises(rules, row[..row.size - 1]) }
-}
-
 proof fn fitting_gaps_are_allowed(rules: Rules, values: [Int]) {
   require rules.allows_gap(rules.min_gap), rules.are_stops(values), gaps_fit(rules, values)
   require rules.meeting is :pass or never_falls(values)
