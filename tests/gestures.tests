@@ -1,36 +1,19 @@
 // Whole gestures and events in any order, compared with the model.
 
-import multislider { Controls, Event, Keystroke, Meeting, Notices, Rules, Slider, Stops, Track }
+import multislider {
+  Controls, Event, Keystroke, Meeting, Notices, Point, Rules, Slider, Stops, Track,
+}
 import random
 
-import ./helpers { at }
+import ./helpers { at, pixels }
 import ./model { World }
-import ./model_slider { ModelSlider, Step }
+import ./model_slider { ModelSlider }
 import ./screen { Screen }
+import ./steps { Ingredients, Step, random_step, take_step }
 
 // Takes a step on both sliders, and compares all that a caller can see.
 fn expect_same_step(edit slider: Slider, edit model: ModelSlider, step: Step) {
-  screen = copy model.screen
-  var notices: Notices? = Notices {}
-  match step {
-    :press(spot) => notices = slider.handle(:press(screen.point(spot)))
-    :adding_press(spot) => notices = slider.handle(:adding_press(screen.point(spot)))
-    :grab(spot) => notices = slider.handle(:grab(screen.point(spot)))
-    :move(spot) => notices = slider.handle(:move(screen.point(spot)))
-    :release(spot) => notices = slider.handle(:release(screen.point(spot)))
-    :cancel => notices = slider.handle(:cancel)
-    :key(key) => notices = slider.handle(:key(key))
-    :resize(resized) => (slider.track, slider.controls) = (resized.track(), resized.controls())
-    :focus(one, other) if one == other => slider.focus_thumb(one)
-    :focus(one, other) => slider.focus_span(one, other)
-    :set(values) if screen.world.allows(values) => slider.set_values(values)
-    :set(values) => expect slider.set_values(values) fails _
-    :type_value(thumb, number) => notices = slider.type_value(thumb, number) catch _ { none }
-    :add(number) => notices = slider.add_thumb(number) catch _ { none }
-    :remove(thumb) => notices = slider.remove_thumb(thumb) catch _ { none }
-    :spread => notices = slider.spread_thumbs() catch _ { none }
-  }
-
+  notices: Notices? = take_step(edit slider, step) catch _ { none }
   expect notices == model.apply(step)
   expect slider.values == model.values and slider.committed == model.committed
   expect slider.focus == model.focus
@@ -56,54 +39,43 @@ fn on_pairs(
   }
 }
 
-fn spot_of_some_thumb(model: ModelSlider, edit rng: random.Rng) -> Int {
-  model.screen.place(model.committed[rng.below(model.committed.size)]) / model.screen.extent()
+fn point_near_some_thumb(model: ModelSlider, edit rng: random.Rng) -> Point {
+  value = model.committed[rng.below(model.committed.size)]
+  model.screen.random_point(edit rng, model.screen.place(value) / model.screen.extent())
 }
 
 test "every drag in a small world gives the model's values and notices" {
   var seeded = random.new(2)
   on_pairs(edit seeded, each(Meeting.all), 600, (edit slider, edit model, edit rng) => {
     for _ in 0..8 {
-      on_thumb = spot_of_some_thumb(model, edit rng)
-      press = model.screen.random_spot(edit rng, on_thumb)
-      expect_same_step(edit slider, edit model, :press(press))
+      down = point_near_some_thumb(model, edit rng)
+      expect_same_step(edit slider, edit model, :event(:press(down)))
       for turn in 1..=5 {
-        spot = model.screen.random_spot(edit rng, press)
-        expect_same_step(
-          edit slider,
-          edit model,
-          if turn < 5 { :move(spot) } else { :release(spot) },
-        )
+        point = model.screen.random_point(edit rng, model.screen.spot(down))
+        event: Event = if turn < 5 { :move(point) } else { :release(point) }
+        expect_same_step(edit slider, edit model, :event(event))
       }
     }
   })
 }
 
-// Any step can come at any time, but a drag is likelier to go on than to end.
-fn random_step(model: ModelSlider, edit rng: random.Rng) -> Step {
-  on_thumb = spot_of_some_thumb(model, edit rng)
-  spot = model.screen.random_spot(edit rng, on_thumb)
-  if rng.below(3) == 0 {
-    return if model.gesture is none { :press(spot) } else { :move(spot) }
-  }
+// The model would take too long to list the layouts of more.
+const max_thumbs = 4
 
-  match rng.below(12) {
-    0 => :press(spot)
-    1 => :grab(spot)
-    2 => :move(spot)
-    3 => :release(spot)
-    4 => :cancel
-    5 | 6 | 7 => :key(Keystroke.all[rng.below(Keystroke.all.size)])
-    8 => random_resize(model, edit rng)
-    9 | 10 => :focus(rng.below(model.values.size), rng.below(model.values.size))
-    else => :set(random_values(model, edit rng))
-  }
-}
-
-fn random_resize(model: ModelSlider, edit rng: random.Rng) -> Step {
+// The number may be off the track, and one track in five has no length or a negative one.
+fn small_ingredients(model: ModelSlider, edit rng: random.Rng) -> Ingredients {
+  stops = model.screen.world.stops
   resized = Screen.random(edit rng, model.screen.world)
-  if rng.below(5) > 0 { return :resize(resized) }
-  :resize(Screen { ..resized, length: 0, shortfall: max(0, rng.below(200) - 100) })
+  var track = resized.track()
+  if rng.below(5) == 0 { track.length = pixels(min(0, rng.below(200) - 100)) }
+  Ingredients {
+    point: point_near_some_thumb(model, edit rng),
+    number: stops[rng.below(stops.size)] + rng.below(7) - 3,
+    values: random_values(model, edit rng),
+    track,
+    controls: resized.controls(),
+    may_add: model.values.size < max_thumbs,
+  }
 }
 
 // These are the values now, another allowed layout, or a guess with any number of thumbs.
@@ -117,85 +89,50 @@ fn random_values(model: ModelSlider, edit rng: random.Rng) -> List<Int> {
   }
 }
 
-test "so does any mix of drags, keys, cancels, resizes, new values and changes of focus" (
-  seed: u32,
-  meeting: Meeting,
-) {
-  var seeded = random.new(seed)
-  on_pairs(edit seeded, meeting, 8, (edit slider, edit model, edit rng) => {
-    for _ in 0..80 {
-      expect_same_step(edit slider, edit model, random_step(model, edit rng))
-    }
-  })
-}
-
-// The model would take too long to list the layouts of more.
-const max_thumbs = 4
-
-// The thumb may not exist, and the number may be off the track.
-fn random_edit(model: ModelSlider, edit rng: random.Rng) -> Step {
-  stops = model.screen.world.stops
-  thumb = rng.below(model.values.size + 2) - 1
-  number = stops[rng.below(stops.size)] + rng.below(7) - 3
-  on_thumb = spot_of_some_thumb(model, edit rng)
-  match rng.below(5) {
-    0 => :type_value(thumb, number)
-    1 if model.values.size < max_thumbs => :add(number)
-    2 | 3 if model.values.size < max_thumbs =>
-      :adding_press(model.screen.random_spot(edit rng, on_thumb))
-    else => :remove(thumb)
+fn expect_same_random_steps(edit slider: Slider, edit model: ModelSlider, edit rng: random.Rng) {
+  for _ in 0..80 {
+    step = random_step(slider, small_ingredients(model, edit rng), edit rng)
+    expect_same_step(edit slider, edit model, step)
   }
 }
 
-test "so do edits and adding presses among those steps" {
+test "any mix of events, edits, resizes, new values and changes of focus agrees with the model" {
   var seeded = random.new(6)
-  on_pairs(edit seeded, each(Meeting.all), 300, (edit slider, edit model, edit rng) => {
-    for _ in 0..60 {
-      is_edit = rng.below(if model.gesture is none { 2 } else { 6 }) == 0
-      step = if is_edit { random_edit(model, edit rng) } else { random_step(model, edit rng) }
-      expect_same_step(edit slider, edit model, step)
-      if rng.below(6) == 0 { expect_same_step(edit slider, edit model, :cancel) }
-    }
-  })
+  on_pairs(edit seeded, each(Meeting.all), 800, expect_same_random_steps)
 }
 
-test "so do spreads among them all" {
-  var seeded = random.new(8)
-  on_pairs(edit seeded, each(Meeting.all), 300, (edit slider, edit model, edit rng) => {
-    for _ in 0..60 {
-      step: Step = match rng.below(5) {
-        0 => :spread
-        1 => random_edit(model, edit rng)
-        2 if model.gesture is not none => :release(spot_of_some_thumb(model, edit rng))
-        else => random_step(model, edit rng)
-      }
-
-      expect_same_step(edit slider, edit model, step)
-    }
-  })
+// `stet test --for 5m` gives this one new seeds.
+test "a mix of steps from any seed agrees with the model" (seed: u32, meeting: Meeting) {
+  var seeded = random.new(seed)
+  on_pairs(edit seeded, meeting, 12, expect_same_random_steps)
 }
 
-test "so does a pointer that's mostly where it went down, while the track changes under it" {
+test "a pointer that's mostly still while the track changes under it agrees with the model" {
   var seeded = random.new(5)
   on_pairs(edit seeded, each(Meeting.all), 300, (edit slider, edit model, edit rng) => {
     for _ in 0..8 {
-      on_thumb = spot_of_some_thumb(model, edit rng)
-      spot = model.screen.random_spot(edit rng, on_thumb)
-      begin: Step = if rng.below(3) == 0 { :grab(spot) } else { :press(spot) }
-      expect_same_step(edit slider, edit model, begin)
+      down = point_near_some_thumb(model, edit rng)
+      opening: Event = if rng.below(3) == 0 { :grab(down) } else { :press(down) }
+      expect_same_step(edit slider, edit model, :event(opening))
       for _ in 0..rng.below(8) {
+        ingredients = small_ingredients(model, edit rng)
         step: Step = match rng.below(5) {
-          0 | 1 => random_resize(model, edit rng)
-          2 | 3 => :move(model.screen.spot(model.down))
-          else => random_step(model, edit rng)
+          0 | 1 => :resize(ingredients.track, ingredients.controls)
+          2 | 3 => :event(:move(still_point(model, edit rng)))
+          else => random_step(slider, ingredients, edit rng)
         }
 
         expect_same_step(edit slider, edit model, step)
       }
 
-      expect_same_step(edit slider, edit model, :release(model.screen.spot(model.down)))
+      expect_same_step(edit slider, edit model, :event(:release(still_point(model, edit rng))))
     }
   })
+}
+
+// Along the track as it now runs, this is where the pointer went down.
+fn still_point(model: ModelSlider, edit rng: random.Rng) -> Point {
+  model.screen.level_with(edit rng, model.screen.spot(model.down))
 }
 
 // A spread needs no list of layouts, so the model can have more thumbs here.
@@ -210,7 +147,8 @@ test "a spread of many thumbs is the model's, keeps its ends, and changes nothin
     if not world.allows(start) { continue }
     var slider = Slider(world.rules(), start, screen.track(), screen.controls())
     var model = ModelSlider { screen, layouts: [], values: start, committed: start, start }
-    expect_same_step(edit slider, edit model, :focus(rng.below(start.size), rng.below(start.size)))
+    (one, other) = (rng.below(start.size), rng.below(start.size))
+    expect_same_step(edit slider, edit model, :focus_span(one, other))
     expect_same_step(edit slider, edit model, :spread)
 
     lowest = start.find(start.min() else never) else never

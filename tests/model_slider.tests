@@ -5,23 +5,7 @@ import multislider { Keystroke, Notices, Point }
 
 import ./model { World }
 import ./screen { Screen }
-
-// All that a caller can do to a slider. The pointer is given as a spot.
-pub type Step =
-  | press(Int)
-  | adding_press(Int)
-  | grab(Int)
-  | move(Int)
-  | release(Int)
-  | cancel
-  | key(Keystroke)
-  | resize(Screen)
-  | focus(Size, Size)
-  | set(List<Int>)
-  | type_value(Int, Int)
-  | add(Int)
-  | remove(Int)
-  | spread
+import ./steps { Step }
 
 pub data ModelSlider {
   screen: Screen,
@@ -47,27 +31,27 @@ pub data Gesture {
   has_added: Bool = false,
 }
 
-// Returns none if an edit is refused.
+// Returns none if the step is refused.
 pub fn ModelSlider.apply(edit self, step: Step) -> Notices? {
   (shown, saved) = (copy @values, copy @committed)
   var added: Size? = none, removed: Size? = none
   can_begin = @gesture is none and @screen.length > 0
-  if can_begin and step is :press(spot) | :adding_press(spot) | :grab(spot) {
-    (@down, @has_left) = (@screen.point(spot), false)
+  if can_begin and step is :event(:press(point) | :adding_press(point) | :grab(point)) {
+    (@down, @has_left) = (point, false)
   }
 
   match step {
-    :press(spot) => if can_begin { @press(spot) }
-    :adding_press(spot) => if can_begin { added = @adding_press(spot) }
-    :grab(spot) => if can_begin {
-      @gesture = Gesture { part: spot, whole: @screen.length, held: @focus }
+    :event(:press(point)) => if can_begin { @press(@screen.spot(point)) }
+    :event(:adding_press(point)) => if can_begin { added = @adding_press(@screen.spot(point)) }
+    :event(:grab(point)) => if can_begin {
+      @gesture = Gesture { part: @screen.spot(point), whole: @screen.length, held: @focus }
     }
-    :move(spot) => @move(spot)
-    :release(spot) => {
-      @move(spot)
+    :event(:move(point)) => @move(@screen.spot(point))
+    :event(:release(point)) => {
+      @move(@screen.spot(point))
       @gesture = none
     }
-    :cancel => if @gesture.take() is some(gesture) {
+    :event(:cancel) => if @gesture.take() is some(gesture) {
       if gesture.has_added {
         @remove(gesture.held[0])
         removed = gesture.held[0]
@@ -76,11 +60,13 @@ pub fn ModelSlider.apply(edit self, step: Step) -> Notices? {
       @values = @committed
       if not gesture.has_added and @values != shown and @focus != gesture.held { @refit_focus() }
     }
-    :key(key) => if @gesture is none { @values = @after_key(key) }
-    :resize(screen) => @screen = screen
-    :focus(one, other) => @focus = @span(one, other)
+    :event(:key(key)) => if @gesture is none { @values = @after_key(key) }
+    :resize(track, controls) => @screen = Screen(@screen.world, track, controls)
+    :focus_thumb(thumb) => @focus = [thumb]
+    :focus_span(one, other) => @focus = @span(one, other)
     :set(values) => {
-      if values != @values and @screen.world.allows(values) { @set(values) }
+      if not @screen.world.allows(values) { return none }
+      if values != @values { @set(values) }
       return Notices {}
     }
     :type_value(thumb, number) => {

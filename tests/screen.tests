@@ -12,10 +12,6 @@ pub data Screen {
   world: World,
   start: Int,
   length: Int,
-  // On a track with no length, how far below zero the length that the slider is given is.
-  shortfall: Int = 0,
-  // The pointer's other coordinate, which counts only if the track is then turned.
-  across: Int,
   orientation: Orientation,
   spacing: Spacing,
   radius: Int,
@@ -24,6 +20,22 @@ pub data Screen {
   page_steps: Size,
 }
 
+pub fn Screen.new(take world: World, track: Track, controls: Controls) -> Screen {
+  Screen {
+    world,
+    start: half_pixels(track.start),
+    length: max(half_pixels(track.length), 0),
+    orientation: track.orientation,
+    spacing: track.spacing,
+    radius: half_pixels(controls.thumb_radius),
+    threshold: half_pixels(controls.stack_threshold),
+    drags_spans: controls.drags_spans,
+    page_steps: controls.page_steps,
+  }
+}
+
+fn half_pixels(distance: F64) -> Int { (2.0 * distance).to_int() else never }
+
 // Tracks are short, and most have every stop on a half pixel, so the pointer is often on a
 // boundary.
 pub fn Screen.random(edit rng: random.Rng, take world: World) -> Screen {
@@ -31,7 +43,6 @@ pub fn Screen.random(edit rng: random.Rng, take world: World) -> Screen {
     world,
     start: rng.below(200) - 100,
     length: 1 + rng.below(200),
-    across: rng.below(200) - 100,
     orientation: Orientation.all[rng.below(4)],
     spacing: Spacing.all[rng.below(2)],
     radius: rng.below(6),
@@ -52,18 +63,19 @@ pub fn Screen.extent(self) -> Int { max(1, @offset(@world.stops[@world.stops.siz
 
 pub fn Screen.place(self, value: Int) -> Int { @offset(value) * @length }
 
-pub fn Screen.point(self, spot: Int) -> Point {
+// `across` is the point's other coordinate, which counts only if the track is then turned.
+pub fn Screen.point(self, spot: Int, across: Int = 0) -> Point {
   match @orientation {
-    :left_to_right => Point { x: pixels(@start + spot), y: pixels(@across) }
-    :right_to_left => Point { x: pixels(@start + @length - spot), y: pixels(@across) }
-    :top_to_bottom => Point { x: pixels(@across), y: pixels(@start + spot) }
-    :bottom_to_top => Point { x: pixels(@across), y: pixels(@start + @length - spot) }
+    :left_to_right => Point { x: pixels(@start + spot), y: pixels(across) }
+    :right_to_left => Point { x: pixels(@start + @length - spot), y: pixels(across) }
+    :top_to_bottom => Point { x: pixels(across), y: pixels(@start + spot) }
+    :bottom_to_top => Point { x: pixels(across), y: pixels(@start + @length - spot) }
   }
 }
 
 // The spot that's level with a point, which may be from an earlier screen.
 pub fn Screen.spot(self, point: Point) -> Int {
-  (x, y) = ((2.0 * point.x).to_int() else never, (2.0 * point.y).to_int() else never)
+  (x, y) = (half_pixels(point.x), half_pixels(point.y))
   match @orientation {
     :left_to_right => x - @start
     :right_to_left => @start + @length - x
@@ -75,14 +87,14 @@ pub fn Screen.spot(self, point: Point) -> Int {
 // A stop's x, or its y on a vertical track. These numbers are small, so only the division rounds.
 pub fn Screen.position(self, value: Int) -> F64 {
   (low, high) = (@point(0), @point(@length))
-  (from, to) = (low.x + low.y - pixels(@across), high.x + high.y - pixels(@across))
+  (from, to) = (low.x + low.y, high.x + high.y)
   (from * F64(@extent()) + (to - from) * F64(@offset(value))) / F64(@extent())
 }
 
 pub fn Screen.track(self) -> Track {
   Track {
     start: pixels(@start),
-    length: pixels(@length - @shortfall),
+    length: pixels(@length),
     orientation: @orientation,
     spacing: @spacing,
   }
@@ -97,7 +109,13 @@ pub fn Screen.controls(self) -> Controls {
   }
 }
 
-// Half the time this is beside `near`. Otherwise it's anywhere on the track or a little beyond it.
-pub fn Screen.random_spot(self, edit rng: random.Rng, near: Int) -> Int {
-  if rng.below(2) == 0 { near + rng.below(13) - 6 } else { rng.below(@length + 61) - 30 }
+pub fn Screen.level_with(self, edit rng: random.Rng, spot: Int) -> Point {
+  @point(spot, across: rng.below(200) - 100)
+}
+
+// Half the time this is beside the spot `near`. Otherwise it's anywhere along the track or a little
+// beyond it.
+pub fn Screen.random_point(self, edit rng: random.Rng, near: Int) -> Point {
+  spot = if rng.below(2) == 0 { near + rng.below(13) - 6 } else { rng.below(@length + 61) - 30 }
+  @level_with(edit rng, spot)
 }
