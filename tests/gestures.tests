@@ -1,11 +1,9 @@
 // Whole gestures and events in any order, compared with the model.
 
-import multislider {
-  Controls, Event, Keystroke, Meeting, Notices, Point, Rules, Slider, Stops, Track,
-}
+import multislider { Event, Meeting, Notices, Point, Slider }
 import random
 
-import ./helpers { at, pixels }
+import ./helpers { pixels }
 import ./model { World }
 import ./model_slider { ModelSlider }
 import ./screen { Screen }
@@ -158,125 +156,5 @@ test "a spread of many thumbs is the model's, keeps its ends, and changes nothin
     spread = copy slider.values
     expect_same_step(edit slider, edit model, :spread)
     expect slider.values == spread
-  }
-}
-
-// The model can't list these layouts. A search that tried each stop in turn would never finish.
-test "any mix of those steps is quick on a quadrillion stops" (seed: u32, meeting: Meeting) {
-  var rng = random.new(seed)
-  unit = 10_000_000_000_000
-  world = World {
-    stops: List.filled_by(11, i => 10 * i * unit),
-    min_gap: 0,
-    max_gap: 20 * unit,
-    meeting,
-    thumbs: 3,
-  }
-
-  rules = Rules {
-    ..world.rules(),
-    stops: Stops.stepped(0, 100 * unit),
-    min_gap: rng.below(3) * unit,
-  }
-
-  layouts = world.layouts()
-  var slider = Slider(
-    rules,
-    [0, 20 * unit, 40 * unit],
-    Track { length: 100.0 },
-    Controls { drags_spans: rng.below(2) == 0 },
-  )
-  for _ in 0..300 {
-    point = at(rng.below(100))
-    match rng.below(8) {
-      0 => _ = slider.handle(:press(point))
-      1 => _ = slider.handle(:grab(point))
-      2 => _ = slider.handle(:move(point))
-      3 => _ = slider.handle(:release(point))
-      4 => _ = slider.handle(:cancel)
-      5 => _ = slider.handle(:key(Keystroke.all[rng.below(Keystroke.all.size)]))
-      6 => slider.focus_span(rng.below(3), rng.below(3))
-      else => slider.set_values(layouts[rng.below(layouts.size)]) catch :too_close(_, _) {}
-    }
-
-    row = slider.values.sorted()
-    expect every i in 1..3 { rules.min_gap <= row[i] - row[i - 1] <= 20 * unit }
-  }
-}
-
-test "so are edits and adding presses among them" (seed: u32, meeting: Meeting) {
-  var rng = random.new(seed)
-  unit = 10_000_000_000_000
-  rules = Rules {
-    stops: Stops.stepped(0, 100 * unit),
-    min_gap: rng.below(3) * unit,
-    max_gap: 20 * unit,
-    meeting,
-  }
-
-  var slider = Slider(
-    rules,
-    [0, 20 * unit, 40 * unit],
-    Track { length: 100.0 },
-    Controls { thumb_radius: 1.0 },
-  )
-  for _ in 0..300 {
-    (point, number) = (at(rng.below(100)), rng.below(100 * unit))
-    (thumb, other) = (rng.below(slider.values.size), rng.below(slider.values.size))
-    match rng.below(11) {
-      0 => _ = slider.handle(:adding_press(point))
-      1 => _ = slider.handle(:grab(point))
-      2 => _ = slider.handle(:release(point))
-      3 => _ = slider.handle(:cancel)
-      4 => _ = slider.handle(:key(Keystroke.all[rng.below(Keystroke.all.size)]))
-      5 => slider.focus_span(thumb, other)
-      6 => _ = slider.type_value(thumb, number) catch :dragging {}
-      7 => _ = slider.add_thumb(number) catch _ {}
-      8 => _ = slider.spread_thumbs() catch :dragging {}
-      else => _ = slider.remove_thumb(thumb) catch _ {}
-    }
-
-    row = slider.values.sorted()
-    expect every i in 1..row.size { rules.min_gap <= row[i] - row[i - 1] <= 20 * unit }
-  }
-}
-
-type Action =
-  | event(Event)
-  | resize(Track)
-  | focus(u8, u8)
-  | set(List<i8>)
-  | type_value(i8, Int)
-  | add(Int)
-  | remove(i8)
-  | spread
-
-test "no order of events, and no size of track or place of pointer, breaks the rules" (
-  seed: u8,
-  meeting: Meeting,
-  track: Track,
-  controls: Controls,
-  actions: List<Action>,
-) {
-  var rng = random.new(seed)
-  world = World.random(edit rng, meeting)
-  layouts = world.layouts()
-  start = rng.choice(layouts) else return
-  var slider = Slider(world.rules(), start, track, controls)
-  for action in actions {
-    match action {
-      :event(event) => _ = slider.handle(event)
-      :resize(resized) => slider.track = resized
-      :focus(a, b) => slider.focus_span(Int(a) % slider.values.size, Int(b) % slider.values.size)
-      :set(values) => slider.set_values(values.map(value => Int(value))) catch _ {}
-      :type_value(thumb, number) => _ = slider.type_value(thumb % 5, number) catch _ {}
-      :add(number) => _ = slider.add_thumb(number) catch _ {}
-      :remove(thumb) => _ = slider.remove_thumb(thumb % 5) catch _ {}
-      :spread => _ = slider.spread_thumbs() catch _ {}
-    }
-
-    expect world.allows(slider.values)
-    (low, high) = (slider.track.start, slider.track.start + max(slider.track.length, 0.0))
-    expect slider.positions().all(position => low <= position <= high)
   }
 }

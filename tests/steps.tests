@@ -64,7 +64,7 @@ pub fn random_step(slider: Slider, ingredients: Ingredients, edit rng: random.Rn
     (2, 2, :set(values)),
     (3, 1, :type_value(thumb, number)),
     (3 * Int(may_add), Int(may_add), :add(number)),
-    (6, 1, :remove(thumb)),
+    (4, 1, :remove(thumb)),
     (6, 1, :spread),
   ]
 
