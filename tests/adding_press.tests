@@ -1,6 +1,6 @@
 import multislider { Event, Notices, Orientation, Point, Rules, Slider, Stops, Track }
 
-import ./helpers { at, drag_along, edited, percent }
+import ./helpers { Replies, at, drag_along, dropped_at, edited, percent, press_and_release }
 
 // Adds a thumb between [20, 50], pushes the upper one with it, and doesn't let go.
 fn in_mid_push() -> Slider {
@@ -18,8 +18,7 @@ test "the new thumb is dragged, and committed by the release" {
   expect slider.type_value(0, 10) fails :dragging
   expect slider.add_thumb(0) fails :dragging
   expect slider.remove_thumb(1) fails :dragging
-  expect slider.handle(:adding_press(at(0))) == Notices {}
-  expect slider.handle(:release(at(300))) == edited([20, 30, 50])
+  expect press_and_release(edit slider, 0, 300, :adding_press) == dropped_at([20, 30, 50])
 }
 
 test "a cancel takes it away, puts the others back and commits nothing" {
@@ -65,16 +64,16 @@ test "it needs room, is an ordinary press on a thumb, and never drags a span" {
   slider.controls.drags_spans = true
   expect slider.handle(:adding_press(at(280))) == Notices {}
   expect not slider.is_dragging()
-  expect slider.handle(:adding_press(at(208))) == Notices {}
-  expect slider.handle(:release(at(108))) == edited([10, 35])
-  expect slider.handle(:adding_press(at(225))) == Notices { preview: [10, 22, 35], added: 1 }
-  expect slider.handle(:release(at(225))) == Notices { commit: [10, 22, 35] }
+  expect press_and_release(edit slider, 208, 108, :adding_press) == dropped_at([10, 35])
+  expect press_and_release(edit slider, 225, 225, :adding_press) == Replies {
+    press: Notices { preview: [10, 22, 35], added: 1 },
+    release: Notices { commit: [10, 22, 35] },
+  }
 }
 
 test "it's an ordinary press on a stack, during a drag or on a track with no length" {
   var slider = percent(:block, [50, 50])
-  expect slider.handle(:adding_press(at(500))) == Notices {}
-  expect slider.handle(:release(at(400))) == edited([40, 50])
+  expect press_and_release(edit slider, 500, 400, :adding_press) == dropped_at([40, 50])
   _ = drag_along(edit slider, [400, 300])
   expect slider.handle(:adding_press(at(900))) == Notices {}
   expect slider.handle(:cancel) == Notices { preview: [40, 50] }
@@ -114,11 +113,14 @@ test "when the spacing changes, a new thumb's drag is measured from the stop whe
 test "a blocking thumb that's added on another's stop can't be dragged down, which a gap avoids" {
   rules = Rules { stops: Stops.stepped(0, 100, 10) }
   var slider = Slider(rules, [50], Track { length: 1000.0 })
-  expect slider.handle(:adding_press(at(480))) == Notices { preview: [50, 50], added: 1 }
-  expect slider.handle(:release(at(280))) == Notices { commit: [50, 50] }
+  expect press_and_release(edit slider, 480, 280, :adding_press) == Replies {
+    press: Notices { preview: [50, 50], added: 1 },
+    release: Notices { commit: [50, 50] },
+  }
+
   expect drag_along(edit slider, [500, 300]) == [[30, 50]]
 
   slider = Slider(Rules { ..rules, min_gap: 1 }, [50], Track { length: 1000.0 })
-  expect slider.handle(:adding_press(at(480))) == Notices { preview: [40, 50], added: 0 }
-  expect slider.handle(:release(at(280))) == edited([20, 50])
+  expect press_and_release(edit slider, 480, 280, :adding_press)
+    == Replies { press: Notices { preview: [40, 50], added: 0 }, release: edited([20, 50]) }
 }

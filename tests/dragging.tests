@@ -1,6 +1,6 @@
 import multislider { Event, Notices, Orientation, Point, Rules, Slider, Stops, Track }
 
-import ./helpers { at, drag_along, percent }
+import ./helpers { at, brought_to, drag_along, percent, press_and_release }
 
 test "a drag previews each change, and commits once on release" {
   var slider = percent(:block, [20, 60])
@@ -40,8 +40,7 @@ test "a passing thumb changes sides when the pointer crosses its neighbor" {
 test "a press on the track brings the nearest thumb, and drags it from there" {
   var slider = percent(:block, [25, 75])
   (x, expected) = each((0, [0, 75]), (500, [50, 75]), (510, [25, 51]), (2000, [25, 100]))
-  expect slider.handle(:press(at(x))) == Notices { preview: copy expected[..] }
-  expect slider.handle(:release(at(x))) == Notices { commit: copy expected[..] }
+  expect press_and_release(edit slider, x, x) == brought_to(expected)
 }
 
 test "canceling puts every thumb back, with a preview and no commit" {

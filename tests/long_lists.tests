@@ -4,7 +4,7 @@
 import multislider { Controls, Keystroke, Meeting, Rules, Slider, Spacing, Stops, Track }
 import random
 
-import ./helpers { at }
+import ./helpers { at, press_and_release }
 
 const stop_count = 1_000_000
 
@@ -35,8 +35,7 @@ test "every call is quick on a million listed stops, and tells a stop from its n
       expect slider.set_values(values) fails :not_a_stop(_)
     }
 
-    _ = slider.handle(:press(at(rng.below(1000))))
-    _ = slider.handle(:release(at(rng.below(1000))))
+    _ = press_and_release(edit slider, rng.below(1000), rng.below(1000))
     _ = slider.handle(:key(Keystroke.all[rng.below(Keystroke.all.size)]))
     expect slider.values.all(is_stop) and slider.positions().all(x => 0.0 <= x <= 1000.0)
   }

@@ -1,6 +1,6 @@
 import multislider { Meeting, Notices, Rules, Slider, Stops, Track }
 
-import ./helpers { at, drag_along, edited, percent }
+import ./helpers { at, drag_along, edited, percent, press_and_release }
 
 fn removed(thumb: Size, values: [Int]) -> Notices { Notices { ..edited(values), removed: thumb } }
 
@@ -54,8 +54,7 @@ test "what's left of a passing span is quick to move on a quadrillion stops" {
   rules = Rules { stops: Stops.stepped(0, 100 * unit), max_gap: 20 * unit, meeting: :pass }
   var slider = Slider(rules, [40, 50, 65, 80].map(value => value * unit), Track { length: 100.0 })
   slider.focus_span(1, 3)
-  _ = slider.handle(:grab(at(50)))
-  _ = slider.handle(:release(at(25)))
+  _ = press_and_release(edit slider, 50, 25, :grab)
   expect slider.remove_thumb(2) == removed(2, [40, 25, 55].map(value => value * unit))
   expect slider.focus == [1, 2]
   expect slider.handle(:key(:end)) == edited([40, 30, 60].map(value => value * unit))

@@ -1,6 +1,6 @@
 import multislider { Meeting, Notices, Rules, Slider, Stops, Track }
 
-import ./helpers { at, drag_along, percent }
+import ./helpers { at, drag_along, dropped_at, percent, press_and_release }
 
 // Drags the span from 10 to 30 toward a thumb at 60, past it, and back.
 fn there_and_back(meeting: Meeting) -> List<List<Int>> {
@@ -22,16 +22,14 @@ test "a press on a thumb or outside every span still moves one thumb" {
 test "stacks at a span's ends go with it, and keys then move the same span" {
   var slider = percent(:block, [20, 20, 40, 40])
   slider.controls.drags_spans = true
-  _ = slider.handle(:press(at(300)))
-  expect slider.handle(:release(at(400))).commit == [30, 30, 50, 50]
+  expect press_and_release(edit slider, 300, 400) == dropped_at([30, 30, 50, 50])
   expect slider.handle(:key(:left)).commit == [29, 29, 49, 49]
 }
 
 test "a handle of the author's own drags the span between any two thumbs" {
   var slider = percent(:block, [10, 20, 30, 90])
   slider.focus_span(0, 2)
-  expect slider.handle(:grab(at(200))) == Notices {}
-  expect slider.handle(:release(at(450))).commit == [35, 45, 55, 90]
+  expect press_and_release(edit slider, 200, 450, :grab) == dropped_at([35, 45, 55, 90])
 }
 
 test "on uneven stops a span keeps its count of steps, and stops before it grows too wide" {

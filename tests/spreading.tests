@@ -1,6 +1,6 @@
 import multislider { Meeting, Notices, Orientation, Rules, Slider, Spacing, Stops, Track }
 
-import ./helpers { at, drag_along, edited, percent, refusal_of }
+import ./helpers { at, drag_along, dropped_at, edited, percent, press_and_release, refusal_of }
 
 fn on_uneven_stops(
   spacing: Spacing,
@@ -102,8 +102,7 @@ test "a grabbed span follows by its lowest thumb, even if spreads have swapped i
   expect slider.spread_thumbs() == edited([1000, 250, 500, 0])
   expect slider.focus == [1, 2]
   (release, expected) = each((150, [1000, 0, 10, 0]), (300, [1000, 100, 250, 0]))
-  _ = slider.handle(:grab(at(400)))
-  expect slider.handle(:release(at(release))).commit == expected
+  expect press_and_release(edit slider, 400, release, :grab) == dropped_at(expected)
 }
 
 test "and its ends are its lowest and highest thumbs, so new values elsewhere take none from it" {

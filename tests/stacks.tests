@@ -1,6 +1,6 @@
 import multislider { Meeting, Notices, Point, Rules, Slider, Stops, Track }
 
-import ./helpers { at, drag_along, percent }
+import ./helpers { Replies, at, drag_along, dropped_at, percent, press_and_release }
 
 test "the first direction takes a thumb from that side of the stack" {
   var slider = percent(each(Meeting.all), [50, 50, 50])
@@ -63,24 +63,17 @@ test "if all of a stack can move, a click focuses its highest thumb, unless one 
   var slider = percent(:pass, [10, 50, 50])
   (focused, expected) = each((0, [10, 50, 49]), (1, [10, 49, 50]))
   slider.focus_thumb(focused)
-  _ = slider.handle(:press(at(500)))
-  _ = slider.handle(:release(at(500)))
+  expect press_and_release(edit slider, 500, 500) == Replies {}
   expect slider.handle(:key(:left)).commit == expected
-}
-
-fn click(edit slider: Slider, x: Int) {
-  expect slider.handle(:press(at(x))) == Notices {}
-  expect slider.handle(:release(at(x))) == Notices {}
 }
 
 test "a click on a stack passes over a thumb that can't move, even if it had the focus" {
   var slider = percent(:block, [10, 100, 100])
   slider.focus_thumb(each(0, 1, 2))
-  click(edit slider, 1000)
+  expect press_and_release(edit slider, 1000, 1000) == Replies {}
   expect slider.focus == [1]
   if each(false, true) {
-    _ = slider.handle(:grab(at(1000)))
-    expect slider.handle(:release(at(900))).commit == [10, 90, 100]
+    expect press_and_release(edit slider, 1000, 900, :grab) == dropped_at([10, 90, 100])
   } else {
     expect slider.handle(:key(:left)) == Notices { preview: [10, 99, 100], commit: [10, 99, 100] }
   }
@@ -89,13 +82,13 @@ test "a click on a stack passes over a thumb that can't move, even if it had the
 test "a click takes the focus from a thumb that's hemmed in by its stack" {
   var slider = percent(:block, [50, 50, 50])
   slider.focus_thumb(1)
-  click(edit slider, 500)
+  expect press_and_release(edit slider, 500, 500) == Replies {}
   expect slider.focus == [2]
 }
 
 test "a thumb that can move one way keeps the focus, and keys don't move its neighbor" {
   var slider = percent(:block, [50, 50, 50])
-  click(edit slider, 500)
+  expect press_and_release(edit slider, 500, 500) == Replies {}
   expect slider.focus == [0]
   expect slider.handle(:key(:right)) == Notices {}
 }
@@ -104,22 +97,20 @@ test "if no thumb of a stack can move, the highest gets the focus, unless one of
   var slider = percent(:block, [50, 50, 50], max_gap: 0)
   (last_focused, expected) = each((0, 0), (1, 2))
   slider.focus_span(0, last_focused)
-  click(edit slider, 500)
+  expect press_and_release(edit slider, 500, 500) == Replies {}
   expect slider.focus == [Size(expected)]
 }
 
 test "a press that just misses a stack at the track's end can still part it" {
   (stack, press, release, expected) = each((100, 1010, 510, [50, 100]), (0, -10, 490, [0, 50]))
   var slider = percent(each(Meeting.all), [stack, stack])
-  expect slider.handle(:press(at(press))) == Notices {}
-  expect slider.handle(:release(at(release))).commit == expected
+  expect press_and_release(edit slider, press, release) == dropped_at(expected)
 }
 
 test "a press that just misses a stack can part it on a track that runs upward" {
   var slider = percent(:block, [100, 100])
   slider.track.orientation = :bottom_to_top
-  expect slider.handle(:press(Point { y: -10.0 })) == Notices {}
-  expect slider.handle(:release(Point { y: 490.0 })).commit == [50, 100]
+  expect press_and_release(edit slider, -10, 490) == dropped_at([50, 100])
 }
 
 test "where spans can be dragged, a near miss takes a stack only from outside every span" {
@@ -135,7 +126,7 @@ test "where spans can be dragged, a near miss takes a stack only from outside ev
 test "a click that just misses a stack gives the focus to a thumb that can move" {
   var slider = percent(:block, [100, 100])
   slider.focus_thumb(each(0, 1))
-  click(edit slider, 1010)
+  expect press_and_release(edit slider, 1010, 1010) == Replies {}
   expect slider.focus == [0]
   expect slider.handle(:key(:left)).commit == [99, 100]
 }
@@ -147,8 +138,7 @@ fn up_to(last: Int, values: [Int]) -> Slider {
 test "on coarse stops, a press that's too near a stack to bring a thumb can part it either way" {
   var slider = up_to(5, [2, 2])
   (release, expected) = each((9, [0, 2]), (809, [2, 4]))
-  expect slider.handle(:press(at(409))) == Notices {}
-  expect slider.handle(:release(at(release))).commit == expected
+  expect press_and_release(edit slider, 409, release) == dropped_at(expected)
 }
 
 test "the threshold and the drag are then measured from where the pointer went down" {
@@ -159,16 +149,15 @@ test "the threshold and the drag are then measured from where the pointer went d
 
 test "a press that does bring a thumb from a stack holds that one" {
   var slider = up_to(5, [2, 2])
-  expect slider.handle(:press(at(600))) == Notices { preview: [2, 3] }
-  expect slider.handle(:release(at(0))) == Notices { preview: [2, 2] }
+  expect press_and_release(edit slider, 600, 0)
+    == Replies { press: Notices { preview: [2, 3] }, release: Notices { preview: [2, 2] } }
 }
 
 test "a missed stack has the thumbs within the radius of the nearest, and a lone thumb is none" {
   (lower, expected) =
     each((9999, [4999, 10_000]), (9920, [4920, 10_000]), (9919, [9919, 9919]), (2000, [2000, 5100]))
   var slider = up_to(10_000, [lower, 10_000])
-  expect slider.handle(:press(at(1010))) == Notices {}
-  expect slider.handle(:release(at(510))).commit == expected
+  expect press_and_release(edit slider, 1010, 510) == dropped_at(expected)
 }
 
 test "an adding press that just misses a stack adds a thumb, or else begins no drag" {
