@@ -3,7 +3,7 @@ import multislider { Event, Notices, Orientation, Point, Rules, Slider, Stops, T
 import ./helpers { Replies, at, drag_along, dropped_at, edited, percent, press_and_release }
 
 // Adds a thumb between [20, 50], pushes the upper one with it, and doesn't let go.
-fn in_mid_push() -> Slider {
+fn holding_new_thumb() -> Slider {
   var slider = percent(:push, [20, 50], min_gap: 10)
   expect slider.handle(:adding_press(at(350))) == Notices { preview: [20, 35, 50], added: 1 }
   expect slider.committed == [20, 50] and slider.focus == [1]
@@ -12,7 +12,7 @@ fn in_mid_push() -> Slider {
 }
 
 test "the new thumb is dragged, and committed by the release" {
-  var slider = in_mid_push()
+  var slider = holding_new_thumb()
   slider.set_values([20, 70, 80])
   expect slider.is_dragging()
   expect slider.type_value(0, 10) fails :dragging
@@ -22,14 +22,14 @@ test "the new thumb is dragged, and committed by the release" {
 }
 
 test "a cancel takes it away, puts the others back and commits nothing" {
-  var slider = in_mid_push()
+  var slider = holding_new_thumb()
   expect slider.handle(:cancel) == Notices { preview: [20, 50], removed: 1 }
   expect slider.focus == [0] and slider.committed == [20, 50]
   expect slider.handle(:cancel) == Notices {}
 }
 
 test "a cancel leaves the focus with any others that have it" {
-  var slider = in_mid_push()
+  var slider = holding_new_thumb()
   slider.focus_span(each(1, 2), 2)
   _ = slider.handle(:cancel)
   expect slider.focus == [1]
@@ -44,7 +44,7 @@ test "or gives it to the next lower thumb from where the new one is showing" {
 }
 
 test "other values end the drag, and leave nothing to cancel" {
-  var slider = in_mid_push()
+  var slider = holding_new_thumb()
   values = each(List<Int>() + [20, 50], [20, 35, 50])
   slider.set_values(values)
   expect slider.handle(each(Event.cancel, :release(at(0)))) == Notices {}

@@ -1,7 +1,7 @@
 // No call on a slider reads through its listed stops, where the gaps fit. One that did would run
 // into the test's limit on steps.
 
-import multislider { Controls, Keystroke, Meeting, Rules, Slider, Spacing, Stops, Track }
+import multislider { Keystroke, Meeting, Rules, Slider, Spacing, Stops, Track }
 import random
 
 import ./helpers { at, press_and_release }
@@ -13,19 +13,19 @@ fn any_stop(edit rng: random.Rng) -> Int { rng.below(stop_count).pow(2) }
 
 fn is_stop(value: Int) -> Bool { value.isqrt().pow(2) == value }
 
+fn slider_on_squares(meeting: Meeting) -> Slider {
+  stops = Stops.listed(List.filled_by(stop_count, i => i * i))
+  Slider(Rules { stops, meeting }, [0], Track { length: 1000.0 })
+}
+
 test "every call is quick on a million listed stops, and tells a stop from its neighbors" {
   var rng = random.new(4)
-  stops = Stops.listed(List.filled_by(stop_count, i => i * i))
-  var slider = Slider(
-    Rules { stops, meeting: each(Meeting.all) },
-    [0],
-    Track { length: 1000.0 },
-    Controls { drags_spans: true },
-  )
+  var slider = slider_on_squares(each(Meeting.all))
+  slider.controls.drags_spans = true
   for _ in 0..20_000 {
     slider.track.spacing = Spacing.all[rng.below(Spacing.all.size)]
     value = any_stop(edit rng) + rng.below(2)
-    expect stops.has(value) == is_stop(value)
+    expect slider.rules.stops.has(value) == is_stop(value)
     expect (slider.position_of(value) is not none) == is_stop(value)
 
     values = [value, any_stop(edit rng), any_stop(edit rng)].sorted()
@@ -43,8 +43,7 @@ test "every call is quick on a million listed stops, and tells a stop from its n
 
 test "every edit is quick on a million listed stops" {
   var rng = random.new(7)
-  stops = Stops.listed(List.filled_by(stop_count, i => i * i))
-  var slider = Slider(Rules { stops, meeting: each(Meeting.all) }, [0], Track { length: 1000.0 })
+  var slider = slider_on_squares(each(Meeting.all))
   for _ in 0..5000 {
     slider.track.spacing = Spacing.all[rng.below(Spacing.all.size)]
     stop = any_stop(edit rng)
@@ -60,8 +59,7 @@ test "every edit is quick on a million listed stops" {
 
 test "so is a spread" {
   var rng = random.new(10)
-  stops = Stops.listed(List.filled_by(stop_count, i => i * i))
-  var slider = Slider(Rules { stops, meeting: each(Meeting.all) }, [0], Track { length: 1000.0 })
+  var slider = slider_on_squares(each(Meeting.all))
   for _ in 0..5000 {
     slider.track.spacing = Spacing.all[rng.below(Spacing.all.size)]
     values = List.filled_by(5, _ => any_stop(edit rng)).sorted()

@@ -114,7 +114,7 @@ test "and its ends are its lowest and highest thumbs, so new values elsewhere ta
   expect slider.handle(:key(:left)) == edited([1000, 250, 250, 100, 10])
 }
 
-test "on even steps a spread keeps any gaps that the thumbs kept" (
+test "on even steps a spread is never refused, and keeps any gaps that the thumbs kept" (
   steps: List<u8>,
   step: u8,
   spacing: Spacing,
@@ -125,5 +125,8 @@ test "on even steps a spread keeps any gaps that the thumbs kept" (
   stops = Stops.stepped(-7, values[values.size - 1], Int(step) + 1)
   rules = Rules { stops, min_gap: gaps.min() else 0, max_gap: gaps.max() }
   var slider = Slider(rules, values, Track { length: 100.0, spacing })
-  _ = slider.spread_thumbs()
+  expect slider.spread_thumbs() succeeds
+  expect every i in 1..values.size {
+    (gaps.min() else 0) <= slider.values[i] - slider.values[i - 1] <= (gaps.max() else 0)
+  }
 }
