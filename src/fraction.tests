@@ -13,7 +13,7 @@ fn expect_exact(number: F64) {
 
 test "a float is converted without loss" (number: Coordinate) { expect_exact(number) }
 
-test "so are the smallest and the largest floats" {
+test "the smallest and the largest floats are converted without loss" {
   expect_exact(each(F64.from_bits(1), F64.smallest_normal(), F64.max_value(), F64.min_value()))
 }
 

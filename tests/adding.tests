@@ -13,14 +13,14 @@ test "a new thumb goes to the nearest stop with room, and pushes nothing" {
   expect slider.add_thumb(20) == added(0, [10, 20, 40, 50, 65])
 }
 
-test "it takes the last index if thumbs pass, or else goes after those on its stop" {
+test "a new thumb takes the last index if thumbs pass, or else goes after those on its stop" {
   var passing = percent(:pass, [100, 0])
   expect passing.add_thumb(40) == added(2, [100, 0, 40])
   var ordered = percent(each(:block, :push), [50, 50, 60])
   expect ordered.add_thumb(50) == added(2, [50, 50, 50, 60])
 }
 
-test "it stays within the greatest gap" {
+test "a new thumb stays within the greatest gap" {
   var slider = percent(:block, [40, 60], max_gap: 30)
   expect slider.add_thumb(100) == added(2, [40, 60, 90])
   expect slider.add_thumb(0) == added(0, [10, 40, 60, 90])
@@ -42,7 +42,7 @@ test "a number beyond the track's end isn't taken for the last stop" {
   expect slider.add_thumb(Int.min_value()).commit?.sorted() == [0, 90, 100]
 }
 
-test "nearness is in value whatever the spacing, and a tie goes to the lower stop" {
+test "a thumb is added nearest in value whatever the spacing, and a tie goes to the lower stop" {
   rules = Rules { stops: Stops.listed([0, 10, 25, 50, 100, 250]) }
   var slider = Slider(rules, [250], Track { length: each(1000.0, 0.0), spacing: :even })
   expect slider.add_thumb(75) == added(0, [50, 250])

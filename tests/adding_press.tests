@@ -11,7 +11,7 @@ fn holding_new_thumb() -> Slider {
   slider
 }
 
-test "the new thumb is dragged, and committed by the release" {
+test "an adding press's thumb is dragged, and committed by the release" {
   var slider = holding_new_thumb()
   slider.set_values([20, 70, 80])
   expect slider.is_dragging()
@@ -21,21 +21,21 @@ test "the new thumb is dragged, and committed by the release" {
   expect press_and_release(edit slider, 0, 300, :adding_press) == dropped_at([20, 30, 50])
 }
 
-test "a cancel takes it away, puts the others back and commits nothing" {
+test "a cancel takes the new thumb away, puts the others back and commits nothing" {
   var slider = holding_new_thumb()
   expect slider.handle(:cancel) == Notices { preview: [20, 50], removed: 1 }
   expect slider.focus == [0] and slider.committed == [20, 50]
   expect slider.handle(:cancel) == Notices {}
 }
 
-test "a cancel leaves the focus with any others that have it" {
+test "canceling a new thumb leaves the focus with any others that have it" {
   var slider = holding_new_thumb()
   slider.focus_span(each(1, 2), 2)
   _ = slider.handle(:cancel)
   expect slider.focus == [1]
 }
 
-test "or gives it to the next lower thumb from where the new one is showing" {
+test "a canceled new thumb's focus goes to the next lower thumb from where it's showing" {
   var slider = percent(:pass, [20, 50])
   expect slider.handle(:adding_press(at(350))).added == 2
   _ = slider.handle(:move(at(700)))
@@ -43,7 +43,7 @@ test "or gives it to the next lower thumb from where the new one is showing" {
   expect slider.focus == [1]
 }
 
-test "other values end the drag, and leave nothing to cancel" {
+test "other values end a new thumb's drag, and leave nothing to cancel" {
   var slider = holding_new_thumb()
   values = each(List<Int>() + [20, 50], [20, 35, 50])
   slider.set_values(values)
@@ -59,7 +59,7 @@ test "a thumb that's added away from the pointer follows it at that distance" {
   expect slider.handle(:release(at(470))) == edited([20, 40, 50])
 }
 
-test "it needs room, is an ordinary press on a thumb, and never drags a span" {
+test "an adding press needs room, is an ordinary press on a thumb, and never drags a span" {
   var slider = percent(:block, [20, 35], min_gap: 10)
   slider.controls.drags_spans = true
   expect slider.handle(:adding_press(at(280))) == Notices {}
@@ -71,7 +71,7 @@ test "it needs room, is an ordinary press on a thumb, and never drags a span" {
   }
 }
 
-test "it's an ordinary press on a stack, during a drag or on a track with no length" {
+test "an adding press is an ordinary one on a stack, during a drag or on a track with no length" {
   var slider = percent(:block, [50, 50])
   expect press_and_release(edit slider, 500, 400, :adding_press) == dropped_at([40, 50])
   _ = drag_along(edit slider, [400, 300])
@@ -82,7 +82,7 @@ test "it's an ordinary press on a stack, during a drag or on a track with no len
   expect not slider.is_dragging()
 }
 
-test "the stop is the nearest on the screen, and a tie goes to the lower, whichever way that is" {
+test "an adding press takes the nearest stop on the screen, or the lower in a tie, either way up" {
   (orientation, along, expected) = each(
     (Orientation.left_to_right, 25.0, 0),
     (:left_to_right, 25.000000000000004, 1),

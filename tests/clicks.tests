@@ -73,7 +73,7 @@ test "a pointer that hasn't left still gives the focus back" {
   expect slider.focus == [0]
 }
 
-test "but not while the track has no length" {
+test "the pointer doesn't give the focus back while the track has no length" {
   var slider = percent(:block, [20, 80])
   _ = slider.handle(:press(at(200)))
   slider.focus_thumb(1)

@@ -110,7 +110,7 @@ test "a track whose length is negative has none" {
   expect slider.handle(:release(at(400))).commit == [40, 80]
 }
 
-test "so it is in a new slider, whichever way it runs" {
+test "a new slider's track has no length if that's negative, whichever way it runs" {
   track = Track { start: 8.0, length: inside_box(0.0), orientation: each(Orientation.all) }
   var slider = Slider(Rules { stops: Stops.stepped(0, 100) }, [20, 80], track)
   expect slider.positions() == [8.0, 8.0] and slider.position_of(100) == 8.0

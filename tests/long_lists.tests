@@ -57,7 +57,7 @@ test "every edit is quick on a million listed stops" {
   }
 }
 
-test "so is a spread" {
+test "a spread is quick on a million listed stops" {
   var rng = random.new(10)
   var slider = slider_on_squares(each(Meeting.all))
   for _ in 0..5000 {

@@ -23,7 +23,7 @@ test "a drag goes on after its preview is passed back" {
   expect slider.handle(end) == expected
 }
 
-test "any other values end a drag, even the committed ones" {
+test "any values but those that are showing end a drag, even the committed ones" {
   var slider = in_mid_push()
   slider.set_values([20, 50])
   expect not slider.is_dragging()
@@ -31,7 +31,7 @@ test "any other values end a drag, even the committed ones" {
   expect slider.values == [20, 50]
 }
 
-test "so does a preview that's passed back late, and no commit comes" {
+test "a preview that's passed back late ends the drag, and no commit comes" {
   var slider = percent(:block, [20, 80])
   previews = drag_along(edit slider, [200, 300, 400])
   slider.set_values(previews[0])
@@ -39,7 +39,7 @@ test "so does a preview that's passed back late, and no commit comes" {
   expect slider.committed == [30, 80]
 }
 
-test "so do the values that are showing, in another order" {
+test "the values that are showing end a drag if they're in another order" {
   var slider = percent(:pass, [20, 50])
   expect drag_along(edit slider, [200, 700]) == [[70, 50]]
   slider.set_values([50, 70])

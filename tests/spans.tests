@@ -68,7 +68,7 @@ fn around_a_thumb(values: [Int]) -> Slider {
   slider
 }
 
-test "but the span that the drag holds stays as it is, even if it was given the focus again" {
+test "a cancel leaves the span that the drag holds as it is, even if it was given the focus again" {
   var slider = around_a_thumb([10, 30, 50])
   _ = slider.handle(:grab(at(500)))
   expect slider.handle(:move(at(200))).preview == [10, 30, 50]

@@ -105,7 +105,7 @@ test "a grabbed span follows by its lowest thumb, even if spreads have swapped i
   expect press_and_release(edit slider, 400, release, :grab) == dropped_at(expected)
 }
 
-test "and its ends are its lowest and highest thumbs, so new values elsewhere take none from it" {
+test "after a spread swaps a span's thumbs, new values elsewhere take none from it" {
   var slider = on_uneven_stops(:by_value, :pass, [1000, 50, 25, 10, 0])
   slider.focus_span(3, 1)
   expect slider.spread_thumbs() == edited([1000, 500, 500, 250, 0])

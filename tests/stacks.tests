@@ -141,7 +141,7 @@ test "on coarse stops, a press that's too near a stack to bring a thumb can part
   expect press_and_release(edit slider, 409, release) == dropped_at(expected)
 }
 
-test "the threshold and the drag are then measured from where the pointer went down" {
+test "after a near miss, the threshold and the drag are measured from where the pointer went down" {
   var slider = up_to(5, [2, 2])
   slider.controls.stack_threshold = 3.0
   expect drag_along(edit slider, [490, 493, 390, 389]) == [[2, 2], [2, 2], [1, 2]]

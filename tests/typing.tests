@@ -14,7 +14,7 @@ test "a typed thumb goes to the nearest allowed place, and pushes as in a drag" 
   expect slider.type_value(0, 5000) == edited([950, 1000])
 }
 
-test "it blocks, passes and pulls too" {
+test "a typed thumb blocks, passes and pulls as in a drag" {
   var blocking = prices(:block), passing = prices(:pass)
   expect blocking.type_value(0, 900) == edited([550, 600])
   expect passing.type_value(0, 600) == edited([550, 600])
@@ -23,7 +23,7 @@ test "it blocks, passes and pulls too" {
   expect pulling.type_value(1, 90) == edited([60, 90])
 }
 
-test "nearness is in value whatever the spacing, and a tie goes to the shorter move" {
+test "typing goes by value whatever the spacing, and a tie goes to the shorter move" {
   rules = Rules { stops: Stops.listed([0, 10, 25, 50, 100, 250]) }
   var slider = Slider(rules, [10, 250], Track { length: each(1000.0, 0.0), spacing: :even })
   expect slider.type_value(0, 75) == edited([50, 250])
