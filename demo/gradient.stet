@@ -1,4 +1,4 @@
-// The gradient bar in README.md, which keeps a color for each thumb.
+// A gradient bar, which keeps a color for each thumb.
 
 import multislider { Notices, Point, Rules, Slider, Stops, Track }
 
