@@ -318,8 +318,17 @@ spec fn notice_tells(notice: List<Int>?, before: [Int], after: [Int]) -> Bool {
 fn Slider.press(edit self, point: Point) {
   if @is_dragging() { return }
   pointer = fraction_at(@track, point) else return
-  @begin_drag(@grip_at(pointer), point)
+  @take_hold(point, pointer)
   @drag_to(pointer)
+}
+
+// This would be one line of `press`, but an importer's proof then can't show that the grip is
+// valid. See slow/importer.sh.
+fn Slider.take_hold(edit self, point: Point, pointer: Fraction) {
+  require @track.length > 0.0
+  proved require @drag is none
+
+  @begin_drag(@grip_at(pointer), point)
 }
 
 fn Slider.grip_at(self, pointer: Fraction) -> Grip {
