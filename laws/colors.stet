@@ -8,7 +8,11 @@ pub fn cancel_takes_back_addition(edit slider: Slider, point: Point, detour: [Ev
   require not slider.is_dragging(), not detour.any(ends_drag)
   claim result and slider.values == old slider.values
 
+  spec before = slider
   pressed = adding_press_at(edit slider, point)
+
+  // Without this step, the proof takes over a minute.
+  prove slider.committed == before.values and pressed.commit is none
   if slider.is_dragging() { wander(edit slider, detour) }
   canceled = cancel_drag(edit slider)
   canceled.removed == pressed.added and pressed.commit is none and canceled.commit is none
