@@ -314,7 +314,7 @@ spec fn notice_tells(notice: List<Int>?, before: [Int], after: [Int]) -> Bool {
   if notice is some(values) { values == after and after != before } else { after == before }
 }
 
-// Takes hold of what's at a point, and brings it there if it's the nearest thumb.
+// Takes hold of what's at a point. A thumb that's taken from afar follows the pointer at once.
 fn Slider.press(edit self, point: Point) {
   if @is_dragging() { return }
   pointer = fraction_at(@track, point) else return
@@ -331,12 +331,13 @@ fn Slider.take_hold(edit self, point: Point, pointer: Fraction) {
   @begin_drag(@grip_at(pointer), point)
 }
 
+// Returns what a press takes: what it's on, or else the span around it, or else what's nearest.
 fn Slider.grip_at(self, pointer: Fraction) -> Grip {
   require @track.length > 0.0
-
-  // An importer's proof needs these claims. See slow/importer.sh.
-  claim result.hold.is_valid(@values)
   claim if result.hold is :stack(_) { identical(result.origin, pointer) }
+
+  // An importer's proof needs this claim. See slow/importer.sh.
+  claim result.hold.is_valid(@values)
 
   radius = fraction_of(@track, @controls.thumb_radius)
   if pressing.press_on_thumb(@values, @scale(), pointer, radius) is some(grip) { return grip }
@@ -347,6 +348,7 @@ fn Slider.grip_at(self, pointer: Fraction) -> Grip {
   pressing.press_on_track(@rules, @values, @track, pointer, radius)
 }
 
+// The track has a length, and no thumb is within the radius of the point.
 fn Slider.is_on_bare_track(self, point: Point) -> Bool {
   pointer = fraction_at(@track, point) else return false
   radius = fraction_of(@track, @controls.thumb_radius)
@@ -389,6 +391,7 @@ fn Slider.begin_drag(edit self, take grip: Grip, point: Point, take addition: Ad
   @drag = Drag { origin: grip.origin, hold: grip.hold, resting_at: point, addition }
 }
 
+// A pointer that hasn't left the place where it went down only gives the focus back to what's held.
 fn Slider.move(edit self, point: Point) {
   edit drag = @drag else return
   pointer = fraction_at(@track, point) else return
