@@ -133,6 +133,22 @@ fn still_point(model: ModelSlider, edit rng: random.Rng) -> Point {
   model.screen.level_with(edit rng, model.screen.spot(model.down))
 }
 
+// A mix of steps rarely gets a span around a thumb that it's passing, and then cancels its drag.
+test "a passing span that's grabbed again and again, and often canceled, agrees with the model" {
+  var seeded = random.new(7)
+  on_pairs(edit seeded, :pass, 600, (edit slider, edit model, edit rng) => {
+    count = model.values.size
+    expect_same_step(edit slider, edit model, :focus_span(rng.below(count), rng.below(count)))
+    for _ in 0..8 {
+      (down, up) = (point_near_some_thumb(model, edit rng), point_near_some_thumb(model, edit rng))
+      ending: Event = if rng.below(2) == 0 { :cancel } else { :release(up) }
+      for event in [Event.grab(down), :move(up), ending] {
+        expect_same_step(edit slider, edit model, :event(event))
+      }
+    }
+  })
+}
+
 // A spread needs no list of layouts, so the model can have more thumbs here.
 test "a spread of many thumbs is the model's, keeps its ends, and changes nothing when repeated" {
   var rng = random.new(9)
