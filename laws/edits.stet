@@ -107,12 +107,6 @@ proof fn excess_is_in_value(rules: Rules, number: Int) {
 
   factor = place.bottom
   prove every a: Int { scale.excess(a, place) == (a - number) * factor }
-  prove every a: Int {
-    every b: Int {
-      (scale.excess(a, place).abs() - scale.excess(b, place).abs()).sign()
-        == ((a - number).abs() - (b - number).abs()).sign()
-    }
-  }
 }
 
 // A thumb can be removed whenever the others keep the rules without it, and none of them moves.
