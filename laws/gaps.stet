@@ -12,8 +12,7 @@ pub proof fn thumbs_keep_clear(slider: Slider, a: Size, b: Size) {
 }
 
 // A thumb is never stuck. If it's dragged nearest to a stop where it fits, it goes there, and no
-// other thumb moves. This says so without the terms that the claims in laws/events.stet are written
-// in.
+// other thumb moves. This says so without the terms that laws/events.stet uses.
 pub fn drag_reaches_free_stop(
   edit slider: Slider,
   thumb: Size,
